@@ -1,0 +1,41 @@
+// Nights that are written out, and a slow way to walk one that shares no code with the page's.
+import ./night { Age, Coin, Face, Metal, Night, Uncle }
+
+// Each word is a step, such as "HTH/TTH", with Ivo's coins and then Otto's. The rest land heads.
+pub fn written(age: Age, steps: Str) -> Night {
+  var faces = List.filled(600, Face.heads)
+  for step, word in steps.words().list() {
+    for hand, letters in word.split('/').list() {
+      for metal, letter in letters.bytes {
+        if letter == 'T' { faces[step * 6 + hand * 3 + metal] = :tails }
+      }
+    }
+  }
+
+  Night { age, faces }
+}
+
+pub fn heads(night: Night, uncle: Uncle, metal: Metal, time: Int) -> Int {
+  var count = 0
+  for step in 1..=time {
+    if night.face(Coin { step, uncle, metal }) == :heads { count += 1 }
+  }
+
+  count
+}
+
+// The uncles are together when they've thrown as many heads as each other with every metal.
+pub fn meetings(night: Night) -> List<Int> {
+  metals = Metal.all[..Int(night.age) + 1]
+  List.filled_by(100, i => i + 1).filter(time => {
+    metals.all(metal => heads(night, :ivo, metal, time) == heads(night, :otto, metal, time))
+  })
+}
+
+pub fn every_coin() -> List<Coin> {
+  List.filled_by(600, i => Coin {
+    step: i % 100 + 1,
+    uncle: Uncle.all[i / 300],
+    metal: Metal.all[i / 100 % 3],
+  })
+}

@@ -46,7 +46,7 @@ fn Coin.index(self) -> Int { (@step - 1) * 6 + Int(@uncle) * 3 + Int(@metal) }
 pub data Place { copper: Int = 0, silver: Int = 0, gold: Int = 0 }
 
 // How many coins would have to land the other way for two uncles to be in the same place.
-pub fn coins_apart(a: Place, b: Place) -> Int {
+fn coins_apart(a: Place, b: Place) -> Int {
   ((a.copper - b.copper).abs() + (a.silver - b.silver).abs() + (a.gold - b.gold).abs()) / 2
 }
 
@@ -98,6 +98,7 @@ pub fn Night.path(self, uncle: Uncle) -> List<Place> {
 // The steps at which the uncles meet. The goodnight at the door isn't one of them.
 pub fn Night.goodnights(self) -> List<Step> {
   claim every step in 1..=dawn { result.has(step) == are_together(self, step) }
+  claim result.is_empty() or are_together(self, result[0])
   claim every i in 1..result.size { result[i - 1] < result[i] }
 
   (ivo, otto) = (@path(:ivo), @path(:otto))
@@ -107,6 +108,12 @@ pub fn Night.goodnights(self) -> List<Step> {
   }
 
   steps
+}
+
+// How many coins apart the uncles are at each time, from the door to dawn.
+pub fn Night.distances(self) -> List<Int> {
+  (ivo, otto) = (@path(:ivo), @path(:otto))
+  List.filled_by(dawn + 1, time => coins_apart(ivo[time], otto[time]))
 }
 
 pub fn Night.turned(self, coin: Coin) -> Night {
@@ -121,10 +128,14 @@ pub fn Night.turned(self, coin: Coin) -> Night {
 
 // Turning a coin can't disturb the past, the other uncle or another axis. From that step on, it
 // moves its owner two paces back the way that it had sent him.
-pub proof fn turning_shifts(night: Night, coin: Coin, uncle: Uncle, metal: Metal, time: Time) {
-  spec is_moved = uncle == coin.uncle and metal == coin.metal and time >= coin.step
-  claim drift(night.turned(coin), uncle, metal, time)
-    == drift(night, uncle, metal, time) - (if is_moved { 2 * night.stride(coin) } else { 0 })
+pub proof fn turning_shifts(night: Night, coin: Coin, time: Time) {
+  claim every uncle: Uncle {
+    every metal: Metal {
+      is_moved = uncle == coin.uncle and metal == coin.metal and time >= coin.step
+      shift = if is_moved { -2 * night.stride(coin) } else { 0 }
+      drift(night.turned(coin), uncle, metal, time) == drift(night, uncle, metal, time) + shift
+    }
+  }
 
-  if time > 0 { turning_shifts(night, coin, uncle, metal, time - 1) }
+  if time > 0 { turning_shifts(night, coin, time - 1) }
 }

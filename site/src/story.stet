@@ -1,0 +1,81 @@
+// Everything that one seed tosses: a night to tell for each age, and a thousand others behind it.
+import random
+import ./night { Age, Face, Night, coin_count, dawn }
+import ./parting { Parting, choose }
+import ./tally { Walk }
+
+pub const crowd_size = 1000
+
+// The night to tell is picked from a pool of its own, so that picking can't bias the crowd.
+const pool_size = 200
+
+// Only about one night in two hundred makes a good puzzle.
+const puzzle_pool_size = 1500
+
+pub data Chapter { told: Walk, crowd: List<Walk> }
+
+pub fn Chapter.age(self) -> Age { @told.night.age }
+
+pub type Story {
+  pub readonly lane: Chapter,
+  pub readonly streets: Chapter,
+  pub readonly stars: Chapter,
+  pub readonly parting: Parting,
+}
+  // Whatever the seed, the uncles miss each other among the stars, and one coin would mend that.
+  claim @stars.told.night == @parting.night
+  claim @stars.told.goodnights.is_empty()
+  claim not @stars.told.night.turned(@parting.lucky_coin).goodnights().is_empty()
+
+pub fn Story.new(seed: Int) -> Story {
+  var rng = random.new(seed)
+  lane = pick(toss_walks(edit rng, :lane, pool_size), is_inseparable)
+  streets = pick(toss_walks(edit rng, :streets, pool_size), has_long_gap)
+  parting = choose(toss_nights(edit rng, :stars, puzzle_pool_size))
+  Story {
+    lane: Chapter { told: lane, crowd: toss_walks(edit rng, :lane, crowd_size) },
+    streets: Chapter { told: streets, crowd: toss_walks(edit rng, :streets, crowd_size) },
+    stars: Chapter { told: Walk(parting.night), crowd: toss_walks(edit rng, :stars, crowd_size) },
+    parting,
+  }
+}
+
+pub fn Story.chapter(self, age: Age) -> read Chapter {
+  match age {
+    :lane => @lane
+    :streets => @streets
+    :stars => @stars
+  }
+}
+
+fn toss_night(edit rng: random.Rng, age: Age) -> Night {
+  bits = rng.bytes(coin_count / 8)
+  faces = List.filled_by(coin_count, i => {
+    if ((bits[i / 8] >> (i % 8)) & 1) == 1 { Face.heads } else { Face.tails }
+  })
+
+  Night { age, faces }
+}
+
+fn toss_nights(edit rng: random.Rng, age: Age, count: Size) -> List<Night> {
+  List.filled_by(count, _ => toss_night(edit rng, age))
+}
+
+fn toss_walks(edit rng: random.Rng, age: Age, count: Size) -> List<Walk> {
+  List.filled_by(count, _ => Walk(toss_night(edit rng, age)))
+}
+
+// If no night suits, any will do, since the words are written from the walk.
+fn pick(pool: [Walk], suits: fn(Walk) -> Bool) -> Walk { pool.first_where(suits) else pool[0] }
+
+fn is_inseparable(walk: Walk) -> Bool {
+  12 <= walk.goodnights.size <= 18 and walk.longest_silence().length() <= 25
+}
+
+fn has_long_gap(walk: Walk) -> Bool {
+  silence = walk.longest_silence()
+  2 <= walk.goodnights.size <= 4
+    and silence.length() >= 45
+    and 0 < silence.from
+    and silence.to < dawn
+}

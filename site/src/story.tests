@@ -1,0 +1,64 @@
+import ./by_hand { every_coin, meetings }
+import ./tally { total, unmet }
+
+test "a seed always tells the same story, and another seed a different one" {
+  set_time_limit(120s)
+  story = Story(7)
+  expect story == Story(7)
+  expect story.parting.night != Story(8).parting.night
+}
+
+test "each chapter has a thousand different nights of its own age" {
+  set_time_limit(120s)
+  story = Story(1921)
+  for age in Age.all {
+    chapter = story.chapter(age)
+    expect chapter.age() == age and chapter.crowd.all(walk => walk.night.age == age)
+    expect Set.of((chapter.crowd + [chapter.told]).map(walk => walk.night.faces)).size == 1001
+    for walk in chapter.crowd[..20] {
+      expect walk.goodnights.map(step => Int(step)) == meetings(walk.night)
+    }
+  }
+}
+
+// With one metal, the chance of being together at step n is C(2n, n) / 4^n.
+fn expected_goodnights(metal_count: Int) -> F64 {
+  var chance = 1.0, sum = 0.0
+  for step in 1..=100 {
+    chance *= F64(2 * step - 1) / F64(2 * step)
+    sum += chance.powi(metal_count)
+  }
+
+  sum * 1000.0
+}
+
+test "the coins are fair enough to agree with the theory" {
+  set_time_limit(120s)
+  story = Story(each(0, 1921, -5))
+  for age in Age.all {
+    expected = expected_goodnights(age.metals().size)
+
+    // This is three standard deviations for the stars, whose total varies the most.
+    expect F64(total(story.chapter(age).crowd)).is_near(expected, expected * 0.18)
+  }
+
+  expect unmet(story.stars.crowd, 100) > 500
+}
+
+test "any seed's pool has a real night that the slow walk agrees can be mended" (seed: Int) {
+  set_time_limit(120s)
+  var rng = random.new(seed)
+  pool = toss_nights(edit rng, :stars, pool_size)
+  parting = choose(pool)
+  expect pool.has(parting.night) and meetings(parting.night) == []
+  expect meetings(parting.night.turned(parting.lucky_coin)).first() == parting.near_miss
+}
+
+test "the lucky coins are just those that the slow walk finds" {
+  set_time_limit(120s)
+  parting = Story(1921).parting
+  lucky = parting.lucky_coins()
+  for coin in every_coin() {
+    expect lucky.has(coin) == (meetings(parting.night.turned(coin)).size > 0)
+  }
+}

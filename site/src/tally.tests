@@ -1,0 +1,30 @@
+import ./by_hand { written }
+
+// These meet at steps 1, 2 and 6; never; and at every step.
+fn three_walks() -> List<Walk> {
+  ["H/H T/T H/T H/H H/H T/H H/T", "H/T", ""].map(steps => Walk(written(:lane, steps)))
+}
+
+test "a goodnight counts from the step that it's said at" {
+  walk = three_walks()[0]
+  expect [walk.said_by(0), walk.said_by(1), walk.said_by(5), walk.said_by(6)] == [0, 1, 2, 3]
+}
+
+test "the longest silence may begin at the door or end at dawn, and a tie goes to the first" {
+  expect three_walks().map(walk => walk.longest_silence())
+    == [Silence { from: 6, to: 100 }, Silence { from: 0, to: 100 }, Silence { from: 0, to: 1 }]
+}
+
+test "a few nights are added up" {
+  walks = three_walks()
+  expect (total(walks), most(walks), half_silent(walks)) == (103, 100, 2)
+  expect (unmet(walks, 0), unmet(walks, 1), unmet(walks, 100)) == (3, 1, 1)
+}
+
+test "a silence of exactly half the night isn't more than half" {
+  walk = Walk(written(:lane, "H/H ".repeat(50) + "H/T"))
+  expect walk.longest_silence().length() == 50 and half_silent([walk]) == 0
+}
+
+expect (total([]), most([]), unmet([], 100)) == (0, 0, 0)
+expect pile_up([2, 0, 2, 2], 4) == Piles { levels: [0, 0, 1, 2], sizes: [1, 0, 3, 0] }

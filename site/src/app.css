@@ -1,0 +1,41 @@
+main {
+  /* How much of the top of the window the slate hides from the words. */
+  --covered: 0px;
+  display: grid;
+  grid-template-columns: minmax(17rem, 27rem) min(54vw, 105svh - 5.5rem);
+  justify-content: center;
+  gap: clamp(1.25rem, 4vw, 5rem);
+  padding: 0 1.5rem;
+}
+
+article { grid-area: 1 / 1; min-width: 0 }
+
+.easel {
+  grid-area: 1 / 2;
+  position: sticky;
+  top: 0;
+  z-index: 1;
+  display: grid;
+  align-content: center;
+  height: 100svh;
+}
+
+@media (max-aspect-ratio: 1/1), (max-width: 40rem) {
+  main {
+    --slate-width: min(100vw - 1rem, 48svh);
+    --covered: calc(var(--slate-width) * 0.95 + 2.75rem);
+    display: block;
+    padding: 0;
+  }
+
+  article { max-width: 36rem; margin: auto; padding: 0 1.1rem }
+
+  .easel {
+    grid-template-columns: var(--slate-width);
+    justify-content: center;
+    align-content: end;
+    height: var(--covered);
+    background: var(--room);
+    box-shadow: 0 6px 10px var(--room);
+  }
+}

@@ -1,0 +1,76 @@
+// The things that Polly draws again and again.
+import ./chalk { Point }
+import ./night { Uncle }
+
+// An uncle with his feet at `at`. He holds out a hand on the side that he faces.
+pub view Figure(
+  uncle: Uncle,
+  at: Point,
+  size: F64 = 1.0,
+  faces_left: Bool = false,
+  lifts_hat: Bool = false,
+  has_umbrella: Bool = false,
+) {
+  <g
+    class="figure {uncle.name}"
+    transform="translate({at.svg()}) scale({if faces_left { -size } else { size }} {size})"
+    stroke-width={(1.4 + size * 0.6) / size}
+  >
+    match uncle {
+      :ivo => <Ivo lifts_hat={lifts_hat}/>
+      :otto => <Otto lifts_hat={lifts_hat}/>
+    }
+    if has_umbrella {
+      <path class="umbrella" d="M15-30q0-4 2.5-4t2.5 4V0M20-4L16.5-23L20-21L23.5-23Z"/>
+    }
+  </g>
+}
+
+view Ivo(lifts_hat: Bool) {
+  <path d="M-2-20L-4 0H0M2-20L4 0H9M3-41Q8-32 16-32"/>
+  <path class="solid" d="M-3-44L-6-17L0-21L5-19L3-44Z"/>
+  <path class="solid" d="M5-53L9-49L5-48Q4-44 0-44Q-5-44-5-51Q-5-58 0-58Q5-58 5-53"/>
+  <path d="M2-53h0M.5-36h0M.5-30h0"/>
+  <path d={if lifts_hat { "M-3-41L-15-49L-12-59" } else { "M-3-41L-10-33L-6-26" }}/>
+  <path
+    class="solid"
+    d="M-8-57H8M-4.5-57L-5.5-70H5.5L4.5-57M-4.5-60.5H4.5"
+    transform={if lifts_hat { "translate(-5 -6) rotate(-28 0 -57)" }}
+  />
+}
+
+view Otto(lifts_hat: Bool) {
+  <path d="M-4-11L-5 0H-1M4-11L5 0H10M10-28Q13-28 16-32"/>
+  <ellipse class="solid" cx="0" cy="-22" rx="12" ry="12.5"/>
+  <circle class="solid" cx="1" cy="-41" r="7"/>
+  <path d="M4-43h0M2-38.5Q4-37 6.5-39.5Q9-37 11-39.5M5-27h0M6-22h0M5-17h0"/>
+  <path d={if lifts_hat { "M-9-30L-18-38L-13-48" } else { "M-9-30L-17-23L-12-18" }}/>
+  <path
+    class="solid"
+    d="M-9-46.5H11M-5-46.5Q-6-55 1-55Q8-55 7-46.5"
+    transform={if lifts_hat { "translate(-5 -6) rotate(-28 0 -46)" }}
+  />
+}
+
+// Where the wedding was, with its door at `at`.
+pub view Hall(at: Point, size: F64 = 1.0) {
+  <g
+    class="hall"
+    transform="translate({at.svg()}) scale({size})"
+    stroke-width={(1.3 + size * 0.4) / size}
+  >
+    <path class="solid" d="M-22 0V-24L0-42L22-24V0Z"/>
+    <path d="M-26-21L0-42L26-21M-4-39V-50L0-57L4-50V-39M0-48v3"/>
+    <path class="goodnight" d="M-5 0V-11Q0-19 5-11V0M-17-9V-17H-10V-9ZM10-9V-17H17V-9Z"/>
+    <path class="otto" d="M0-23C-8-29-3-34 0-30C3-34 8-29 0-23"/>
+  </g>
+}
+
+pub view Spark(at: Point, size: F64, ...path) {
+  <path
+    d="M0-10Q1-1 10 0Q1 1 0 10Q-1 1-10 0Q-1-1 0-10"
+    fill="currentColor"
+    transform="translate({at.svg()}) scale({size / 10.0})"
+    ...
+  />
+}

@@ -1,14 +1,25 @@
 main {
   /* How much of the top of the window the slate hides from the words. */
   --covered: 0px;
+  --reading-size: clamp(0.95rem, min(1.7vw, 3svh), 1.35rem);
   display: grid;
   grid-template-columns: minmax(17rem, 27rem) min(54vw, 105svh - 5.5rem);
   justify-content: center;
   gap: clamp(1.25rem, 4vw, 5rem);
   padding: 0 1.5rem;
+  background: none;
 }
 
-article { grid-area: 1 / 1; min-width: 0 }
+article { grid-area: 1 / 1; min-width: 0; overflow-anchor: none }
+
+/* The slate shows whichever passage crosses this line. */
+#reading-line {
+  position: fixed;
+  top: calc(var(--covered) + (100svh - var(--covered)) * 0.55);
+  left: 0;
+  width: 1px;
+  height: 1px;
+}
 
 .easel {
   grid-area: 1 / 2;
@@ -24,6 +35,7 @@ article { grid-area: 1 / 1; min-width: 0 }
   main {
     --slate-width: min(100vw - 1rem, 48svh);
     --covered: calc(var(--slate-width) * 0.95 + 2.75rem);
+    --reading-size: clamp(1rem, 2.8vw, 1.3rem);
     display: block;
     padding: 0;
   }

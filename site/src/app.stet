@@ -1,10 +1,13 @@
+import ./passages { Passage }
+import ./script { beats }
 import ./slate { Slate }
 
 view Page() {
   <main class="dark">
     <div class="easel"><Slate/></div>
     <article>
-      <h1>"Goodnight Again, Uncle"</h1>
+      for beat in beats key beat.id() { <Passage beat={beat}/> }
     </article>
+    <div id="reading-line"></div>
   </main>
 }

@@ -1,0 +1,55 @@
+// The column of words that scrolls past the slate.
+import ./night { Age }
+import ./paragraphs { Paragraph, Paragraphs }
+import ./prose
+import ./quarrels
+import ./reading
+import ./script { Beat, Part }
+
+pub view Passage(beat: Beat) {
+  <section
+    id={beat.id()}
+    class.long={beat is :chapter(_, :walk)}
+    class.current={reading.beat == beat}
+  >
+    <div class="words">
+      match beat {
+        :cover => <Opening/>
+        :chapter(age, part) => <ChapterPart age={age} part={part}/>
+      }
+    </div>
+  </section>
+}
+
+view Opening() {
+  <h1>"Goodnight Again, Uncle"</h1>
+  <Paragraphs texts={prose.opening}/>
+  <p class="aside">"Scroll, and I’ll chalk it for you. ↓"</p>
+}
+
+view ChapterPart(age: Age, part: Part) {
+  match part {
+    :setting => {
+      <hgroup><p>{prose.time_of_life(age)}</p><h2>{prose.title(age)}</h2></hgroup>
+      <Paragraphs texts={prose.setting(age)}/>
+    }
+    :walk => <Commentary age={age}/>
+    :dawn => <Paragraphs texts={prose.at_dawn(reading.tale.chapter(age).told)}/>
+  }
+}
+
+view Commentary(age: Age) {
+  live time = reading.bookmark.time(age)
+
+  walk = reading.tale.chapter(age).told
+  said = quarrels.exchange(age, walk.said_by(@time))
+
+  <h3>
+    if @time == 0 { "Ready" } else { "Step {@time}" }
+  </h3>
+  <Paragraph class="score" text={prose.so_far(walk, @time)}/>
+  <blockquote>
+    <p class="otto"><small>"Otto "</small>"“{said.otto}”"</p>
+    <p class="ivo"><small>"Ivo "</small>"“{said.ivo}”"</p>
+  </blockquote>
+}

@@ -1,0 +1,47 @@
+// The order of the story, and how far a reader has got through it.
+import ./night { Age, Time, dawn }
+
+// The three chapters are told in the same parts.
+pub type Part = setting | walk | dawn
+
+pub type Beat = cover | chapter(Age, Part)
+
+pub const beats: List<Beat> = running_order()
+
+fn running_order() -> List<Beat> {
+  var order: List<Beat> = [:cover]
+  for age in Age.all {
+    for part in Part.all { order.push(:chapter(age, part)) }
+  }
+
+  order
+}
+
+pub fn Beat.id(self) -> HtmlName {
+  match self {
+    :cover => "the-cover"
+    :chapter(age, part) => "the-{age.name}-{part.name}"
+  }
+}
+
+fn Beat.number(self) -> Int { beats.find(self) else panic("this beat isn't in the script") }
+
+// `progress` is the share of the beat that has been scrolled past.
+pub data Bookmark { beat: Beat = :cover, progress: F64 = 0.0 }
+
+// How far a beat's drawing has got. It rests at each end, while the words arrive and leave.
+pub fn Bookmark.share_of(self, beat: Beat) -> F64 {
+  if @beat.number() < beat.number() { return 0.0 }
+  if @beat.number() > beat.number() { return 1.0 }
+  ((@progress - 0.1) / 0.75).clamp(0.0, 1.0)
+}
+
+// How many steps of an age's night have been chalked.
+pub fn Bookmark.time(self, age: Age) -> Time {
+  (@share_of(:chapter(age, :walk)) * F64(dawn)).round().to_int_clamped(0, dawn)
+}
+
+test "earlier walks are finished, and later ones haven't begun" {
+  bookmark = Bookmark { beat: :chapter(:streets, :walk), progress: 0.4 }
+  expect Age.all.map(age => bookmark.time(age)) == [100, 40, 0]
+}

@@ -29,7 +29,7 @@ body { background: var(--room); color: var(--chalk) }
 .faint { color: #f3efe42e }
 .soft { color: #f3efe49e }
 
-/* A drawing that covers the whole slate. */
+/* A drawing that covers the whole slate. Each is a layer, so changing one repaints no other. */
 .sheet {
   position: absolute;
   inset: 0;
@@ -39,7 +39,14 @@ body { background: var(--room); color: var(--chalk) }
   stroke-width: 2;
   stroke-linecap: round;
   stroke-linejoin: round;
+  will-change: transform;
+  animation: appear 500ms;
 }
+
+/* Fades whatever strays toward the heading or the charts. */
+.vignette { mask: linear-gradient(#0000 8%, #000 14%, #000 65%, #0000 71%) }
+
+.backed { filter: drop-shadow(0 0 3px var(--slate)) drop-shadow(0 0 3px var(--slate)) drop-shadow(0 0 3px var(--slate)) }
 
 :where(.sheet) :where(path, circle, ellipse) { stroke: currentColor }
 

@@ -1,5 +1,6 @@
 // What the page tests do as a reader would.
 import test_tabs { BrowserTab, css, wait }
+import ./chalk { Point }
 
 // Scrolls until a beat's drawing is this far along.
 pub fn scroll_to(tab: BrowserTab, name: Str, share: F64 = 0.5) {
@@ -10,3 +11,16 @@ pub fn scroll_to(tab: BrowserTab, name: Str, share: F64 = 0.5) {
 }
 
 pub fn words(tab: BrowserTab, name: Str) -> Text { tab.texts(css("#the-{name}")).join("") }
+
+// What some chalk writing says.
+pub fn writing(tab: BrowserTab, selector: Str) -> Text {
+  tab.attribute(css(selector), "data-writing") else panic("that isn't writing")
+}
+
+// The points of a path that's made of lines or dots.
+pub fn points(tab: BrowserTab, selector: Str) -> List<Point> {
+  path = tab.attribute(css(selector), "d") else panic("that isn't a path")
+  spaced = path.replace("h0", "").replace("M", " ").replace("L", " ")
+  numbers = spaced.words().list().map(word => word.to_float() else panic("that isn't a number"))
+  List.filled_by(numbers.size / 2, i => Point { x: numbers[2 * i], y: numbers[2 * i + 1] })
+}

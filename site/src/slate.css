@@ -25,5 +25,3 @@
   pointer-events: none;
   will-change: transform;
 }
-
-.sheet { will-change: transform; animation: appear 500ms }

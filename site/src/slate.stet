@@ -1,10 +1,25 @@
 import ./chalk { slate_box }
+import ./chapter_picture { ChapterPicture }
 import ./cover { Cover }
+import ./prose
+import ./reading
+import ./script { Beat }
 
 pub view Slate() {
   <div class="frame">
-    <div class="slate" role="img" aria-label="Two uncles lift their hats outside a wedding">
-      <svg class="sheet" viewBox={slate_box}><Cover/></svg>
+    <div class="slate" role="img" aria-label={describe(reading.beat)}>
+      match reading.beat {
+        :cover => <svg class="sheet" viewBox={slate_box}><Cover/></svg>
+        :chapter(age, part) => <ChapterPicture key={age} age={age} part={part}/>
+      }
     </div>
   </div>
+}
+
+// The passage beside each picture gives its numbers, so this only says what sort of picture it is.
+fn describe(beat: Beat) -> Text {
+  match beat {
+    :cover => "Two uncles lift their hats outside a wedding"
+    :chapter(age, _) => "{prose.title(age)}: the uncles’ paths, with a spark at each goodnight"
+  }
 }

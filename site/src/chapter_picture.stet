@@ -1,0 +1,39 @@
+// What's on the slate during a chapter.
+import ./camera { Camera, close_up, resting_turn }
+import ./chalk { slate_box }
+import ./night { Age, dawn }
+import ./prose
+import ./reading
+import ./scenery { Scenery }
+import ./script { Part }
+import ./walk_picture { Trails, Walkers }
+import ./writing { Writing }
+
+pub view ChapterPicture(age: Age, part: Part) {
+  live told = reading.tale.chapter(age).told
+  live time = reading.bookmark.time(age)
+
+  // The view circles as they walk among the stars, which is what makes the paths look solid.
+  live turn = if age == :stars {
+    resting_turn - 1.1 * F64(dawn - @time) / F64(dawn)
+  } else {
+    resting_turn
+  }
+
+  live camera = close_up(@told.night, turn: @turn)
+
+  <svg class="sheet vignette" viewBox={slate_box}><Scenery camera={@camera}/></svg>
+  <svg class="sheet" viewBox={slate_box}>
+    <Heading
+      title={prose.title(age).lower_ascii()}
+      count={if part == :setting { "" } else { "step {@time}" }}
+    />
+    <Trails walk={@told} camera={@camera} time={@time}/>
+    <Walkers night={@told.night} camera={@camera} time={@time}/>
+  </svg>
+}
+
+pub view Heading(title: Str, count: Str) {
+  <Writing text={title} x={30.0} y={48.0} size={30.0}/>
+  <Writing class="counter soft" text={count} x={770.0} y={48.0} size={26.0} align={:right}/>
+}

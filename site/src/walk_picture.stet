@@ -1,0 +1,88 @@
+// One night, as Polly chalks it.
+import ./camera { Camera }
+import ./chalk { Point, dots, line, point }
+import ./figures { Figure, Hall, Spark }
+import ./night { Night, Place, Time, Uncle }
+import ./tally { Walk }
+import ./writing { Writing }
+
+// Both paths up to `time`, with a spark for each goodnight.
+pub view Trails(walk: Walk, camera: Camera, time: Time) {
+  <Door camera={camera}/>
+  for uncle in Uncle.all {
+    <path
+      class="trail {uncle.name}"
+      stroke-width="2.6"
+      d={chalked(walk.night, uncle, camera, 0, time)}
+    />
+  }
+
+  trail = camera.trail(walk.night, :ivo)
+
+  for step in walk.goodnights if step <= time {
+    <Spark class="meeting goodnight" at={trail[step]} size={12.0}/>
+  }
+}
+
+// Each point is a little off, so that a street that's walked twice shows two lines.
+pub fn chalked(night: Night, uncle: Uncle, camera: Camera, from: Time, to: Time) -> Text {
+  trail = camera.trail(night, uncle)
+  reach = camera.scale.x * 0.11
+  line(
+    List.filled_by(to - from + 1, i => trail[from + i].nudged((from + i) * 2 + Int(uncle), reach))
+  )
+}
+
+view Door(camera: Camera) {
+  door = camera.see(Place {})
+
+  <Hall at={if camera.age == :lane { door + point(-40.0, 18.0) } else { door }} size={0.8}/>
+  if camera.age == :stars {
+    <path
+      class="soft"
+      d="M{door.svg()}m-19-6c-16-6-22 14-5 13c3 9 17 8 22 3c8 7 22 5 25-3c18 0 12-18-4-13"
+    />
+  }
+}
+
+// The uncles where they are at `time`. When they're close they step aside, so that both can be
+// seen.
+pub view Walkers(night: Night, camera: Camera, time: Time, umbrella: Uncle = :ivo) {
+  places = Uncle.all.map(uncle => night.path(uncle)[time])
+  spots = places.map(place => camera.see(place, time: time))
+  are_together = places[0] == places[1]
+  gap = spots[1] - spots[0]
+  aside = if gap.y.abs() < 55.0 { max(0.0, 20.0 - gap.x.abs() / 2.0) } else { 0.0 }
+
+  for i, uncle in Uncle.all key i {
+    faces_left = (uncle == :otto) == (gap.x >= 0.0)
+    if camera.age == :stars {
+      <PlumbLine uncle={uncle} from={spots[i]} to={camera.see(Place { ..places[i], gold: 0 })}/>
+    }
+    <path class="spot {uncle.name}" stroke-width="8" d={dots([spots[i]])}/>
+    <Figure
+      uncle={uncle}
+      at={spots[i] + point(if faces_left { aside } else { -aside }, -3.0)}
+      faces_left={faces_left}
+      lifts_hat={are_together}
+      has_umbrella={uncle == umbrella}
+    />
+  }
+  if are_together {
+    <Greeting at={spots[0]} text={if time == 0 { "goodnight!" } else { "goodnight again!" }}/>
+  }
+}
+
+view PlumbLine(uncle: Uncle, from: Point, to: Point) {
+  <g class="plumb {uncle.name}" opacity="0.6" stroke-width="1.5">
+    <path stroke-dasharray="1 6" d={line([from, to])}/>
+    <ellipse cx={to.x} cy={to.y} rx="8" ry="3"/>
+  </g>
+}
+
+view Greeting(at: Point, text: Str) {
+  x = at.x.clamp(120.0, 680.0)
+  y = if at.y < 190.0 { at.y + 42.0 } else { at.y - 92.0 }
+
+  <Writing class="greeting goodnight backed" text={text} x={x} y={y} size={24.0} align={:center}/>
+}

@@ -20,6 +20,9 @@
 
 body { background: var(--room); color: var(--chalk) }
 
+p { margin: 0 }
+strong { white-space: nowrap }
+
 .ivo { color: var(--ivo) }
 .otto { color: var(--otto) }
 .goodnight { color: var(--goodnight) }

@@ -1,11 +1,14 @@
 // What's on the slate during a chapter.
 import ./camera { Camera, close_up, resting_turn }
 import ./chalk { slate_box }
+import ./distance_chart { DistanceChart, ceiling_for }
 import ./night { Age, dawn }
 import ./prose
 import ./reading
 import ./scenery { Scenery }
+import ./scoreboard { Legend, LongestSilence, Scoreboard, Timeline }
 import ./script { Part }
+import ./tally { Walk }
 import ./walk_picture { Trails, Walkers }
 import ./writing { Writing }
 
@@ -31,6 +34,25 @@ pub view ChapterPicture(age: Age, part: Part) {
     <Trails walk={@told} camera={@camera} time={@time}/>
     <Walkers night={@told.night} camera={@camera} time={@time}/>
   </svg>
+  <svg key={part} class="sheet" viewBox={slate_box}>
+    match part {
+      :setting => <Legend age={age}/>
+      :walk => {
+        <Scoreboard walk={@told} time={@time}/>
+        <Timeline walk={@told} time={@time}/>
+      }
+      :dawn => <Reckoning walk={@told}/>
+    }
+  </svg>
+}
+
+view Reckoning(walk: Walk) {
+  if walk.goodnights.is_empty() {
+    <DistanceChart walk={walk} ceiling={ceiling_for(walk.night)} time={dawn}/>
+  } else {
+    <Timeline walk={walk} time={dawn}/>
+    <LongestSilence silence={walk.longest_silence()}/>
+  }
 }
 
 pub view Heading(title: Str, count: Str) {

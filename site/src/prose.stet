@@ -1,6 +1,6 @@
 // Polly's words about the night that she tells. Whatever they say of a walk is worked out from that
 // walk, down to the choice of sentence. Stars mark the words that are written in color.
-import ./night { Age, Time, dawn }
+import ./night { Age, Face, Metal, Time, dawn }
 import ./tally { Walk }
 
 pub const opening: List<Text> = [
@@ -78,4 +78,17 @@ fn never_met(walk: Walk) -> List<Text> {
     "Dawn comes, and they haven’t met. *Not once.* The goodnight at the door was the last one, and neither of them was paying attention.",
     "I measure the way between them in coins: how many would have had to land the other way up, to put them in the same place. They end the night *{apart} apart*.",
   ]
+}
+
+pub fn initial(face: Face) -> Text {
+  if face == :heads { "H" } else { "T" }
+}
+
+pub table direction(metal: Metal, face: Face) -> Str {
+  :copper | :heads => "north"
+  :copper | :tails => "south"
+  :silver | :heads => "east"
+  :silver | :tails => "west"
+  :gold   | :heads => "up"
+  :gold   | :tails => "down"
 }

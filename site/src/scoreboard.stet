@@ -1,0 +1,127 @@
+// What Polly writes under one night's walk.
+import ./camera { time_x }
+import ./chalk { Point, freehand, line, point }
+import ./figures { Spark }
+import ./night { Age, Coin, Face, Metal, Night, Time, Uncle, dawn }
+import ./prose
+import ./tally { Silence, Walk }
+import ./writing { Writing }
+
+// Which way each face of each coin sends an uncle.
+pub view Legend(age: Age) {
+  metals = age.metals()
+
+  for i, metal in metals key i {
+    x = 350.0 + 230.0 * (F64(i) - F64(metals.size - 1) / 2.0)
+    <g class="legend {metal.name}">
+      <Writing text={metal.name} x={x + 50.0} y={594.0} size={28.0} align={:center}/>
+      for row, face in Face.all key row {
+        y = 642.0 + 64.0 * F64(row)
+        <ChalkCoin at={point(x, y)} metal={metal} face={face}/>
+        <Writing text={prose.direction(metal, face)} x={x + 42.0} y={y + 9.0} size={30.0}/>
+      }
+    </g>
+  }
+}
+
+// The coins of the latest step, with the tally between them.
+pub view Scoreboard(walk: Walk, time: Time) {
+  <Hand night={walk.night} uncle={:ivo} time={time} x={160.0}/>
+  <Hand night={walk.night} uncle={:otto} time={time} x={650.0}/>
+  <Writing class="goodnight" text="goodnights" x={405.0} y={572.0} size={22.0} align={:center}/>
+  <TallyMarks count={walk.said_by(time)}/>
+}
+
+view Hand(night: Night, uncle: Uncle, time: Time, x: F64) {
+  metals = night.age.metals()
+
+  <g class="hand {uncle.name}">
+    <Writing text="{uncle.label} tosses" x={x} y={572.0} size={22.0} align={:center}/>
+    for i, metal in metals key i {
+      <ChalkCoin
+        at={point(x + 58.0 * (F64(i) - F64(metals.size - 1) / 2.0), 614.0)}
+        metal={metal}
+        face={if time > 0 { night.face(Coin { step: time, uncle, metal }) } else { none }}
+      />
+    }
+  </g>
+}
+
+view ChalkCoin(at: Point, metal: Metal, face: Face?) {
+  <g class={metal.name}>
+    <path d="M{at.svg()}m4-24c-36-2-38 47-4 48c32 0 32-46-2-47" stroke-width="2.5"/>
+    if face is some(shown) {
+      <Writing
+        class="face"
+        text={prose.initial(shown)}
+        x={at.x - 1.0}
+        y={at.y + 10.0}
+        size={25.0}
+        align={:center}
+      />
+    }
+  </g>
+}
+
+// Four strokes and a fifth across them. A long tally is squeezed to fit.
+view TallyMarks(count: Int) {
+  if count == 0 {
+    <Writing class="soft" text="none yet" x={405.0} y={622.0} size={22.0} align={:center}/>
+  }
+
+  pitch = min(10.0, 230.0 / F64(max(count, 1)))
+
+  for mark in 0..count {
+    x = 405.0 + pitch * (F64(mark + mark / 5) - F64(count - 1 + (count - 1) / 5) / 2.0)
+    ends = if mark % 5 == 4 {
+      [point(x - pitch * 4.6, 627.0), point(x - pitch * 0.4, 601.0)]
+    } else {
+      [point(x, 595.0), point(x, 633.0)]
+    }
+    <path
+      class="tally goodnight"
+      stroke-width="3"
+      d={line([ends[0].nudged(mark, 1.5), ends[1].nudged(mark + 50, 1.5)])}
+    />
+  }
+}
+
+const timeline_y = 706.0
+
+// The night from the door to dawn, with a spark for each goodnight so far.
+pub view Timeline(walk: Walk, time: Time) {
+  <TimeAxis y={timeline_y}/>
+  <path stroke-width="4" d={line([point(time_x(0), timeline_y), point(time_x(time), timeline_y)])}/>
+  for step in walk.goodnights if step <= time {
+    <Spark class="said goodnight" at={point(time_x(step), timeline_y - 18.0)} size={10.0}/>
+  }
+}
+
+pub view TimeAxis(y: F64) {
+  <g class="soft">
+    <path d={freehand(point(time_x(0), y), point(time_x(dawn), y), 3)}/>
+    for time in 0..=dawn by 25 {
+      label = if time == 0 { "the door" } else if time == dawn { "dawn" } else { "step {time}" }
+      <path d="M{time_x(time)} {y}v7"/>
+      <Writing text={label} x={time_x(time)} y={y + 31.0} align={:center}/>
+    }
+  </g>
+}
+
+// A brace over part of the timeline.
+pub view LongestSilence(silence: Silence) {
+  (from, to) = (time_x(silence.from), time_x(silence.to))
+
+  <path
+    class="brace"
+    d={line([point(from, 668.0), point(from, 654.0), point(to, 653.0), point(to, 668.0)])}
+  />
+  <Writing
+    class="longest"
+    text="longest gap: {prose.steps(silence.length())}"
+    x={((from + to) / 2.0).clamp(190.0, 610.0)}
+    y={630.0}
+    size={28.0}
+    align={:center}
+  />
+}

@@ -1,0 +1,54 @@
+import test_tabs { css, open_tab }
+import ./by_hand { heads, meetings }
+import ./reader { points, scroll_to, words, writing }
+import ./story { Story }
+
+with test_tabs
+
+test "the scoreboard has the latest step's coins and the goodnights so far" {
+  set_time_limit(120s)
+  story = Story(12)
+  tab = open_tab("/?seed=12")
+  for age in Age.all {
+    night = story.chapter(age).told.night
+    for step in [1, 60, 100] {
+      scroll_to(tab, "{age.name}-walk", share: F64(step) / 100.0)
+      said = meetings(night).count(meeting => meeting <= step)
+      expect tab.count(css(".tally")) == said and tab.count(css(".said")) == said
+      expect tab.count(css(".hand .face")) == 2 * (Int(age) + 1)
+      for uncle in Uncle.all {
+        for metal in age.metals() {
+          is_heads = night.face(Coin { step, uncle, metal }) == :heads
+          expect writing(tab, ".hand.{uncle.name} .{metal.name} .face")
+            == (if is_heads { "H" } else { "T" })
+        }
+      }
+    }
+  }
+}
+
+test "the brace spans the longest gap" {
+  tab = open_tab("/?seed=1937")
+  scroll_to(tab, "streets-dawn")
+  expect writing(tab, ".longest") == "longest gap: 52 steps"
+
+  // The timeline starts at 80, and a step is 6.6 wide. The gap is from step 4 to step 56.
+  expect points(tab, ".brace").map(corner => corner.x) == [106.4, 106.4, 449.6, 449.6]
+}
+
+test "the distance chart, read against its own scale, has the coins between them" {
+  set_time_limit(120s)
+  night = Story(1937).parting.night
+  tab = open_tab("/?seed=1937")
+  scroll_to(tab, "stars-dawn")
+  (zero, one) = (points(tab, ".rule-0")[0].y, points(tab, ".rule-1")[0].y)
+  drawn = points(tab, ".distance").map(at => ((at.y - zero) / (one - zero)).powi(2).round())
+  tossed = List.filled_by(101, time => {
+    Metal.all.sum(
+      metal => (heads(night, :ivo, metal, time) - heads(night, :otto, metal, time)).abs()
+    )
+  })
+
+  expect drawn == tossed.map(distance => F64(distance))
+  expect words(tab, "stars-dawn").ends_with("They end the night {tossed[100]} coins apart.")
+}

@@ -55,6 +55,7 @@ strong { white-space: nowrap }
 
 /* Hides the lines behind a shape, as though Polly had rubbed a space for it. */
 .solid { fill: var(--slate) }
+.rubbed { color: var(--slate); stroke-opacity: 0.8 }
 
 @keyframes appear { from { opacity: 0 } }
 

@@ -47,6 +47,20 @@ pub fn close_up(night: Night, turn: F64 = resting_turn) -> Camera {
   fitted(night.age, turn, footprints(night, turn))
 }
 
+// Stands back far enough for nearly every other night, and for all of this one.
+pub fn wide_shot(night: Night) -> Camera {
+  reach = if night.age == :lane { point(0.0, 21.0) } else { point(16.0, 12.0) }
+  fitted(night.age, resting_turn, footprints(night, resting_turn) + [reach, reach * -1.0])
+}
+
+pub fn Camera.toward(self, other: Camera, share: F64) -> Camera {
+  Camera {
+    ..self,
+    middle: @middle + (other.middle - @middle) * share,
+    scale: @scale + (other.scale - @scale) * share,
+  }
+}
+
 fn footprints(night: Night, turn: F64) -> List<Point> {
   Uncle.all.flat_map(uncle => {
     path = night.path(uncle)

@@ -1,6 +1,8 @@
 // What's on the slate during a chapter.
-import ./camera { Camera, close_up, resting_turn }
-import ./chalk { slate_box }
+import ./camera { Camera, close_up, resting_turn, wide_shot }
+import ./chalk { ease, slate_box }
+import ./crowd_picture { Crowd }
+import ./crowd_prose
 import ./distance_chart { DistanceChart, ceiling_for }
 import ./night { Age, dawn }
 import ./prose
@@ -15,6 +17,7 @@ import ./writing { Writing }
 pub view ChapterPicture(age: Age, part: Part) {
   live told = reading.tale.chapter(age).told
   live time = reading.bookmark.time(age)
+  live nights = reading.bookmark.nights(age)
 
   // The view circles as they walk among the stars, which is what makes the paths look solid.
   live turn = if age == :stars {
@@ -23,14 +26,19 @@ pub view ChapterPicture(age: Age, part: Part) {
     resting_turn
   }
 
-  live camera = close_up(@told.night, turn: @turn)
+  live wide = wide_shot(@told.night)
+  live zoom = ease(reading.bookmark.zoom(age))
+  live camera = close_up(@told.night, turn: @turn).toward(@wide, @zoom)
+  live count = match part {
+    :setting => ""
+    :walk | :dawn => "step {@time}"
+    :crowd => crowd_prose.nights(@nights)
+  }
 
   <svg class="sheet vignette" viewBox={slate_box}><Scenery camera={@camera}/></svg>
+  <Crowd camera={@wide} count={@nights}/>
   <svg class="sheet" viewBox={slate_box}>
-    <Heading
-      title={prose.title(age).lower_ascii()}
-      count={if part == :setting { "" } else { "step {@time}" }}
-    />
+    <Heading title={prose.title(age).lower_ascii()} count={@count}/>
     <Trails walk={@told} camera={@camera} time={@time}/>
     <Walkers night={@told.night} camera={@camera} time={@time}/>
   </svg>
@@ -41,7 +49,7 @@ pub view ChapterPicture(age: Age, part: Part) {
         <Scoreboard walk={@told} time={@time}/>
         <Timeline walk={@told} time={@time}/>
       }
-      :dawn => <Reckoning walk={@told}/>
+      :dawn | :crowd => <Reckoning walk={@told}/>
     }
   </svg>
 }

@@ -12,7 +12,7 @@ pub view Figure(
   has_umbrella: Bool = false,
 ) {
   <g
-    class="figure {uncle.name}"
+    class="figure backed {uncle.name}"
     transform="translate({at.svg()}) scale({if faces_left { -size } else { size }} {size})"
     stroke-width={(1.4 + size * 0.6) / size}
   >

@@ -1,4 +1,5 @@
 // The column of words that scrolls past the slate.
+import ./crowd_prose
 import ./night { Age }
 import ./paragraphs { Paragraph, Paragraphs }
 import ./prose
@@ -9,7 +10,7 @@ import ./script { Beat, Part }
 pub view Passage(beat: Beat) {
   <section
     id={beat.id()}
-    class.long={beat is :chapter(_, :walk)}
+    class.long={beat is :chapter(_, :walk | :crowd)}
     class.current={reading.beat == beat}
   >
     <div class="words">
@@ -35,6 +36,7 @@ view ChapterPart(age: Age, part: Part) {
     }
     :walk => <Commentary age={age}/>
     :dawn => <Paragraphs texts={prose.at_dawn(reading.tale.chapter(age).told)}/>
+    :crowd => <CrowdCommentary age={age}/>
   }
 }
 
@@ -52,4 +54,12 @@ view Commentary(age: Age) {
     <p class="otto"><small>"Otto "</small>"“{said.otto}”"</p>
     <p class="ivo"><small>"Ivo "</small>"“{said.ivo}”"</p>
   </blockquote>
+}
+
+view CrowdCommentary(age: Age) {
+  live count = reading.bookmark.nights(age)
+
+  <Paragraph text={crowd_prose.introduction(age)}/>
+  <h3>{crowd_prose.nights(@count)}</h3>
+  <Paragraph class="score" text={crowd_prose.so_far(reading.tale.chapter(age).crowd[..@count])}/>
 }

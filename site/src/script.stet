@@ -1,8 +1,9 @@
 // The order of the story, and how far a reader has got through it.
 import ./night { Age, Time, dawn }
+import ./story { crowd_size }
 
 // The three chapters are told in the same parts.
-pub type Part = setting | walk | dawn
+pub type Part = setting | walk | dawn | crowd
 
 pub type Beat = cover | chapter(Age, Part)
 
@@ -41,7 +42,21 @@ pub fn Bookmark.time(self, age: Age) -> Time {
   (@share_of(:chapter(age, :walk)) * F64(dawn)).round().to_int_clamped(0, dawn)
 }
 
+// The view draws back to make room, before any other night is chalked.
+const zoom_share = 0.1
+
+pub fn Bookmark.zoom(self, age: Age) -> F64 {
+  min(@share_of(:chapter(age, :crowd)) / zoom_share, 1.0)
+}
+
+// How many other nights have been chalked. They come one by one at first, and then in a rush.
+pub fn Bookmark.nights(self, age: Age) -> Size {
+  share = max(@share_of(:chapter(age, :crowd)) - zoom_share, 0.0) / (1.0 - zoom_share)
+  (share * share * F64(crowd_size)).round().to_int_clamped(0, crowd_size)
+}
+
 test "earlier walks are finished, and later ones haven't begun" {
   bookmark = Bookmark { beat: :chapter(:streets, :walk), progress: 0.4 }
   expect Age.all.map(age => bookmark.time(age)) == [100, 40, 0]
+  expect Age.all.map(age => Int(bookmark.nights(age))) == [1000, 0, 0]
 }

@@ -8,14 +8,13 @@ import ./writing { Writing }
 
 // Both paths up to `time`, with a spark for each goodnight.
 pub view Trails(walk: Walk, camera: Camera, time: Time) {
-  <Door camera={camera}/>
-  for uncle in Uncle.all {
-    <path
-      class="trail {uncle.name}"
-      stroke-width="2.6"
-      d={chalked(walk.night, uncle, camera, 0, time)}
-    />
+  paths = Uncle.all.map(uncle => chalked(walk.night, uncle, camera, 0, time))
+
+  <path class="rubbed" stroke-width="7" d={paths.join("")}/>
+  for i, uncle in Uncle.all key i {
+    <path class="trail {uncle.name}" stroke-width="2.6" d={paths[i]}/>
   }
+  <Door camera={camera}/>
 
   trail = camera.trail(walk.night, :ivo)
 

@@ -39,3 +39,14 @@ pub fn every_coin() -> List<Coin> {
     metal: Metal.all[i / 100 % 3],
   })
 }
+
+pub fn longest_gap(meetings: [Int]) -> Int {
+  var longest = 0, waited = 0
+  for step in 1..=100 {
+    waited += 1
+    longest = max(longest, waited)
+    if meetings.has(step) { waited = 0 }
+  }
+
+  longest
+}

@@ -5,6 +5,7 @@ import ./crowd_picture { Crowd }
 import ./crowd_prose
 import ./distance_chart { DistanceChart, ceiling_for }
 import ./night { Age, dawn }
+import ./pile_chart { PileChart }
 import ./prose
 import ./reading
 import ./scenery { Scenery }
@@ -18,6 +19,7 @@ pub view ChapterPicture(age: Age, part: Part) {
   live told = reading.tale.chapter(age).told
   live time = reading.bookmark.time(age)
   live nights = reading.bookmark.nights(age)
+  live swept = reading.bookmark.swept(age)
 
   // The view circles as they walk among the stars, which is what makes the paths look solid.
   live turn = if age == :stars {
@@ -32,7 +34,7 @@ pub view ChapterPicture(age: Age, part: Part) {
   live count = match part {
     :setting => ""
     :walk | :dawn => "step {@time}"
-    :crowd => crowd_prose.nights(@nights)
+    :crowd | :piles | :gaps => crowd_prose.nights(@nights)
   }
 
   <svg class="sheet vignette" viewBox={slate_box}><Scenery camera={@camera}/></svg>
@@ -42,14 +44,15 @@ pub view ChapterPicture(age: Age, part: Part) {
     <Trails walk={@told} camera={@camera} time={@time}/>
     <Walkers night={@told.night} camera={@camera} time={@time}/>
   </svg>
-  <svg key={part} class="sheet" viewBox={slate_box}>
+  <svg class="sheet" viewBox={slate_box}>
     match part {
       :setting => <Legend age={age}/>
       :walk => {
         <Scoreboard walk={@told} time={@time}/>
         <Timeline walk={@told} time={@time}/>
       }
-      :dawn | :crowd => <Reckoning walk={@told}/>
+      :dawn => <Reckoning walk={@told}/>
+      :crowd | :piles | :gaps => <PileChart age={age} count={@nights} swept={@swept}/>
     }
   </svg>
 }

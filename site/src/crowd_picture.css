@@ -1,8 +1,8 @@
 /* A browser draws a line much faster if it's no wider than one pixel of the screen. */
-.paths { stroke-width: 1; opacity: 0.55; animation: none }
+.paths { stroke-width: 1; opacity: 0.42; animation: none }
 
 @media (min-resolution: 1.5dppx) {
-  .paths { stroke-width: 0.55; opacity: 0.8 }
+  .paths { stroke-width: 0.55; opacity: 0.65 }
 }
 
 .goodnight { stroke-width: 3.4; stroke-opacity: 0.9 }

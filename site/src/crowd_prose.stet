@@ -1,6 +1,6 @@
 // Polly's words about the other nights. As in prose.stet, the walks choose the sentences.
-import ./night { Age }
-import ./prose { goodnights }
+import ./night { Age, dawn }
+import ./prose { goodnights, steps }
 import ./tally { Walk }
 
 pub table introduction(age: Age) -> Str {
@@ -14,3 +14,42 @@ pub fn nights(count: Int) -> Text {
 }
 
 pub fn so_far(walks: [Walk]) -> Text { "They’ve said *{goodnights(tally.total(walks))}* so far." }
+
+pub fn piles(walks: [Walk]) -> List<Text> {
+  unmet = tally.unmet(walks, dawn)
+  rate =
+    tally.steps_per_goodnight(walks).map(count => ", or about one in every {steps(count)}") else ""
+  [
+    "I make a dot for each night, and pile them up. {nights(walks.size)} come to *{goodnights(tally.total(walks))}*{rate}. The most in any one night is *{tally.most(walks)}*.",
+    "On *{nights(unmet)}*, the white pile, they reach dawn without meeting at all. {verdict(unmet * 100 / walks.size)}",
+  ]
+}
+
+table verdict(percent_unmet: Int) -> Str {
+  0..=14  => "It’s very hard to lose a brother here."
+  15..=50 => "It has become quite possible to lose a brother."
+  else    => "Most pairs never meet again. There’s simply too much room."
+}
+
+// `youth` has the nights in the lane, for a later age to be compared with.
+pub fn gaps(age: Age, walks: [Walk], youth: [Walk]) -> List<Text> {
+  (now, then) = (tally.average_gap(walks), tally.average_gap(youth))
+  finding = "On average, a night’s longest gap is *{steps(now)}*."
+  if age == :lane {
+    return [
+      "Then I sweep the same dots into new piles, by the longest that they ever go without meeting.",
+      "{finding} Remember that, for when they’re older.",
+    ]
+  }
+
+  comparison = "I sweep the dots into new piles again. {finding} In the lane it was {then}."
+  if now <= then { return [comparison] }
+  [
+    comparison,
+    if age == :streets {
+      "The gaps have grown long. Nobody has fallen out, any more than usual. There are just more ways to go."
+    } else {
+      "They’re the same two men, and the coins are as fair as ever. Nothing has changed but the number of ways to go."
+    },
+  ]
+}

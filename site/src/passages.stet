@@ -29,14 +29,18 @@ view Opening() {
 }
 
 view ChapterPart(age: Age, part: Part) {
+  chapter = reading.tale.chapter(age)
+
   match part {
     :setting => {
       <hgroup><p>{prose.time_of_life(age)}</p><h2>{prose.title(age)}</h2></hgroup>
       <Paragraphs texts={prose.setting(age)}/>
     }
     :walk => <Commentary age={age}/>
-    :dawn => <Paragraphs texts={prose.at_dawn(reading.tale.chapter(age).told)}/>
+    :dawn => <Paragraphs texts={prose.at_dawn(chapter.told)}/>
     :crowd => <CrowdCommentary age={age}/>
+    :piles => <Paragraphs texts={crowd_prose.piles(chapter.crowd)}/>
+    :gaps => <Paragraphs texts={crowd_prose.gaps(age, chapter.crowd, reading.tale.lane.crowd)}/>
   }
 }
 

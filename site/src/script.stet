@@ -3,7 +3,7 @@ import ./night { Age, Time, dawn }
 import ./story { crowd_size }
 
 // The three chapters are told in the same parts.
-pub type Part = setting | walk | dawn | crowd
+pub type Part = setting | walk | dawn | crowd | piles | gaps
 
 pub type Beat = cover | chapter(Age, Part)
 
@@ -54,6 +54,9 @@ pub fn Bookmark.nights(self, age: Age) -> Size {
   share = max(@share_of(:chapter(age, :crowd)) - zoom_share, 0.0) / (1.0 - zoom_share)
   (share * share * F64(crowd_size)).round().to_int_clamped(0, crowd_size)
 }
+
+// How far the dots have moved to their second piles. They land before the words are centered.
+pub fn Bookmark.swept(self, age: Age) -> F64 { min(@share_of(:chapter(age, :gaps)) * 2.2, 1.0) }
 
 test "earlier walks are finished, and later ones haven't begun" {
   bookmark = Bookmark { beat: :chapter(:streets, :walk), progress: 0.4 }

@@ -33,10 +33,20 @@ pub fn most(walks: [Walk]) -> Int { walks.map(walk => walk.goodnights.size).max(
 // How many pairs haven't met again by this time.
 pub fn unmet(walks: [Walk], time: Time) -> Int { walks.count(walk => walk.said_by(time) == 0) }
 
-// How many nights have a silence that lasts more than half the night.
-pub fn half_silent(walks: [Walk]) -> Int {
-  walks.count(walk => walk.longest_silence().length() > dawn / 2)
+// The mean of the nights' longest silences, to the nearest step.
+pub fn average_gap(walks: [Walk]) -> Int {
+  require not walks.is_empty()
+
+  rounded(walks.sum(walk => walk.longest_silence().length()), walks.size)
 }
+
+// To the nearest step. It's none if there were no goodnights.
+pub fn steps_per_goodnight(walks: [Walk]) -> Int? {
+  said = total(walks)
+  if said == 0 { none } else { rounded(walks.size * dawn, said) }
+}
+
+fn rounded(dividend: Int, divisor: Int) -> Int { (dividend + divisor / 2) / divisor }
 
 // `levels` says how many things lie under each thing, and `sizes` how many each pile has.
 pub data Piles { levels: List<Int>, sizes: List<Int> }

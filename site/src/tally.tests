@@ -17,13 +17,15 @@ test "the longest silence may begin at the door or end at dawn, and a tie goes t
 
 test "a few nights are added up" {
   walks = three_walks()
-  expect (total(walks), most(walks), half_silent(walks)) == (103, 100, 2)
+  expect (total(walks), most(walks), average_gap(walks)) == (103, 100, 65)
   expect (unmet(walks, 0), unmet(walks, 1), unmet(walks, 100)) == (3, 1, 1)
 }
 
-test "a silence of exactly half the night isn't more than half" {
-  walk = Walk(written(:lane, "H/H ".repeat(50) + "H/T"))
-  expect walk.longest_silence().length() == 50 and half_silent([walk]) == 0
+test "averages go to the nearest step" {
+  walks = three_walks()
+  expect average_gap(walks[1..]) == 51
+  expect steps_per_goodnight(walks[..2]) == 67
+  expect steps_per_goodnight(walks[1..2]) is none
 }
 
 expect (total([]), most([]), unmet([], 100)) == (0, 0, 0)

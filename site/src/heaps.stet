@@ -1,0 +1,71 @@
+// Where each night's dot goes, in a chart that's made by piling them up.
+import ./chalk { Point, point }
+import ./night { Age }
+import ./tally { Walk, pile_up }
+
+pub const floor_y = 716.0
+pub const chart_left = 35.0
+pub const chart_width = 730.0
+const tallest_pile = 112.0
+const widest_spacing = 7.0
+
+pub type Measure = goodnights | longest_gap
+
+// The last pile of goodnights takes every night that has that many or more.
+table pile_count(measure: Measure, age: Age) -> Size {
+  :goodnights  | :lane    => 31
+  :goodnights  | :streets => 9
+  :goodnights  | :stars   => 4
+  :longest_gap | _        => 10
+}
+
+fn pile_for(measure: Measure, walk: Walk) -> Int {
+  match measure {
+    :goodnights => min(walk.goodnights.size, pile_count(measure, walk.night.age) - 1)
+    :longest_gap => (walk.longest_silence().length() - 1) / 10
+  }
+}
+
+fn label(measure: Measure, pile: Int, is_last: Bool) -> Text {
+  match measure {
+    :goodnights => if is_last { "{pile}+" } else { "{pile}" }
+    :longest_gap => "{pile * 10 + 1}-{pile * 10 + 10}"
+  }
+}
+
+pub data Dot { pile: Int, at: Point, has_met: Bool }
+pub data Column { label: Text, x: F64 }
+pub data Heaps { dots: List<Dot>, columns: List<Column>, spacing: F64 }
+
+pub fn Heaps.new(measure: Measure, age: Age, walks: [Walk]) -> Heaps {
+  count = pile_count(measure, age)
+  choices = walks.map(walk => pile_for(measure, walk))
+  piles = pile_up(choices, count)
+  slot = chart_width / F64(count)
+  columns = List.filled_by(count, pile => Column {
+    label: label(measure, pile, pile == count - 1),
+    x: chart_left + slot * (F64(pile) + 0.5),
+  })
+
+  across = dots_across(slot * 0.85, piles.sizes.max() else 0)
+  spacing = slot * 0.85 / F64(across)
+  dots = List.filled_by(walks.size, i => {
+    (row, place) = (piles.levels[i] / across, piles.levels[i] % across)
+    x = columns[choices[i]].x + spacing * (F64(place) - F64(across - 1) / 2.0)
+    y = floor_y - spacing * (F64(row) + 1.0)
+    Dot {
+      pile: choices[i],
+      at: point(x, y).nudged(i, 0.4),
+      has_met: not walks[i].goodnights.is_empty(),
+    }
+  })
+
+  Heaps { dots, columns, spacing }
+}
+
+// The fewest dots to a row that keep the largest pile inside the chart.
+fn dots_across(width: F64, largest: Int) -> Int {
+  var across = (width / widest_spacing).ceil().to_int_clamped(1, 1000)
+  while F64(largest.ceil_div(across)) * width / F64(across) > tallest_pile { across += 1 }
+  across
+}

@@ -1,0 +1,20 @@
+import ./by_hand { written }
+
+// These stay together for `steps`, and then part for good.
+fn parting_after(steps: Int) -> Walk { Walk(written(:streets, "H/H ".repeat(steps) + "H/T")) }
+
+fn labels(measure: Measure, walks: [Walk]) -> List<Text> {
+  heaps = Heaps(measure, :streets, walks)
+  heaps.dots.map(dot => heaps.columns[dot.pile].label)
+}
+
+test "a night at the edge of a pile goes on the one whose label covers it" {
+  walks = [0, 7, 8, 9, 10, 90].map(steps => parting_after(steps))
+  expect labels(:goodnights, walks) == ["0", "7", "8+", "8+", "8+", "8+"]
+  expect labels(:longest_gap, walks) == ["91-100", "91-100", "91-100", "91-100", "81-90", "1-10"]
+}
+
+test "even if every night is on one pile, it fits the chart" {
+  heaps = Heaps(:goodnights, :streets, List.filled(1000, parting_after(0)))
+  expect heaps.dots.all(dot => floor_y - tallest_pile - 1.0 < dot.at.y < floor_y)
+}

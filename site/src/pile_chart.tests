@@ -1,0 +1,59 @@
+import test_tabs { BrowserTab, css, open_tab }
+import ./by_hand { longest_gap, meetings }
+import ./reader { points, scroll_to, words, writing }
+import ./story { Story }
+
+with test_tabs
+
+// Counts the dots that are drawn above each label, and checks any number that's written on them.
+fn expect_piles(tab: BrowserTab, piles: [Int], pile_count: Int) {
+  drawn = points(tab, ".met") + points(tab, ".unmet")
+  expect drawn.size == piles.size
+  for pile in 0..pile_count {
+    size = piles.count(other => other == pile)
+    expect drawn.count(dot => ((dot.x - 35.0) / 730.0 * F64(pile_count)).floor() == F64(pile))
+      == size
+    if size > 0 and (pile_count <= 10 or pile % 5 == 0) {
+      expect writing(tab, ".pile-{pile} .size") == "{size}"
+    }
+  }
+}
+
+test "both charts, and the words about them, agree with the slow walk of every night" {
+  set_time_limit(180s)
+  (age, pile_count) = each((Age.lane, 31), (Age.streets, 9), (Age.stars, 4))
+  story = Story(12)
+  met = story.chapter(age).crowd.map(walk => meetings(walk.night))
+  counts = met.map(steps => Int(steps.size))
+  unmet = counts.count(count => count == 0)
+  rate = (100_000.0 / F64(counts.sum())).to_fixed(0)
+  tab = open_tab("/?seed=12")
+
+  scroll_to(tab, "{age.name}-piles")
+  expect_piles(tab, counts.map(count => min(count, pile_count - 1)), pile_count)
+  expect points(tab, ".unmet").size == unmet
+  expect words(tab, "{age.name}-piles").contains(
+    "1,000 nights come to {counts.sum().with_commas()} goodnights, or about one in every {rate} steps. The most in any one night is {counts.max() else 0}. On {unmet} nights,"
+  )
+
+  scroll_to(tab, "{age.name}-gaps", share: 0.8)
+  gaps = met.map(steps => longest_gap(steps))
+  average = (F64(gaps.sum()) / 1000.0).to_fixed(0)
+  expect_piles(tab, gaps.map(gap => (gap + 9) / 10 - 1), 10)
+  expect words(tab, "{age.name}-gaps").contains("longest gap is {average} steps.")
+  if age == :lane {
+    for later in ["streets-gaps", "stars-gaps"] {
+      expect words(tab, later).contains("In the lane it was {average}.")
+    }
+  }
+}
+
+test "the piles hold only the nights that have been chalked" {
+  set_time_limit(120s)
+  tab = open_tab("/?seed=12")
+  scroll_to(tab, "streets-crowd", share: 0.4)
+  chalked =
+    Story(12).streets.crowd[..tab.count(css(".other-night"))].map(walk => meetings(walk.night))
+  expect chalked.size > 100
+  expect_piles(tab, chalked.map(steps => min(Int(steps.size), 8)), 9)
+}

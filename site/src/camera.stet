@@ -1,6 +1,6 @@
 // Where a place in the uncles' world falls on the slate.
 import ./chalk { Point, blend, point }
-import ./night { Age, Night, Place, Uncle, dawn }
+import ./night { Age, Night, Place, Step, Uncle, dawn }
 
 // The part of the slate that walks are drawn in. There's room above it for an uncle's hat.
 pub const field_left = 80.0
@@ -83,3 +83,7 @@ fn fitted(age: Age, turn: F64, points: [Point]) -> Camera {
 
 // Where a time falls on a chart, which lines up with the lane above it.
 pub fn time_x(time: Int) -> F64 { blend(field_left, field_right, F64(time) / F64(dawn)) }
+
+pub fn step_at(x: F64) -> Step {
+  ((x - field_left) / (field_right - field_left) * F64(dawn)).round().to_int_clamped(1, dawn)
+}

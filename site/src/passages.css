@@ -16,6 +16,7 @@ section.current, section:focus-within { opacity: 1 }
 
 /* Scrolling through one of these works the chalk, so its words stay put. */
 .long { display: block; align-content: start; height: 380svh }
+#the-coin { height: auto; min-height: 170svh }
 
 .long .words { position: sticky; top: calc(var(--covered) + max(1rem, (var(--room-to-read) - 20rem) / 2)) }
 

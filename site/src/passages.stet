@@ -1,4 +1,5 @@
 // The column of words that scrolls past the slate.
+import ./coin_prose
 import ./crowd_prose
 import ./night { Age }
 import ./paragraphs { Paragraph, Paragraphs }
@@ -6,17 +7,23 @@ import ./prose
 import ./quarrels
 import ./reading
 import ./script { Beat, Part }
+import ./tray { Tray }
 
 pub view Passage(beat: Beat) {
   <section
     id={beat.id()}
-    class.long={beat is :chapter(_, :walk | :crowd)}
+    class.long={beat is :chapter(_, :walk | :crowd) | :coin}
     class.current={reading.beat == beat}
   >
     <div class="words">
       match beat {
         :cover => <Opening/>
         :chapter(age, part) => <ChapterPart age={age} part={part}/>
+        :offer => {
+          <hgroup><p>"And yet"</p><h2>"One coin"</h2></hgroup>
+          <Paragraphs texts={coin_prose.offer}/>
+        }
+        :coin => <Tray/>
       }
     </div>
   </section>

@@ -1,6 +1,7 @@
 // What the page tests do as a reader would.
 import test_tabs { BrowserTab, css, wait }
 import ./chalk { Point }
+import ./night { Coin }
 
 // Scrolls until a beat's drawing is this far along.
 pub fn scroll_to(tab: BrowserTab, name: Str, share: F64 = 0.5) {
@@ -23,4 +24,9 @@ pub fn points(tab: BrowserTab, selector: Str) -> List<Point> {
   spaced = path.replace("h0", "").replace("M", " ").replace("L", " ")
   numbers = spaced.words().list().map(word => word.to_float() else panic("that isn't a number"))
   List.filled_by(numbers.size / 2, i => Point { x: numbers[2 * i], y: numbers[2 * i + 1] })
+}
+
+pub fn turn_coin(tab: BrowserTab, coin: Coin) {
+  tab.type("Go back to step", "{coin.step}")
+  tab.click(css(".coin.{coin.metal.name}[data-owner={coin.uncle.name}]"))
 }

@@ -1,5 +1,6 @@
 import ./chalk { slate_box }
 import ./chapter_picture { ChapterPicture }
+import ./coin_picture { CoinPicture }
 import ./cover { Cover }
 import ./prose
 import ./reading
@@ -11,6 +12,7 @@ pub view Slate() {
       match reading.beat {
         :cover => <svg class="sheet" viewBox={slate_box}><Cover/></svg>
         :chapter(age, part) => <ChapterPicture key={age} age={age} part={part}/>
+        :offer | :coin => <CoinPicture/>
       }
     </div>
   </div>
@@ -21,5 +23,6 @@ fn describe(beat: Beat) -> Text {
   match beat {
     :cover => "Two uncles lift their hats outside a wedding"
     :chapter(age, _) => "{prose.title(age)}: the uncles’ paths, with a spark at each goodnight"
+    :offer | :coin => "The last night again, over a chart of how far apart the uncles are"
   }
 }

@@ -1,0 +1,58 @@
+// What's on the slate while the reader looks for the coin.
+import ./camera { close_up, step_at, time_x }
+import ./chalk { line, point, slate_box, slate_width }
+import ./chapter_picture { Heading }
+import ./distance_chart { DistanceChart, ceiling_for, chart_bottom, chart_top }
+import ./mending
+import ./night { Uncle, dawn }
+import ./reading
+import ./scenery { Scenery }
+import ./walk_picture { Trails, Walkers }
+
+// Both follow the night as it first fell, so that turning a coin doesn't move the whole picture.
+live view_point = close_up(reading.tale.parting.night)
+live ceiling = ceiling_for(reading.tale.parting.night)
+
+pub view CoinPicture() {
+  umbrella = if mending.walk.said_by(mending.standing) > 0 { Uncle.otto } else { Uncle.ivo }
+
+  <svg class="sheet vignette" viewBox={slate_box}><Scenery camera={@view_point}/></svg>
+  <svg class="sheet" viewBox={slate_box}>
+    <Heading title="one coin" count="step {mending.standing}"/>
+    <Trails walk={mending.walk} camera={@view_point} time={dawn}/>
+    <DistanceChart walk={mending.walk} ceiling={@ceiling} time={dawn}/>
+    <Cursor/>
+    <Walkers
+      night={mending.walk.night}
+      camera={@view_point}
+      time={mending.standing}
+      umbrella={umbrella}
+    />
+  </svg>
+  <Scrubber/>
+}
+
+view Cursor() {
+  x = time_x(mending.step)
+
+  <path class="cursor copper" d={line([point(x, chart_top), point(x, chart_bottom)])}/>
+  <path class="copper" fill="currentColor" d="M{x} {chart_top + 4.0}l-6-10h12z"/>
+}
+
+// Pressing or dragging on the chart does what the tray's slider does.
+view Scrubber() {
+  var is_held = false
+
+  fn follow(event: PointerEvent) { mending.go_to(step_at(event.x * slate_width / event.width)) }
+
+  <div
+    class="scrubber"
+    on.pointerdown={
+      @is_held = true
+      follow(event)
+    }
+    on.pointermove={if @is_held { follow(event) }}
+    on.pointerup={@is_held = false}
+    on.pointercancel={@is_held = false}
+  ></div>
+}

@@ -1,0 +1,36 @@
+// Polly's words about the coin that may be turned.
+import ./night { Coin, dawn }
+import ./prose { direction, goodnights }
+import ./tally { Walk }
+
+pub const offer: List<Text> = [
+  "That’s the arithmetic, and I’ve checked it twice. But it’s my slate, and I have a sleeve.",
+  "Here is their last night again. You may reach into it and turn over *one coin*. Every other toss stays just as it fell.",
+  "There is a coin that will do it. I’ve looked.",
+]
+
+pub fn name(coin: Coin) -> Text {
+  "*{coin.uncle.label}*’s *{coin.metal.name}* at step {coin.step}"
+}
+
+// `walk` is the night with the coin already turned.
+pub fn verdict(walk: Walk, coin: Coin) -> Text {
+  change = "{name(coin)} now says {direction(coin.metal, walk.night.face(coin))}."
+  match walk.goodnights {
+    [] => "{change} No goodnight. {closest_after(walk, coin)}"
+    [step] => "{change} And at step {step}, bump! You’ve bought them *another goodnight*."
+    [step, ..] =>
+      "{change} And at step {step}, bump! You’ve bought them *{goodnights(walk.goodnights.size)}*."
+  }
+}
+
+fn closest_after(walk: Walk, coin: Coin) -> Text {
+  distances = walk.night.distances()
+  var closest: Int = coin.step
+  for step in coin.step..=dawn {
+    if distances[step] < distances[closest] { closest = step }
+  }
+
+  apart = distances[closest].with_noun("coin", "coins")
+  "From there on, the nearest they come is {apart} apart, at step {closest}."
+}

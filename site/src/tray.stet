@@ -1,0 +1,55 @@
+// The controls for turning a coin.
+import ./coin_prose
+import ./mending
+import ./night { Coin, Metal, Uncle, dawn }
+import ./paragraphs { Paragraph }
+import ./prose
+
+pub view Tray() {
+  <label class="when">
+    <span>"Step {mending.step}"</span>
+    <input
+      type="range"
+      aria-label="Go back to step"
+      min="1"
+      max={dawn}
+      value={mending.step}
+      on.input={mending.go_to(value)}
+    />
+  </label>
+  <div class="hands">
+    for uncle in Uncle.all {
+      <div role="group" aria-label="{uncle.label}’s coins">
+        <span class="owner {uncle.name}">{uncle.label}</span>
+        for metal in Metal.all {
+          <CoinButton coin={Coin { step: mending.step, uncle, metal }}/>
+        }
+      </div>
+    }
+  </div>
+  <Paragraph class="verdict" role="status" text={news()}/>
+  <div class="row">
+    <button disabled={mending.turned is none} on.click={mending.put_back()}>"Put it back"</button>
+  </div>
+}
+
+fn news() -> Text {
+  coin = mending.turned
+    else return "Slide to a step, and press a coin to turn it over. If you try another, I’ll put the first one back."
+  coin_prose.verdict(mending.walk, coin)
+}
+
+view CoinButton(coin: Coin) {
+  face = mending.walk.night.face(coin)
+
+  <button
+    class="coin plain {coin.metal.name}"
+    data-owner={coin.uncle.name}
+    aria-label="{coin.uncle.label}’s {coin.metal.name}: {face.name}, {prose.direction(coin.metal, face)}"
+    aria-pressed={mending.turned == coin}
+    on.click={mending.turn(coin)}
+  >
+    <span class="disc">{prose.initial(face)}</span>
+    <small>{prose.direction(coin.metal, face)}</small>
+  </button>
+}

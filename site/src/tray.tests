@@ -1,0 +1,107 @@
+import test_tabs { BrowserTab, css, open_tab, wait }
+import ./by_hand { meetings }
+import ./chalk { Point }
+import ./reader { points, scroll_to, turn_coin, writing }
+import ./story { Story }
+
+with test_tabs
+
+// With seed 1931, Ivo passes Otto one silver coin away at step 63.
+const lucky = Coin { step: 33, uncle: :ivo, metal: :silver }
+const unlucky = Coin { step: 20, uncle: :otto, metal: :gold }
+
+fn open_tray() -> BrowserTab {
+  tab = open_tab("/?seed=1931")
+  tab.set_frame_rate(10)
+  scroll_to(tab, "coin", share: 0.4)
+  tab
+}
+
+fn verdict(tab: BrowserTab) -> Text { tab.texts(css(".verdict")).join("") }
+
+fn trails(tab: BrowserTab) -> List<List<Point>> {
+  [points(tab, ".trail.ivo"), points(tab, ".trail.otto")]
+}
+
+test "the tray has the coins of the chosen step, and only the one that's pressed turns" {
+  set_time_limit(120s)
+  night = Story(1931).parting.night
+  tab = open_tray()
+  turn_coin(tab, unlucky)
+  for step in [1, 19, 20, 21, 100] {
+    tab.type("Go back to step", "{step}")
+    coins = Uncle.all.flat_map(uncle => Metal.all.map(metal => Coin { step, uncle, metal }))
+    expect tab.texts(css(".disc")).map(letter => letter == "H")
+      == coins.map(coin => (night.face(coin) == :heads) != (coin == unlucky))
+  }
+}
+
+test "the right coin buys a goodnight, and the umbrella changes hands" {
+  set_time_limit(120s)
+  expect meetings(Story(1931).parting.night.turned(lucky)) == [63]
+  tab = open_tray()
+  turn_coin(tab, lucky)
+  wait(5s)
+  expect verdict(tab).ends_with("And at step 63, bump! You’ve bought them another goodnight.")
+  expect writing(tab, ".counter") == "step 63" and writing(tab, ".greeting") == "goodnight again!"
+  expect tab.count(css(".meeting")) == 1 and tab.count(css(".otto .umbrella")) == 1
+  expect points(tab, ".distance")[63].y == points(tab, ".rule-0")[0].y
+  tab.type("Go back to step", "62")
+  expect tab.count(css(".ivo .umbrella")) == 1
+}
+
+test "a coin moves its owner's path from that step on, all in one piece, and nothing else" {
+  set_time_limit(120s)
+  tab = open_tray()
+  before = trails(tab)
+  turn_coin(tab, unlucky)
+  wait(5s)
+  after = trails(tab)
+  expect verdict(tab).contains("No goodnight.") and tab.count(css(".meeting")) == 0
+  expect after[0] == before[0] and after[1][..20] == before[1][..20]
+  rise = after[1][20].y - before[1][20].y
+  expect rise.abs() > 5.0
+  for step in 20..=100 {
+    expect after[1][step].x == before[1][step].x
+    expect (after[1][step].y - before[1][step].y).is_near(rise, 0.2)
+  }
+}
+
+test "turning a second coin puts the first back" {
+  set_time_limit(120s)
+  tab = open_tray()
+  before = trails(tab)
+  turn_coin(tab, lucky)
+  turn_coin(tab, unlucky)
+  wait(5s)
+  expect verdict(tab).starts_with("Otto’s gold at step 20") and trails(tab)[0] == before[0]
+}
+
+test "a coin goes back if it's pressed again, or by the button" {
+  set_time_limit(120s)
+  tab = open_tray()
+  before = trails(tab)
+  turn_coin(tab, lucky)
+  if each(true, false) { turn_coin(tab, lucky) } else { tab.click("Put it back") }
+  wait(5s)
+  expect trails(tab) == before and tab.is_disabled("Put it back")
+  expect verdict(tab).starts_with("Slide to a step")
+}
+
+test "dragging on the chart picks a step, until the drag ends or is interrupted" {
+  set_time_limit(120s)
+  tab = open_tray()
+  chart = css(".scrubber")
+  unit = tab.bounding_box(chart).width / 800.0
+  tab.point_at(chart, 410.0 * unit, 40.0)
+  tab.pointer_down()
+  expect tab.value("Go back to step") == "50" and points(tab, ".cursor")[0].x == 410.0
+  tab.point_at(chart, 5.0, 40.0)
+  tab.pointer_up()
+  tab.point_at(chart, 410.0 * unit, 40.0)
+  expect tab.value("Go back to step") == "1"
+  tab.finger_down(chart, 790.0 * unit, 40.0)
+  tab.cancel_touch()
+  tab.point_at(chart, 200.0, 40.0)
+  expect tab.value("Go back to step") == "100"
+}

@@ -2,12 +2,13 @@
 import ./camera { close_up, step_at, time_x }
 import ./chalk { line, point, slate_box, slate_width }
 import ./chapter_picture { Heading }
-import ./distance_chart { DistanceChart, ceiling_for, chart_bottom, chart_top }
+import ./distance_chart { DistanceChart, ceiling_for, chart_bottom, chart_top, distance_curve }
 import ./mending
-import ./night { Uncle, dawn }
+import ./night { Coin, Uncle, dawn }
 import ./reading
 import ./scenery { Scenery }
-import ./walk_picture { Trails, Walkers }
+import ./sleeve { Sleeve, Wiped }
+import ./walk_picture { Trails, Walkers, chalked }
 
 // Both follow the night as it first fell, so that turning a coin doesn't move the whole picture.
 live view_point = close_up(reading.tale.parting.night)
@@ -17,10 +18,18 @@ pub view CoinPicture() {
   umbrella = if mending.walk.said_by(mending.standing) > 0 { Uncle.otto } else { Uncle.ivo }
 
   <svg class="sheet vignette" viewBox={slate_box}><Scenery camera={@view_point}/></svg>
+  if mending.turned is some(coin) {
+    <Wiped wiped={mending.wiped}><OldFuture coin={coin}/></Wiped>
+  }
   <svg class="sheet" viewBox={slate_box}>
     <Heading title="one coin" count="step {mending.standing}"/>
-    <Trails walk={mending.walk} camera={@view_point} time={dawn}/>
-    <DistanceChart walk={mending.walk} ceiling={@ceiling} time={dawn}/>
+    <Trails
+      walk={mending.walk}
+      camera={@view_point}
+      time={mending.redrawn}
+      finished={mending.turned?.uncle.other()}
+    />
+    <DistanceChart walk={mending.walk} ceiling={@ceiling} time={mending.redrawn}/>
     <Cursor/>
     <Walkers
       night={mending.walk.night}
@@ -29,7 +38,19 @@ pub view CoinPicture() {
       umbrella={umbrella}
     />
   </svg>
+  if mending.wiped < 1.0 { <Sleeve wiped={mending.wiped}/> }
   <Scrubber/>
+}
+
+// What followed from a coin, before it was turned.
+view OldFuture(coin: Coin) {
+  night = reading.tale.parting.night
+
+  <path
+    class="old-trail {coin.uncle.name}"
+    d={chalked(night, coin.uncle, @view_point, coin.step - 1, dawn)}
+  />
+  <path class="soft" d={distance_curve(night, @ceiling, coin.step - 1, dawn)}/>
 }
 
 view Cursor() {
@@ -48,6 +69,7 @@ view Scrubber() {
   <div
     class="scrubber"
     on.pointerdown={
+      if event.button != 0 { return }
       @is_held = true
       follow(event)
     }

@@ -4,6 +4,8 @@ import ./reading
 import ./tally { Walk }
 
 const first_step = 30
+const wipe_ms = 1400.0
+const step_ms = 40.0
 
 // The step whose coins are on the tray.
 pub var step: Step = first_step
@@ -21,7 +23,15 @@ pub live walk = match @turned {
 
 pub live reunion = @walk.goodnights.first()
 
+// How far the sleeve has got, and then the chalk.
+pub var wiped = 1.0
+pub var redrawn: Time = dawn
+
+// Polly doesn't say how it came out until the slate shows it.
+pub live is_decided = @redrawn >= (@reunion else dawn)
+
 pub fn go_to(chosen: Step) {
+  skip_to_end()
   @step = chosen
   @standing = chosen
 }
@@ -33,10 +43,39 @@ pub fn turn(coin: Coin) {
   }
 
   @turned = coin
-  @standing = @reunion else dawn
+  if Window.matches_media("(prefers-reduced-motion: reduce)") {
+    skip_to_end()
+  } else {
+    redraw(coin.step - 1)
+  }
 }
 
 pub fn put_back() {
   @turned = none
   go_to(@step)
+}
+
+action redraw(from: Time) {
+  restart if running
+
+  @wiped = 0.0
+  draw_to(from)
+  start = await Window.next_frame()
+  while @redrawn < dawn {
+    elapsed = await Window.next_frame() - start
+    @wiped = min(elapsed / wipe_ms, 1.0)
+    draw_to((F64(from) + (elapsed - wipe_ms) / step_ms).to_int_clamped(from, dawn))
+  }
+}
+
+fn skip_to_end() {
+  redraw.stop()
+  @wiped = 1.0
+  draw_to(dawn)
+}
+
+// The uncles follow the chalk, but stop to talk if they meet.
+fn draw_to(time: Time) {
+  @redrawn = time
+  @standing = min(time, @reunion else dawn)
 }

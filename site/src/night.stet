@@ -14,6 +14,10 @@ pub table Uncle | label: Str {
   otto          | "Otto"
 }
 
+pub fn Uncle.other(self) -> Uncle {
+  if self == :ivo { :otto } else { :ivo }
+}
+
 // Each metal moves an uncle along one axis.
 pub type Metal = copper | silver | gold
 

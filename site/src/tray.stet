@@ -36,6 +36,7 @@ pub view Tray() {
 fn news() -> Text {
   coin = mending.turned
     else return "Slide to a step, and press a coin to turn it over. If you try another, I’ll put the first one back."
+  if not mending.is_decided { return "Over goes {coin_prose.name(coin)}. Mind my sleeve…" }
   coin_prose.verdict(mending.walk, coin)
 }
 

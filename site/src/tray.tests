@@ -105,3 +105,48 @@ test "dragging on the chart picks a step, until the drag ends or is interrupted"
   tab.point_at(chart, 200.0, 40.0)
   expect tab.value("Go back to step") == "100"
 }
+
+test "the old path smears under the sleeve, and the verdict waits for the new one" {
+  set_time_limit(120s)
+  tab = open_tray()
+  before = trails(tab)
+  turn_coin(tab, lucky)
+  wait(700ms)
+  expect tab.count(css(".sleeve")) == 1 and verdict(tab).ends_with("Mind my sleeve…")
+  expect trails(tab)[0] == before[0][..33] and trails(tab)[1] == before[1]
+  expect tab.count(css(".meeting")) == 0
+  wait(5s)
+  expect tab.count(css(".sleeve")) == 0 and tab.count(css(".unwiped")) == 0
+  expect points(tab, ".smear .old-trail") == before[0][32..]
+  tab.click("Put it back")
+  expect tab.count(css(".smear")) == 0
+}
+
+test "moving the slider in the middle of a wipe finishes the drawing" {
+  set_time_limit(120s)
+  tab = open_tray()
+  turn_coin(tab, lucky)
+  wait(500ms)
+  tab.type("Go back to step", "10")
+  expect trails(tab)[0].size == 101 and tab.count(css(".sleeve")) == 0
+  wait(2s)
+  expect writing(tab, ".counter") == "step 10" and verdict(tab).contains("bump!")
+}
+
+test "the first and the last coin can be turned" {
+  set_time_limit(120s)
+  tab = open_tray()
+  for step in [1, 100] {
+    turn_coin(tab, Coin { ..unlucky, step })
+    wait(6s)
+    expect trails(tab)[1].size == 101 and verdict(tab).starts_with("Otto’s gold at step {step} now")
+  }
+}
+
+test "a reader who has asked for less motion gets the answer at once" {
+  set_time_limit(120s)
+  tab = open_tray()
+  tab.set_reduced_motion(true)
+  turn_coin(tab, lucky)
+  expect verdict(tab).contains("bump!") and tab.count(css(".smear")) == 1
+}

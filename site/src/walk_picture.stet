@@ -2,17 +2,25 @@
 import ./camera { Camera }
 import ./chalk { Point, dots, line, point }
 import ./figures { Figure, Hall, Spark }
-import ./night { Night, Place, Time, Uncle }
+import ./night { Night, Place, Time, Uncle, dawn }
 import ./tally { Walk }
 import ./writing { Writing }
 
-// Both paths up to `time`, with a spark for each goodnight.
-pub view Trails(walk: Walk, camera: Camera, time: Time) {
-  paths = Uncle.all.map(uncle => chalked(walk.night, uncle, camera, 0, time))
+// Both paths up to `time`, with a spark for each goodnight. While one path is being chalked again,
+// the other uncle is `finished`, and all of his stays on the slate.
+pub view Trails(walk: Walk, camera: Camera, time: Time, finished: Uncle? = none) {
+  paths = Uncle.all.map(
+    uncle => chalked(walk.night, uncle, camera, 0, if uncle == finished { dawn } else { time })
+  )
 
   <path class="rubbed" stroke-width="7" d={paths.join("")}/>
   for i, uncle in Uncle.all key i {
-    <path class="trail {uncle.name}" stroke-width="2.6" d={paths[i]}/>
+    <path
+      class="trail {uncle.name}"
+      stroke-width="2.6"
+      opacity={if uncle == finished { "0.55" }}
+      d={paths[i]}
+    />
   }
   <Door camera={camera}/>
 

@@ -2,7 +2,9 @@
 import ./camera { close_up, step_at, time_x }
 import ./chalk { line, point, slate_box, slate_width }
 import ./chapter_picture { Heading }
-import ./distance_chart { DistanceChart, ceiling_for, chart_bottom, chart_top, distance_curve }
+import ./distance_chart {
+  DistanceChart, ceiling_for, chart_bottom, chart_top, distance_curve, distance_y,
+}
 import ./mending
 import ./night { Coin, Uncle, dawn }
 import ./reading
@@ -31,6 +33,7 @@ pub view CoinPicture() {
     />
     <DistanceChart walk={mending.walk} ceiling={@ceiling} time={mending.redrawn}/>
     <Cursor/>
+    if mending.hint is not none { <NearMiss/> }
     <Walkers
       night={mending.walk.night}
       camera={@view_point}
@@ -51,6 +54,12 @@ view OldFuture(coin: Coin) {
     d={chalked(night, coin.uncle, @view_point, coin.step - 1, dawn)}
   />
   <path class="soft" d={distance_curve(night, @ceiling, coin.step - 1, dawn)}/>
+}
+
+view NearMiss() {
+  x = time_x(reading.tale.parting.near_miss)
+
+  <ellipse class="ring goodnight" cx={x} cy={distance_y(1, @ceiling)} rx="20" ry="15"/>
 }
 
 view Cursor() {

@@ -1,4 +1,5 @@
 // The reader's attempt to mend the night among the stars.
+import ./hints { Hint }
 import ./night { Coin, Step, Time, dawn }
 import ./reading
 import ./tally { Walk }
@@ -29,6 +30,14 @@ pub var redrawn: Time = dawn
 
 // Polly doesn't say how it came out until the slate shows it.
 pub live is_decided = @redrawn >= (@reunion else dawn)
+
+pub var hint: Hint? = none
+
+pub fn ask_for_hint() {
+  next = hints.after(@hint) else return
+  @hint = next
+  if next == :answer { go_to(reading.tale.parting.lucky_coin.step) }
+}
 
 pub fn go_to(chosen: Step) {
   skip_to_end()

@@ -1,4 +1,5 @@
 .when {
+  display: grid;
   grid-template-columns: 4.2em 1fr;
   align-items: center;
   font-size: 1.2em;
@@ -10,7 +11,7 @@
 .when input { width: 100%; min-height: 2rem }
 
 .hands { display: grid; grid-template-columns: 1fr 1fr; gap: 5% }
-.hands > div { display: grid; grid-template-columns: repeat(3, minmax(0, 1fr)); gap: 0.5rem 0.35rem }
+.hands > div { display: grid; grid-template-columns: repeat(3, minmax(0, 1fr)); gap: 0.7rem 0.35rem }
 
 .owner {
   grid-column: 1 / -1;
@@ -31,7 +32,7 @@
   --shade: color-mix(in srgb, var(--metal), #000 35%);
   display: grid;
   place-content: center;
-  width: min(100%, 3.8rem);
+  width: min(100%, 3.5rem);
   aspect-ratio: 1;
   border-radius: 50%;
   background: radial-gradient(circle at 32% 26%, #fff9, #fff0 45%), linear-gradient(150deg, var(--metal) 40%, var(--shade));
@@ -42,6 +43,7 @@
   transition: translate 150ms;
 }
 
+.pointed-at .disc { outline: 2px dashed var(--goodnight); outline-offset: 3px }
 .coin:hover .disc { translate: 0 -3px }
 
 .coin[aria-pressed="true"] .disc {
@@ -51,6 +53,7 @@
 }
 
 .verdict { min-height: 4.5em }
+.hint { font-size: 0.9em; font-style: italic }
 
 .row button { font-size: 1rem }
 

@@ -4,6 +4,7 @@ import ./mending
 import ./night { Coin, Metal, Uncle, dawn }
 import ./paragraphs { Paragraph }
 import ./prose
+import ./reading
 
 pub view Tray() {
   <label class="when">
@@ -29,8 +30,12 @@ pub view Tray() {
   </div>
   <Paragraph class="verdict" role="status" text={news()}/>
   <div class="row">
+    <button disabled={mending.hint == :answer} on.click={mending.ask_for_hint()}>
+      "Ask for a hint"
+    </button>
     <button disabled={mending.turned is none} on.click={mending.put_back()}>"Put it back"</button>
   </div>
+  <Paragraph class="hint" role="status" text={mending.hint?.words(reading.tale.parting) else ""}/>
 }
 
 fn news() -> Text {
@@ -45,6 +50,7 @@ view CoinButton(coin: Coin) {
 
   <button
     class="coin plain {coin.metal.name}"
+    class.pointed-at={mending.hint == :answer and coin == reading.tale.parting.lucky_coin}
     data-owner={coin.uncle.name}
     aria-label="{coin.uncle.label}’s {coin.metal.name}: {face.name}, {prose.direction(coin.metal, face)}"
     aria-pressed={mending.turned == coin}

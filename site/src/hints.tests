@@ -1,0 +1,45 @@
+import test_tabs { css, open_tab, wait }
+import ./by_hand { written }
+import ./reader { scroll_to }
+
+fn hint_for(steps: Str, hint: Hint) -> Text {
+  parting = Parting.of(written(:stars, steps)) else panic("this night can't be mended")
+  hint.words(parting).replace("*", "")
+}
+
+test "a hint says which way the uncles missed each other" {
+  expect hint_for("HHH/THH", :metal).contains("Ivo was just two paces north of Otto. Only copper")
+  expect hint_for("HTH/HHH", :metal).contains("Ivo was just two paces west of Otto. Only silver")
+  expect hint_for("HHT/HHH", :metal).contains("Ivo was just two paces below Otto. Only gold")
+  expect hint_for("HHT/THH THH/HHH", :metal)
+    .starts_with("At step 2, Otto was just two paces above Ivo.")
+  expect hint_for("HHT/HHH", :face) == "Any gold of Ivo’s that came up tails will do, up to step 1."
+}
+
+test "doing what the last hint says reunites them" with test_tabs {
+  set_time_limit(180s)
+  tab = open_tab("/?seed={each(0, 1923, -40)}")
+  tab.set_frame_rate(2)
+  scroll_to(tab, "coin", share: 0.4)
+  for _ in Hint.all { tab.click("Ask for a hint") }
+  expect tab.is_disabled("Ask for a hint")
+
+  said = tab.texts(css(".hint"))[0]
+  [_, _, _, _, "Turn", owner, metal, "at", "step", step] =
+    said.words().list() else panic("that isn't the answer")
+  expect step == "{tab.value("Go back to step")}."
+  expect tab.name_of(css(".pointed-at")).starts_with("{owner} {metal}:")
+  tab.click(css(".pointed-at"))
+  wait(7s)
+  expect tab.has_text(css(".verdict"), "bump!")
+}
+
+test "the first hint rings the near miss" with test_tabs {
+  set_time_limit(120s)
+  tab = open_tab("/?seed=1931")
+  scroll_to(tab, "coin", share: 0.4)
+  expect tab.count(css(".ring")) == 0
+  tab.click("Ask for a hint")
+  expect tab.has_text(css(".hint"), "At step 63 they were only one coin apart.")
+  expect tab.attribute(css(".ring"), "cx")?.to_float()?.round() == 496.0
+}

@@ -1,6 +1,7 @@
 // Polly's words about the other nights. As in prose.stet, the walks choose the sentences.
 import ./night { Age, dawn }
 import ./prose { goodnights, steps }
+import ./story { Story }
 import ./tally { Walk }
 
 pub table introduction(age: Age) -> Str {
@@ -51,5 +52,13 @@ pub fn gaps(age: Age, walks: [Walk], youth: [Walk]) -> List<Text> {
     } else {
       "They’re the same two men, and the coins are as fair as ever. Nothing has changed but the number of ways to go."
     },
+  ]
+}
+
+pub fn ages(story: Story) -> List<Text> {
+  unmet = Age.all.map(age => tally.unmet(story.chapter(age).crowd, dawn).with_commas())
+  [
+    "Here is their whole life on one slate. Each line drops when a pair first meets again. Dawn finds *{unmet[0]}* in the lane still waiting, *{unmet[1]}* in the streets, and *{unmet[2]}* among the stars.",
+    "My chalk stops there, but a mathematician called Pólya worked out the night that never ends. In a lane or in streets, two wanderers are sure to meet again, some day. Give them up and down, and they may not.",
   ]
 }

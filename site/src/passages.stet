@@ -19,6 +19,7 @@ pub view Passage(beat: Beat) {
       match beat {
         :cover => <Opening/>
         :chapter(age, part) => <ChapterPart age={age} part={part}/>
+        :ages => <Paragraphs texts={crowd_prose.ages(reading.tale)}/>
         :offer => {
           <hgroup><p>"And yet"</p><h2>"One coin"</h2></hgroup>
           <Paragraphs texts={coin_prose.offer}/>

@@ -5,7 +5,7 @@ import ./story { crowd_size }
 // The three chapters are told in the same parts.
 pub type Part = setting | walk | dawn | crowd | piles | gaps
 
-pub type Beat = cover | chapter(Age, Part) | offer | coin
+pub type Beat = cover | chapter(Age, Part) | ages | offer | coin
 
 pub const beats: List<Beat> = running_order()
 
@@ -15,13 +15,14 @@ fn running_order() -> List<Beat> {
     for part in Part.all { order.push(:chapter(age, part)) }
   }
 
-  order + [:offer, :coin]
+  order + [:ages, :offer, :coin]
 }
 
 pub fn Beat.id(self) -> HtmlName {
   match self {
     :cover => "the-cover"
     :chapter(age, part) => "the-{age.name}-{part.name}"
+    :ages => "the-ages"
     :offer => "the-offer"
     :coin => "the-coin"
   }

@@ -1,3 +1,4 @@
+import ./ages_chart { AgesChart }
 import ./chalk { slate_box }
 import ./chapter_picture { ChapterPicture }
 import ./coin_picture { CoinPicture }
@@ -12,6 +13,7 @@ pub view Slate() {
       match reading.beat {
         :cover => <svg class="sheet" viewBox={slate_box}><Cover/></svg>
         :chapter(age, part) => <ChapterPicture key={age} age={age} part={part}/>
+        :ages => <svg class="sheet" viewBox={slate_box}><AgesChart/></svg>
         :offer | :coin => <CoinPicture/>
       }
     </div>
@@ -23,6 +25,7 @@ fn describe(beat: Beat) -> Text {
   match beat {
     :cover => "Two uncles lift their hats outside a wedding"
     :chapter(age, _) => "{prose.title(age)}: the uncles’ paths, with a spark at each goodnight"
+    :ages => "A chart of the pairs in each age who haven’t yet met again"
     :offer | :coin => "The last night again, over a chart of how far apart the uncles are"
   }
 }

@@ -49,8 +49,6 @@ strong { white-space: nowrap }
 /* Fades whatever strays toward the heading or the charts. */
 .vignette { mask: linear-gradient(#0000 8%, #000 14%, #000 65%, #0000 71%) }
 
-.backed { filter: drop-shadow(0 0 3px var(--slate)) drop-shadow(0 0 3px var(--slate)) drop-shadow(0 0 3px var(--slate)) }
-
 :where(.sheet) :where(path, circle, ellipse) { stroke: currentColor }
 
 /* Hides the lines behind a shape, as though Polly had rubbed a space for it. */

@@ -1,4 +1,4 @@
-// What's on the slate during a chapter.
+// What's on the slate during a chapter, once the uncles have set off.
 import ./camera { Camera, close_up, resting_turn, wide_shot }
 import ./chalk { ease, slate_box }
 import ./crowd_picture { Crowd }
@@ -9,7 +9,7 @@ import ./pile_chart { PileChart }
 import ./prose
 import ./reading
 import ./scenery { Scenery }
-import ./scoreboard { Legend, LongestSilence, Scoreboard, Timeline }
+import ./scoreboard { LongestSilence, Scoreboard, Timeline }
 import ./script { Part }
 import ./tally { Walk }
 import ./walk_picture { Trails, Walkers }
@@ -31,11 +31,7 @@ pub view ChapterPicture(age: Age, part: Part) {
   live wide = wide_shot(@told.night)
   live zoom = ease(reading.bookmark.zoom(age))
   live camera = close_up(@told.night, turn: @turn).toward(@wide, @zoom)
-  live count = match part {
-    :setting => ""
-    :walk | :dawn => "step {@time}"
-    :crowd | :piles | :gaps => crowd_prose.nights(@nights)
-  }
+  live count = if part is :walk | :dawn { "step {@time}" } else { crowd_prose.nights(@nights) }
 
   <svg class="sheet vignette" viewBox={slate_box}><Scenery camera={@camera}/></svg>
   <Crowd camera={@wide} count={@nights}/>
@@ -46,13 +42,12 @@ pub view ChapterPicture(age: Age, part: Part) {
   </svg>
   <svg class="sheet" viewBox={slate_box}>
     match part {
-      :setting => <Legend age={age}/>
       :walk => {
         <Scoreboard walk={@told} time={@time}/>
         <Timeline walk={@told} time={@time}/>
       }
       :dawn => <Reckoning walk={@told}/>
-      :crowd | :piles | :gaps => <PileChart age={age} count={@nights} swept={@swept}/>
+      else => <PileChart age={age} count={@nights} swept={@swept}/>
     }
   </svg>
 }

@@ -1,6 +1,6 @@
 // The first picture, of the goodnight at the door.
 import ./chalk { freehand, point, wobble }
-import ./figures { Figure, Hall, Spark }
+import ./figures { Figure, Hall, Moon, Spark }
 import ./writing { Writing }
 
 const stars = [
@@ -20,14 +20,14 @@ pub view Cover() {
     class="faint"
     d="M380 596Q370 660 300 735M420 596Q430 660 500 735M70 680l-5-14m5 14l3-16m-3 16l10-11M730 660l-8-12m8 12v-16m0 16l8-12"
   />
-  <Figure uncle={:ivo} at={point(205.0, 700.0)} size={3.1} lifts_hat has_umbrella/>
-  <Figure uncle={:otto} at={point(595.0, 700.0)} size={3.1} lifts_hat faces_left/>
+  <Figure uncle={:ivo} age={:lane} at={point(205.0, 700.0)} size={3.1} lifts_hat has_umbrella/>
+  <Figure uncle={:otto} age={:lane} at={point(595.0, 700.0)} size={3.1} lifts_hat faces_left/>
   <Writing text="Ivo" x={210.0} y={738.0} size={24.0} align={:center} class="ivo"/>
   <Writing text="Otto" x={590.0} y={738.0} size={24.0} align={:center} class="otto"/>
 }
 
-pub view NightSky() {
-  <path class="goodnight" d="M728 42A40 40 0 1 0 765 100A36 36 0 0 1 728 42" stroke-width="3"/>
+view NightSky() {
+  <Moon/>
   for i, (x, y) in stars key i {
     <Spark
       at={point(x, y)}

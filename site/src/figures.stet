@@ -1,10 +1,11 @@
 // The things that Polly draws again and again.
 import ./chalk { Point }
-import ./night { Uncle }
+import ./night { Age, Uncle }
 
 // An uncle with his feet at `at`. He holds out a hand on the side that he faces.
 pub view Figure(
   uncle: Uncle,
+  age: Age,
   at: Point,
   size: F64 = 1.0,
   faces_left: Bool = false,
@@ -12,7 +13,7 @@ pub view Figure(
   has_umbrella: Bool = false,
 ) {
   <g
-    class="figure backed {uncle.name}"
+    class="figure {uncle.name}"
     transform="translate({at.svg()}) scale({if faces_left { -size } else { size }} {size})"
     stroke-width={(1.4 + size * 0.6) / size}
   >
@@ -20,10 +21,23 @@ pub view Figure(
       :ivo => <Ivo lifts_hat={lifts_hat}/>
       :otto => <Otto lifts_hat={lifts_hat}/>
     }
+    <g transform={if uncle == :ivo { "translate(2 -53)" } else { "translate(4 -43)" }}>
+      <Years age={age}/>
+    </g>
     if has_umbrella {
       <path class="umbrella" d="M15-30q0-4 2.5-4t2.5 4V0M20-4L16.5-23L20-21L23.5-23Z"/>
     }
   </g>
+}
+
+// Spectacles, and later a beard, measured from an uncle's eye.
+view Years(age: Age) {
+  if age == :stars {
+    <path class="silver solid" d="M-6 5Q-7 14 1 20Q6 13 4 6.5Q-1 9-6 5M-2 11l1 4"/>
+  }
+  if age != :lane {
+    <path class="silver" stroke-width="0.7" d="M-7-1L-2.3 0a2.3 2.3 0 1 0 0-.1"/>
+  }
 }
 
 view Ivo(lifts_hat: Bool) {
@@ -72,5 +86,18 @@ pub view Spark(at: Point, size: F64, ...path) {
     fill="currentColor"
     transform="translate({at.svg()}) scale({size / 10.0})"
     ...
+  />
+}
+
+pub view Moon() {
+  <path class="goodnight" d="M728 42A40 40 0 1 0 765 100A36 36 0 0 1 728 42" stroke-width="3"/>
+}
+
+pub view Cloud(at: Point, size: F64 = 1.0) {
+  <path
+    class="soft solid"
+    d="M-19-6c-16-6-22 14-5 13c3 9 17 8 22 3c8 7 22 5 25-3c18 0 12-18-4-13"
+    transform="translate({at.svg()}) scale({size})"
+    stroke-width={(1.7 + size * 0.3) / size}
   />
 }

@@ -73,15 +73,15 @@ const tree_outline = [
   (0, 0), (0, -4), (-6, -4), (-2, -10), (-4, -10), (0, -18), (4, -10), (2, -10), (6, -4), (0, -4),
 ]
 
-fn cottage(at: Point, size: F64) -> Text { placed(cottage_outline, at, size) }
-fn tree(at: Point, size: F64) -> Text { placed(tree_outline, at, size) }
+pub fn cottage(at: Point, size: F64) -> Text { placed(cottage_outline, at, size) }
+pub fn tree(at: Point, size: F64) -> Text { placed(tree_outline, at, size) }
 
 fn placed(outline: [(Int, Int)], at: Point, size: F64) -> Text {
   line(outline.map(((x, y)) => at + point(F64(x), F64(y)) * size))
 }
 
 // These are white and small, so that nobody takes one for a goodnight.
-view Stars() {
+pub view Stars() {
   <path class="soft" d={dots(List.filled_by(170, i => star_place(i)))}/>
   for i in 200..212 { <Spark class="faint" at={star_place(i)} size={6.0}/> }
 }

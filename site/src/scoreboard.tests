@@ -52,3 +52,12 @@ test "the distance chart, read against its own scale, has the coins between them
   expect drawn == tossed.map(distance => F64(distance))
   expect words(tab, "stars-dawn").ends_with("They end the night {tossed[100]} coins apart.")
 }
+
+test "each age's legend has one more coin" {
+  set_time_limit(120s)
+  tab = open_tab("/")
+  for age in Age.all {
+    scroll_to(tab, "{age.name}-setting")
+    expect tab.count(css(".legend")) == Int(age) + 1
+  }
+}

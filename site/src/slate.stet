@@ -1,10 +1,12 @@
 import ./ages_chart { AgesChart }
 import ./chalk { slate_box }
-import ./chapter_picture { ChapterPicture }
+import ./chapter_picture { ChapterPicture, Heading }
 import ./coin_picture { CoinPicture }
 import ./cover { Cover }
+import ./frontispiece { Frontispiece }
 import ./prose
 import ./reading
+import ./scoreboard { Legend }
 import ./script { Beat }
 
 pub view Slate() {
@@ -12,6 +14,11 @@ pub view Slate() {
     <div class="slate" role="img" aria-label={describe(reading.beat)}>
       match reading.beat {
         :cover => <svg class="sheet" viewBox={slate_box}><Cover/></svg>
+        :chapter(age, :setting) => <svg key={age} class="sheet" viewBox={slate_box}>
+          <Heading title={prose.title(age).lower_ascii()} count=""/>
+          <Frontispiece age={age}/>
+          <Legend age={age}/>
+        </svg>
         :chapter(age, part) => <ChapterPicture key={age} age={age} part={part}/>
         :ages => <svg class="sheet" viewBox={slate_box}><AgesChart/></svg>
         :offer | :coin => <CoinPicture/>
@@ -24,7 +31,9 @@ pub view Slate() {
 fn describe(beat: Beat) -> Text {
   match beat {
     :cover => "Two uncles lift their hats outside a wedding"
-    :chapter(age, _) => "{prose.title(age)}: the uncles’ paths, with a spark at each goodnight"
+    :chapter(age, :setting) => "{prose.title(age)}: the uncles toss their coins, back to back"
+    :chapter(age, :walk | :dawn) => "{prose.title(age)}: the uncles’ paths, and their score"
+    :chapter(age, _) => "{prose.title(age)}: a haze of other nights, over piles of dots"
     :ages => "A chart of the pairs in each age who haven’t yet met again"
     :offer | :coin => "The last night again, over a chart of how far apart the uncles are"
   }

@@ -1,7 +1,7 @@
 // One night, as Polly chalks it.
 import ./camera { Camera }
 import ./chalk { Point, dots, line, point }
-import ./figures { Figure, Hall, Spark }
+import ./figures { Cloud, Figure, Hall, Spark }
 import ./night { Night, Place, Time, Uncle, dawn }
 import ./tally { Walk }
 import ./writing { Writing }
@@ -43,13 +43,8 @@ pub fn chalked(night: Night, uncle: Uncle, camera: Camera, from: Time, to: Time)
 view Door(camera: Camera) {
   door = camera.see(Place {})
 
+  if camera.age == :stars { <Cloud at={door}/> }
   <Hall at={if camera.age == :lane { door + point(-40.0, 18.0) } else { door }} size={0.8}/>
-  if camera.age == :stars {
-    <path
-      class="soft"
-      d="M{door.svg()}m-19-6c-16-6-22 14-5 13c3 9 17 8 22 3c8 7 22 5 25-3c18 0 12-18-4-13"
-    />
-  }
 }
 
 // The uncles where they are at `time`. When they're close they step aside, so that both can be
@@ -61,6 +56,13 @@ pub view Walkers(night: Night, camera: Camera, time: Time, umbrella: Uncle = :iv
   gap = spots[1] - spots[0]
   aside = if gap.y.abs() < 55.0 { max(0.0, 20.0 - gap.x.abs() / 2.0) } else { 0.0 }
 
+  <radialGradient id="rubbed-out">
+    <stop offset="0.55" stop-color="#20292b" stop-opacity="0.92"/>
+    <stop offset="1" stop-color="#20292b" stop-opacity="0"/>
+  </radialGradient>
+  for i, spot in spots key i {
+    <Clearing at={spot + point(0.0, -38.0)} reach={point(30.0 + aside * 1.6, 46.0)}/>
+  }
   for i, uncle in Uncle.all key i {
     faces_left = (uncle == :otto) == (gap.x >= 0.0)
     if camera.age == :stars {
@@ -69,6 +71,7 @@ pub view Walkers(night: Night, camera: Camera, time: Time, umbrella: Uncle = :iv
     <path class="spot {uncle.name}" stroke-width="8" d={dots([spots[i]])}/>
     <Figure
       uncle={uncle}
+      age={night.age}
       at={spots[i] + point(if faces_left { aside } else { -aside }, -3.0)}
       faces_left={faces_left}
       lifts_hat={are_together}
@@ -91,5 +94,18 @@ view Greeting(at: Point, text: Str) {
   x = at.x.clamp(120.0, 680.0)
   y = if at.y < 190.0 { at.y + 42.0 } else { at.y - 92.0 }
 
-  <Writing class="greeting goodnight backed" text={text} x={x} y={y} size={24.0} align={:center}/>
+  <Clearing at={point(x, y - 6.0)} reach={point(F64(text.size) * 9.0, 30.0)}/>
+
+  <Writing class="greeting goodnight" text={text} x={x} y={y} size={24.0} align={:center}/>
+}
+
+// A patch that's rubbed clean, so that what's drawn on it stands out from the tangle.
+view Clearing(at: Point, reach: Point) {
+  <rect
+    x={at.x - reach.x}
+    y={at.y - reach.y}
+    width={reach.x * 2.0}
+    height={reach.y * 2.0}
+    fill="url(#rubbed-out)"
+  />
 }

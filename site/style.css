@@ -55,6 +55,9 @@ strong { white-space: nowrap }
 .solid { fill: var(--slate) }
 .rubbed { color: var(--slate); stroke-opacity: 0.8 }
 
+.twinkle { animation: twinkle 3s steps(6) infinite alternate }
+
+@keyframes twinkle { to { opacity: 0.3 } }
 @keyframes appear { from { opacity: 0 } }
 
 @media (prefers-reduced-motion: reduce) {

@@ -1,5 +1,6 @@
 // Polly's words about the coin that may be turned.
-import ./night { Coin, dawn }
+import ./night { Coin, Step, coin_count, dawn }
+import ./parting { Parting }
 import ./prose { direction, goodnights }
 import ./tally { Walk }
 
@@ -33,4 +34,23 @@ fn closest_after(walk: Walk, coin: Coin) -> Text {
 
   apart = distances[closest].with_noun("coin", "coins")
   "From there on, the nearest they come is {apart} apart, at step {closest}."
+}
+
+pub fn reunited(parting: Parting, step: Step) -> List<Text> {
+  [
+    "“This is yours,” says *Ivo*, at step {step}. “It has an O on the handle.”",
+    "“That’s a nought,” says *Otto*. “But there’s room under it for two.”",
+    "Of the {coin_count} coins tossed that night, *{parting.lucky_coins().size}* would have done it. Thank you for finding one.",
+  ]
+}
+
+pub fn still_apart(parting: Parting, turned: Coin?) -> List<Text> {
+  [
+    match turned {
+      some(coin) => "Turning {name(coin)} was a kind thought, but they still don’t meet."
+      none => "You’ve left the coins as they fell. That’s allowed."
+    },
+    "Ivo goes on carrying the umbrella, a little in front of him, ready.",
+    "Of the {coin_count} coins tossed that night, *{parting.lucky_coins().size}* would bring them together. I haven’t wiped the slate yet.",
+  ]
 }

@@ -1,6 +1,7 @@
 // The column of words that scrolls past the slate.
 import ./coin_prose
 import ./crowd_prose
+import ./mending
 import ./night { Age }
 import ./paragraphs { Paragraph, Paragraphs }
 import ./prose
@@ -25,6 +26,7 @@ pub view Passage(beat: Beat) {
           <Paragraphs texts={coin_prose.offer}/>
         }
         :coin => <Tray/>
+        :ending => <LastWords/>
       }
     </div>
   </section>
@@ -74,4 +76,13 @@ view CrowdCommentary(age: Age) {
   <Paragraph text={crowd_prose.introduction(age)}/>
   <h3>{crowd_prose.nights(@count)}</h3>
   <Paragraph class="score" text={crowd_prose.so_far(reading.tale.chapter(age).crowd[..@count])}/>
+}
+
+view LastWords() {
+  if mending.reunion is some(step) {
+    <Paragraphs texts={coin_prose.reunited(reading.tale.parting, step)}/>
+  } else {
+    <Paragraphs texts={coin_prose.still_apart(reading.tale.parting, mending.turned)}/>
+    <p><a href="#the-coin">"Back to the coins"</a></p>
+  }
 }

@@ -29,7 +29,8 @@ pub fn setting(age: Age) -> List<Text> {
     ]
     :streets => [
       "By the time of my own wedding, the village has grown into a grid of streets, all laid on the slant. My uncles have done well too, and each has a piece of *silver* to go with his *copper*.",
-      "The copper says north or south, the silver says east or west, and between them they pick one of the four ways from each corner. Ivo still has the umbrella.",
+      "The copper says north or south, the silver says east or west, and between them they pick one of the four ways from each corner.",
+      "Ivo still has the umbrella. It has an O on the handle, which he says is a nought.",
     ]
     :stars => [
       "The last wedding is one that I haven’t been asked to yet. It’s held a long way above the village, where there is also up and down, and each of them is handed a *gold* coin at the door.",

@@ -7,6 +7,8 @@ import ./prose
 import ./reading
 
 pub view Tray() {
+  live is_won = mending.is_decided and mending.reunion is not none
+
   <label class="when">
     <span>"Step {mending.step}"</span>
     <input
@@ -30,12 +32,16 @@ pub view Tray() {
   </div>
   <Paragraph class="verdict" role="status" text={news()}/>
   <div class="row">
-    <button disabled={mending.hint == :answer} on.click={mending.ask_for_hint()}>
+    <button disabled={@is_won or mending.hint == :answer} on.click={mending.ask_for_hint()}>
       "Ask for a hint"
     </button>
     <button disabled={mending.turned is none} on.click={mending.put_back()}>"Put it back"</button>
   </div>
-  <Paragraph class="hint" role="status" text={mending.hint?.words(reading.tale.parting) else ""}/>
+  if @is_won {
+    <p><a href="#the-ending">"Hear what they say ↓"</a></p>
+  } else {
+    <Paragraph class="hint" role="status" text={mending.hint?.words(reading.tale.parting) else ""}/>
+  }
 }
 
 fn news() -> Text {

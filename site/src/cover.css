@@ -1,3 +1,0 @@
-.twinkle { animation: twinkle 3s steps(6) infinite alternate }
-
-@keyframes twinkle { to { opacity: 0.3 } }

@@ -33,6 +33,14 @@ pub live is_decided = @redrawn >= (@reunion else dawn)
 
 pub var hint: Hint? = none
 
+task start_afresh {
+  restart on reading.seed
+
+  @turned = none
+  @hint = none
+  go_to(first_step)
+}
+
 pub fn ask_for_hint() {
   next = hints.after(@hint) else return
   @hint = next

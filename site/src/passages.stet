@@ -1,5 +1,6 @@
 // The column of words that scrolls past the slate.
 import ./coin_prose
+import ./colophon { Colophon }
 import ./crowd_prose
 import ./mending
 import ./night { Age }
@@ -27,6 +28,10 @@ pub view Passage(beat: Beat) {
         }
         :coin => <Tray/>
         :ending => <LastWords/>
+        :colophon => {
+          <h2>"Again!"</h2>
+          <Colophon key={reading.seed}/>
+        }
       }
     </div>
   </section>

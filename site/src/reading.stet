@@ -1,16 +1,21 @@
 // Which story is being read, and where the reader is in it.
 import page
 import router
-import ./script { Bookmark, beats }
+import ./script { Beat, Bookmark, beats }
 import ./story { Story }
 
-const first_seed = 1937
+const first_seed = 1931
 
 pub live seed = router.query("seed")?.to_int() else first_seed
 pub live tale = Story(@seed)
 
 pub var bookmark = Bookmark {}
 pub live beat = @bookmark.beat
+
+pub fn retell(new_seed: Int) {
+  router.push("?seed={new_seed}")
+  Window.scroll_to(Beat.cover.id())
+}
 
 task follow_scrolling {
   restart on @seed

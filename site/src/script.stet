@@ -5,7 +5,7 @@ import ./story { crowd_size }
 // The three chapters are told in the same parts.
 pub type Part = setting | walk | dawn | crowd | piles | gaps
 
-pub type Beat = cover | chapter(Age, Part) | ages | offer | coin | ending
+pub type Beat = cover | chapter(Age, Part) | ages | offer | coin | ending | colophon
 
 pub const beats: List<Beat> = running_order()
 
@@ -15,7 +15,7 @@ fn running_order() -> List<Beat> {
     for part in Part.all { order.push(:chapter(age, part)) }
   }
 
-  order + [:ages, :offer, :coin, :ending]
+  order + [:ages, :offer, :coin, :ending, :colophon]
 }
 
 pub fn Beat.id(self) -> HtmlName {
@@ -26,6 +26,7 @@ pub fn Beat.id(self) -> HtmlName {
     :offer => "the-offer"
     :coin => "the-coin"
     :ending => "the-ending"
+    :colophon => "the-colophon"
   }
 }
 

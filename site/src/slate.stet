@@ -24,7 +24,7 @@ pub view Slate() {
         :chapter(age, part) => <ChapterPicture key={age} age={age} part={part}/>
         :ages => <svg class="sheet" viewBox={slate_box}><AgesChart/></svg>
         :offer | :coin => <CoinPicture/>
-        :ending => <svg class="sheet" viewBox={slate_box}>
+        :ending | :colophon => <svg class="sheet" viewBox={slate_box}>
           <Ending is_reunited={mending.reunion is not none}/>
         </svg>
       }
@@ -41,7 +41,7 @@ fn describe(beat: Beat) -> Text {
     :chapter(age, _) => "{prose.title(age)}: a haze of other nights, over piles of dots"
     :ages => "A chart of the pairs in each age who haven’t yet met again"
     :offer | :coin => "The last night again, over a chart of how far apart the uncles are"
-    :ending if mending.reunion is none => "Two old men on clouds, a long way apart"
-    :ending => "Two old men share an umbrella, in a shower of stars"
+    :ending | :colophon if mending.reunion is none => "Two old men on clouds, a long way apart"
+    :ending | :colophon => "Two old men share an umbrella, in a shower of stars"
   }
 }

@@ -3,7 +3,7 @@ main {
   --covered: 0px;
   --reading-size: clamp(0.95rem, min(1.7vw, 3svh), 1.35rem);
   display: grid;
-  grid-template-columns: minmax(17rem, 27rem) min(54vw, 105svh - 5.5rem);
+  grid-template-columns: minmax(17rem, 27rem) min(54vw, 105svh - 5rem);
   justify-content: center;
   gap: clamp(1.25rem, 4vw, 5rem);
   padding: 0 1.5rem;
@@ -34,7 +34,7 @@ article { grid-area: 1 / 1; min-width: 0; overflow-anchor: none }
 @media (max-aspect-ratio: 1/1), (max-width: 40rem) {
   main {
     --slate-width: min(100vw - 1rem, 48svh);
-    --covered: calc(var(--slate-width) * 0.95 + 2.75rem);
+    --covered: calc(var(--slate-width) * 0.95 + 3rem);
     --reading-size: clamp(1rem, 2.8vw, 1.3rem);
     display: block;
     padding: 0;

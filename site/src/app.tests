@@ -1,4 +1,4 @@
-import test_tabs { css, open_tab }
+import test_tabs { css, open_tab, wait }
 import ./reader { scroll_to, words }
 
 with test_tabs
@@ -21,4 +21,29 @@ test "scrolling tells the walk, forward and back" {
     .starts_with("Step 55 They last met 51 steps ago. That makes 1 goodnight since")
   expect words(tab, "streets-dawn").contains("said 3 goodnights")
   expect words(tab, "streets-dawn").contains("52 steps, from step 4 to step 56")
+}
+
+test "the chapter links bring the slate along, and keep the seed" {
+  set_time_limit(120s)
+  tab = open_tab("/?seed=12#the-streets-setting")
+  wait(200ms)
+  expect tab.texts(css("[aria-current]")) == ["The streets"]
+  tab.click(css("nav a", text: "The stars"))
+  wait(200ms)
+  expect tab.count(css(".legend")) == 3 and tab.texts(css("[aria-current]")) == ["The stars"]
+  expect tab.address() == "/?seed=12#the-stars-setting"
+}
+
+test "on a small screen, the coins and the verdict can be seen beside the whole slate" {
+  set_time_limit(120s)
+  (width, height) = each((390, 760), (340, 660), (820, 1100), (844, 390))
+  tab = open_tab("/")
+  tab.resize(width, height)
+  scroll_to(tab, "coin", share: 0.3)
+  expect not tab.overflows_horizontally(css("html"))
+  slate = tab.bounding_box(css(".slate"))
+  expect slate.y >= 0.0 and slate.y + slate.height <= F64(height)
+  for box in tab.bounding_boxes(css(".when, .coin, .verdict")) {
+    expect not box.overlaps(slate) and box.y + box.height <= F64(height)
+  }
 }

@@ -16,13 +16,13 @@ section.current, section:focus-within { opacity: 1 }
 
 /* Scrolling through one of these works the chalk, so its words stay put. */
 .long { display: block; align-content: start; height: 380svh }
-#the-coin { height: auto; min-height: 170svh }
+#the-coin { --words-height: 21em; height: auto; min-height: 170svh }
 
-.long .words { position: sticky; top: calc(var(--covered) + max(1rem, (var(--room-to-read) - 20rem) / 2)) }
+.long .words { position: sticky; top: calc(var(--covered) + max(0.5rem, (var(--room-to-read) - var(--words-height, 15em)) / 2)) }
 
 .words { display: grid; gap: 0.85em }
 
-h1, h2, h3 { font-weight: 400; font-style: italic; line-height: 1.05 }
+h1, h2, h3 { margin: 0; font-weight: 400; font-style: italic; line-height: 1.05 }
 h1, h2 { font-size: 2.3em }
 h3 { font-size: 1.7em; font-variant-numeric: tabular-nums }
 
@@ -39,3 +39,9 @@ hgroup p, small {
 
 blockquote { display: grid; gap: 0.4em; margin: 0; padding: 0; border: 0; font-style: italic }
 blockquote p { display: grid; grid-template-columns: 3.2em 1fr; align-items: baseline }
+
+/* Where the tray is taller than the room for it, it has to scroll, or the hint couldn't be read. */
+@media (max-height: 46rem) and (max-aspect-ratio: 1/1), (max-height: 24rem) {
+  #the-coin { min-height: var(--room-to-read); padding-bottom: 30svh }
+  #the-coin .words { position: static }
+}

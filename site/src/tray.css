@@ -4,7 +4,6 @@
   align-items: center;
   font-size: 1.2em;
   font-style: italic;
-  font-weight: 400;
   white-space: nowrap;
 }
 

@@ -9,7 +9,7 @@ import ./reading
 pub view Tray() {
   live is_won = mending.is_decided and mending.reunion is not none
 
-  <label class="when">
+  <div class="when">
     <span>"Step {mending.step}"</span>
     <input
       type="range"
@@ -19,7 +19,7 @@ pub view Tray() {
       value={mending.step}
       on.input={mending.go_to(value)}
     />
-  </label>
+  </div>
   <div class="hands">
     for uncle in Uncle.all {
       <div role="group" aria-label="{uncle.label}’s coins">

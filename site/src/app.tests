@@ -19,6 +19,7 @@ test "scrolling tells the walk, forward and back" {
   scroll_to(tab, "streets-walk", share: 0.55)
   expect words(tab, "streets-walk")
     .starts_with("Step 55 They last met 51 steps ago. That makes 1 goodnight since")
+  expect words(tab, "streets-walk").contains("I hope he hasn’t fallen in the canal.")
   expect words(tab, "streets-dawn").contains("said 3 goodnights")
   expect words(tab, "streets-dawn").contains("52 steps, from step 4 to step 56")
 }

@@ -38,6 +38,7 @@ hgroup p, small {
 .score { min-height: 3em }
 
 blockquote { display: grid; gap: 0.4em; margin: 0; padding: 0; border: 0; font-style: italic }
+.caption { border-bottom: 1px solid #f3efe42e }
 blockquote p { display: grid; grid-template-columns: 3.2em 1fr; align-items: baseline }
 
 /* Where the tray is taller than the room for it, it has to scroll, or the hint couldn't be read. */

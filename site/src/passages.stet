@@ -63,15 +63,24 @@ view Commentary(age: Age) {
   live time = reading.bookmark.time(age)
 
   walk = reading.tale.chapter(age).told
-  said = quarrels.exchange(age, walk.said_by(@time))
 
   <h3>
     if @time == 0 { "Ready" } else { "Step {@time}" }
   </h3>
   <Paragraph class="score" text={prose.so_far(walk, @time)}/>
+  if quarrels.thoughts(age, @time - (walk.last_met(@time) else 0)) is some(thought) {
+    <Voices caption="Each to himself" otto={thought.otto} ivo={thought.ivo}/>
+  } else {
+    said = quarrels.exchange(age, walk.said_by(@time))
+    <Voices caption="Their latest words" otto="“{said.otto}”" ivo="“{said.ivo}”"/>
+  }
+}
+
+view Voices(caption: Str, otto: Str, ivo: Str) {
   <blockquote>
-    <p class="otto"><small>"Otto "</small>"“{said.otto}”"</p>
-    <p class="ivo"><small>"Ivo "</small>"“{said.ivo}”"</p>
+    <small class="caption">{caption}</small>
+    <p class="otto"><small>"Otto "</small>{otto}</p>
+    <p class="ivo"><small>"Ivo "</small>{ivo}</p>
   </blockquote>
 }
 

@@ -48,8 +48,7 @@ pub fn steps(count: Int) -> Text { count.with_noun("step", "steps") }
 // The running commentary on a walk.
 pub fn so_far(walk: Walk, time: Time) -> Text {
   if time == 0 { return "They’re at the door, with their hats in the air." }
-  latest = walk.goodnights.last_where(step => step <= time)
-    else return "They haven’t met since the door, {steps(time)} ago."
+  latest = walk.last_met(time) else return "They haven’t met since the door, {steps(time)} ago."
   score = "That makes *{goodnights(walk.said_by(time))}* since the door."
   if latest == time { "Bump! {score}" } else { "They last met {steps(time - latest)} ago. {score}" }
 }

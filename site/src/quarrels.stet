@@ -1,4 +1,4 @@
-// What the uncles say when they meet. None of it depends on when or where they do.
+// What the uncles say when they meet, and think when they don't. None of it says where they are.
 import ./night { Age }
 
 pub data Exchange { otto: Text, ivo: Text }
@@ -42,6 +42,37 @@ pub fn exchange(age: Age, number: Int) -> Exchange {
   }
 
   (otto, ivo) = scripted else ("Goodnight, Ivo.", "Goodnight, Otto.")
+  Exchange { otto, ivo }
+}
+
+const alone_in_the_streets = [
+  ("This was all fields.", "I should have said, “Takes one to know one.”"),
+  ("He’s getting thin.", "That sounded like his cough."),
+  ("I hope he hasn’t fallen in the canal.", "One wouldn’t mind bumping into him now."),
+]
+
+const alone_among_the_stars = [
+  ("He’ll be along in a minute.", "I’ll just hand it over. No speeches."),
+  ("My knee has stopped hurting.", "Perhaps a short speech."),
+  ("Was that a hat? No, a comet.", "“Otto, I may have been mistaken about Easter.”"),
+  ("It was never a very good umbrella.", "It was a very good umbrella."),
+  ("I only asked so as to have something to say.", "I only kept it so that he’d ask."),
+  ("Ivo?", "Otto?"),
+]
+
+const steps_per_thought = 15
+
+// What each thinks to himself, after so many steps without meeting. At first they're still going
+// over what was last said.
+pub fn thoughts(age: Age, steps_alone: Int) -> Exchange? {
+  if steps_alone < steps_per_thought { return none }
+  number = steps_alone / steps_per_thought - 1
+  (otto, ivo) = match age {
+    :lane => ("I believe I’ve lost him.", "Peace at last.")
+    :streets => alone_in_the_streets[min(number, alone_in_the_streets.size - 1)]
+    :stars => alone_among_the_stars[min(number, alone_among_the_stars.size - 1)]
+  }
+
   Exchange { otto, ivo }
 }
 

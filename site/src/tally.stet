@@ -9,6 +9,8 @@ pub fn Walk.new(take night: Night) -> Walk { Walk { goodnights: night.goodnights
 
 pub fn Walk.said_by(self, time: Time) -> Int { @goodnights.count(step => step <= time) }
 
+pub fn Walk.last_met(self, time: Time) -> Step? { @goodnights.last_where(step => step <= time) }
+
 // A stretch from the door or a goodnight, to the next goodnight or dawn.
 pub data Silence { from: Time, to: Time }
 

@@ -65,8 +65,11 @@ fn toss_walks(edit rng: random.Rng, age: Age, count: Size) -> List<Walk> {
   List.filled_by(count, _ => Walk(toss_night(edit rng, age)))
 }
 
-// If no night suits, any will do, since the words are written from the walk.
-fn pick(pool: [Walk], suits: fn(Walk) -> Bool) -> Walk { pool.first_where(suits) else pool[0] }
+// If no night suits, the busiest will do, since the words are written from the walk.
+fn pick(pool: [Walk], suits: fn(Walk) -> Bool) -> Walk {
+  busiest = pool.max_by(walk => walk.goodnights.size) else panic("the pool is never empty")
+  pool.first_where(suits) else busiest
+}
 
 fn is_inseparable(walk: Walk) -> Bool {
   12 <= walk.goodnights.size <= 18 and walk.longest_silence().length() <= 25

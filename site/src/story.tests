@@ -62,3 +62,9 @@ test "the lucky coins are just those that the slow walk finds" {
     expect lucky.has(coin) == (meetings(parting.night.turned(coin)).size > 0)
   }
 }
+
+test "if no night in the lane is ideal, a busy one is told, and not the first" {
+  set_time_limit(120s)
+  told = Story(2017).lane.told
+  expect not is_inseparable(told) and told.goodnights.size >= 12
+}

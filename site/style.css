@@ -30,7 +30,7 @@ strong { white-space: nowrap }
 .silver { color: var(--silver) }
 .gold { color: var(--gold) }
 .faint { color: #f3efe42e }
-.soft { color: #f3efe49e }
+.soft { color: #f3efe4b3 }
 
 /* A drawing that covers the whole slate. Each is a layer, so changing one repaints no other. */
 .sheet {

@@ -48,7 +48,7 @@ view Curve(age: Age) {
       class="label"
       text="{prose.title(age).lower_ascii()}: {unmet[dawn].with_commas()}"
       x={time_x(dawn)}
-      y={count_y(unmet[dawn]) - 28.0}
+      y={count_y(unmet[dawn * 2 / 3]) - 18.0}
       size={32.0}
       align={:right}
     />

@@ -6,7 +6,7 @@ import ./distance_chart {
   DistanceChart, ceiling_for, chart_bottom, chart_top, distance_curve, distance_y,
 }
 import ./mending
-import ./night { Coin, Uncle, dawn }
+import ./night { Coin, Step, Uncle, dawn }
 import ./reading
 import ./scenery { Scenery }
 import ./sleeve { Sleeve, Wiped }
@@ -40,6 +40,7 @@ pub view CoinPicture() {
       time={mending.standing}
       umbrella={umbrella}
     />
+    if mending.reunion is some(step) and step == mending.standing { <Rejoicing step={step}/> }
   </svg>
   if mending.wiped < 1.0 { <Sleeve wiped={mending.wiped}/> }
   <Scrubber/>
@@ -54,6 +55,18 @@ view OldFuture(coin: Coin) {
     d={chalked(night, coin.uncle, @view_point, coin.step - 1, dawn)}
   />
   <path class="soft" d={distance_curve(night, @ceiling, coin.step - 1, dawn)}/>
+}
+
+view Rejoicing(step: Step) {
+  middle = @view_point.trail(mending.walk.night, :ivo)[step] + point(0.0, -32.0)
+
+  <g class="goodnight" transform="translate({middle.svg()})">
+    <g class="rays" stroke-width="3">
+      for degrees in -110..=110 by 20 {
+        <path d="M0 58v{14 + degrees.abs() % 40 / 2}" transform="rotate({degrees})"/>
+      }
+    </g>
+  </g>
 }
 
 view NearMiss() {

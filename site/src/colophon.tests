@@ -35,7 +35,7 @@ test "either button goes back to the cover, and only one changes the seed" {
 test "a seed that isn't a whole number is refused in the form, and ignored in the address" {
   set_time_limit(120s)
   tab = open_tab("/?seed=umbrella")
-  expect words(tab, "colophon").contains("from the seed 1931,")
+  expect words(tab, "colophon").contains("from the seed 1864,")
   for mistake in ["", "1.5", "99999999999999999999"] {
     tab.type("Seed", mistake)
     expect tab.is_disabled("Tell this one")

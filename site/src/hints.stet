@@ -17,8 +17,8 @@ pub fn Hint.words(self, parting: Parting) -> Text {
   (coin, step) = (parting.lucky_coin, parting.near_miss)
   face = parting.night.face(coin)
   match self {
-    :when => "See where I’ve ringed the chart? At step {step} they were only one coin apart. Try that step, or any before it."
-    :metal => "At step {step}, *{coin.uncle.label}* was just two paces {bearing(coin.metal, face)} *{coin.uncle.other().label}*. Only *{coin.metal.name}* can close a gap like that."
+    :when => "See where I’ve ringed the chart? As the night first fell, they were only one coin apart at step {step}. Look there, or earlier."
+    :metal => "As it first fell, at step {step} *{coin.uncle.label}* was just two paces {bearing(coin.metal, face)} *{coin.uncle.other().label}*. Only *{coin.metal.name}* can close a gap like that."
     :face => "Any *{coin.metal.name}* of *{coin.uncle.label}*’s that came up {face.name} will do, up to step {step}."
     :answer => "Oh, give it here. Turn {coin_prose.name(coin)}."
   }

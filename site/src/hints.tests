@@ -12,7 +12,7 @@ test "a hint says which way the uncles missed each other" {
   expect hint_for("HTH/HHH", :metal).contains("Ivo was just two paces west of Otto. Only silver")
   expect hint_for("HHT/HHH", :metal).contains("Ivo was just two paces below Otto. Only gold")
   expect hint_for("HHT/THH THH/HHH", :metal)
-    .starts_with("At step 2, Otto was just two paces above Ivo.")
+    .starts_with("As it first fell, at step 2 Otto was just two paces above Ivo.")
   expect hint_for("HHT/HHH", :face) == "Any gold of Ivo’s that came up tails will do, up to step 1."
 }
 
@@ -40,6 +40,6 @@ test "the first hint rings the near miss" with test_tabs {
   scroll_to(tab, "coin", share: 0.4)
   expect tab.count(css(".ring")) == 0
   tab.click("Ask for a hint")
-  expect tab.has_text(css(".hint"), "At step 63 they were only one coin apart.")
+  expect tab.has_text(css(".hint"), "they were only one coin apart at step 63.")
   expect tab.attribute(css(".ring"), "cx")?.to_float()?.round() == 496.0
 }

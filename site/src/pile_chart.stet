@@ -50,7 +50,7 @@ view Labels(heaps: Heaps, count: Int) {
     piled = heaps.dots[..count].filter(dot => dot.pile == pile)
     <g class="pile-{pile}">
       <Writing
-        class="label"
+        class="label soft"
         text={column.label}
         x={column.x}
         y={floor_y + 27.0}
@@ -59,11 +59,11 @@ view Labels(heaps: Heaps, count: Int) {
       />
       if piled.last() is some(top) {
         <Writing
-          class="size soft"
+          class="size"
           text="{piled.size}"
           x={column.x}
           y={top.at.y - 10.0}
-          size={18.0}
+          size={20.0}
           align={:center}
         />
       }

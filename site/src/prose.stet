@@ -29,7 +29,7 @@ pub fn setting(age: Age) -> List<Text> {
     ]
     :streets => [
       "By the time of my own wedding, the village has grown into a grid of streets, all laid on the slant. My uncles have done well too, and each has a piece of *silver* to go with his *copper*.",
-      "The copper says north or south, the silver says east or west, and between them they pick one of the four ways from each corner.",
+      "The copper says north or south, the silver says east or west, and between them they pick one of the four ways from each corner. To meet, they need the same corner at the same step.",
       "Ivo still has the umbrella. It has an O on the handle, which he says is a nought.",
     ]
     :stars => [

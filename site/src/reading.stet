@@ -4,7 +4,8 @@ import router
 import ./script { Beat, Bookmark, beats }
 import ./story { Story }
 
-const first_seed = 1931
+// This one was chosen by eye, for three nights that are easy to follow on the slate.
+const first_seed = 1864
 
 pub live seed = router.query("seed")?.to_int() else first_seed
 pub live tale = Story(@seed)

@@ -41,7 +41,7 @@ fn describe(beat: Beat) -> Text {
     :chapter(age, _) => "{prose.title(age)}: a haze of other nights, over piles of dots"
     :ages => "A chart of the pairs in each age who haven’t yet met again"
     :offer | :coin => "The last night again, over a chart of how far apart the uncles are"
-    :ending | :colophon if mending.reunion is none => "Two old men on clouds, a long way apart"
+    :ending | :colophon if mending.reunion is none => "Two old men on separate clouds"
     :ending | :colophon => "Two old men share an umbrella, in a shower of stars"
   }
 }

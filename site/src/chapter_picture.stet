@@ -9,7 +9,7 @@ import ./pile_chart { PileChart }
 import ./prose
 import ./reading
 import ./scenery { Scenery }
-import ./scoreboard { LongestSilence, Scoreboard, Timeline }
+import ./scoreboard { LongestGap, Scoreboard, Timeline }
 import ./script { Part }
 import ./tally { Walk }
 import ./walk_picture { Trails, Walkers }
@@ -57,7 +57,7 @@ view Reckoning(walk: Walk) {
     <DistanceChart walk={walk} ceiling={ceiling_for(walk.night)} time={dawn}/>
   } else {
     <Timeline walk={walk} time={dawn}/>
-    <LongestSilence silence={walk.longest_silence()}/>
+    <LongestGap gap={walk.longest_gap()}/>
   }
 }
 

@@ -22,7 +22,7 @@ table pile_count(measure: Measure, age: Age) -> Size {
 fn pile_for(measure: Measure, walk: Walk) -> Int {
   match measure {
     :goodnights => min(walk.goodnights.size, pile_count(measure, walk.night.age) - 1)
-    :longest_gap => (walk.longest_silence().length() - 1) / 10
+    :longest_gap => (walk.longest_gap().length() - 1) / 10
   }
 }
 

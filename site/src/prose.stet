@@ -56,11 +56,11 @@ pub fn so_far(walk: Walk, time: Time) -> Text {
 pub fn at_dawn(walk: Walk) -> List<Text> {
   count = walk.goodnights.size
   if count == 0 { return never_met(walk) }
-  silence = walk.longest_silence()
-  length = "*{steps(silence.length())}*, from {moment(silence.from)} to {moment(silence.to)}"
+  gap = walk.longest_gap()
+  length = "*{steps(gap.length())}*, from {moment(gap.from)} to {moment(gap.to)}"
   [
     "By dawn they’ve said *{goodnights(count)}*, not counting the one at the door.",
-    if silence.length() <= dawn / 4 {
+    if gap.length() <= dawn / 4 {
       "They can hardly get rid of each other. The longest peace that they get is {length}."
     } else {
       "The longest gap is {length}. That’s time enough to think of a very good answer, and to wish there were someone to say it to."

@@ -4,7 +4,7 @@ import ./chalk { Point, freehand, line, point }
 import ./figures { Spark }
 import ./night { Age, Coin, Face, Metal, Night, Time, Uncle, dawn }
 import ./prose
-import ./tally { Silence, Walk }
+import ./tally { Gap, Walk }
 import ./writing { Writing }
 
 // Which way each face of each coin sends an uncle.
@@ -109,8 +109,8 @@ pub view TimeAxis(y: F64) {
 }
 
 // A brace over part of the timeline.
-pub view LongestSilence(silence: Silence) {
-  (from, to) = (time_x(silence.from), time_x(silence.to))
+pub view LongestGap(gap: Gap) {
+  (from, to) = (time_x(gap.from), time_x(gap.to))
 
   <path
     class="brace"
@@ -118,7 +118,7 @@ pub view LongestSilence(silence: Silence) {
   />
   <Writing
     class="longest"
-    text="longest gap: {prose.steps(silence.length())}"
+    text="longest gap: {prose.steps(gap.length())}"
     x={((from + to) / 2.0).clamp(190.0, 610.0)}
     y={630.0}
     size={28.0}

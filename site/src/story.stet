@@ -72,13 +72,10 @@ fn pick(pool: [Walk], suits: fn(Walk) -> Bool) -> Walk {
 }
 
 fn is_inseparable(walk: Walk) -> Bool {
-  12 <= walk.goodnights.size <= 18 and walk.longest_silence().length() <= 25
+  12 <= walk.goodnights.size <= 18 and walk.longest_gap().length() <= 25
 }
 
 fn has_long_gap(walk: Walk) -> Bool {
-  silence = walk.longest_silence()
-  2 <= walk.goodnights.size <= 4
-    and silence.length() >= 45
-    and 0 < silence.from
-    and silence.to < dawn
+  gap = walk.longest_gap()
+  2 <= walk.goodnights.size <= 4 and gap.length() >= 45 and 0 < gap.from and gap.to < dawn
 }

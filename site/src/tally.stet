@@ -12,16 +12,16 @@ pub fn Walk.said_by(self, time: Time) -> Int { @goodnights.count(step => step <=
 pub fn Walk.last_met(self, time: Time) -> Step? { @goodnights.last_where(step => step <= time) }
 
 // A stretch from the door or a goodnight, to the next goodnight or dawn.
-pub data Silence { from: Time, to: Time }
+pub data Gap { from: Time, to: Time }
 
-pub fn Silence.length(self) -> Int { @to - @from }
+pub fn Gap.length(self) -> Int { @to - @from }
 
 // If several are as long as each other, this is the earliest.
-pub fn Walk.longest_silence(self) -> Silence {
-  var longest = Silence { from: 0, to: 0 }
+pub fn Walk.longest_gap(self) -> Gap {
+  var longest = Gap { from: 0, to: 0 }
   var from: Time = 0
   for to in @goodnights + [dawn] {
-    if to - from > longest.length() { longest = Silence { from, to } }
+    if to - from > longest.length() { longest = Gap { from, to } }
     from = to
   }
 
@@ -35,11 +35,11 @@ pub fn most(walks: [Walk]) -> Int { walks.map(walk => walk.goodnights.size).max(
 // How many pairs haven't met again by this time.
 pub fn unmet(walks: [Walk], time: Time) -> Int { walks.count(walk => walk.said_by(time) == 0) }
 
-// The mean of the nights' longest silences, to the nearest step.
+// The mean of the nights' longest gaps, to the nearest step.
 pub fn average_gap(walks: [Walk]) -> Int {
   require not walks.is_empty()
 
-  rounded(walks.sum(walk => walk.longest_silence().length()), walks.size)
+  rounded(walks.sum(walk => walk.longest_gap().length()), walks.size)
 }
 
 // To the nearest step. It's none if there were no goodnights.

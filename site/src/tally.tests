@@ -10,9 +10,9 @@ test "a goodnight counts from the step that it's said at" {
   expect [walk.said_by(0), walk.said_by(1), walk.said_by(5), walk.said_by(6)] == [0, 1, 2, 3]
 }
 
-test "the longest silence may begin at the door or end at dawn, and a tie goes to the first" {
-  expect three_walks().map(walk => walk.longest_silence())
-    == [Silence { from: 6, to: 100 }, Silence { from: 0, to: 100 }, Silence { from: 0, to: 1 }]
+test "the longest gap may begin at the door or end at dawn, and a tie goes to the first" {
+  expect three_walks().map(walk => walk.longest_gap())
+    == [Gap { from: 6, to: 100 }, Gap { from: 0, to: 100 }, Gap { from: 0, to: 1 }]
 }
 
 test "a few nights are added up" {

@@ -48,3 +48,11 @@ test "on a small screen, the coins and the verdict can be seen beside the whole 
     expect not box.overlaps(slate) and box.y + box.height <= F64(height)
   }
 }
+
+test "nothing that a reader does at random breaks the page" {
+  set_time_limit(300s)
+  tab = open_tab("/")
+  tab.set_frame_rate(4)
+  scroll_to(tab, "coin", share: 0.4)
+  tab.run_random_steps(40)
+}

@@ -53,11 +53,18 @@ test "the distance chart, read against its own scale, has the coins between them
   expect words(tab, "stars-dawn").ends_with("They end the night {tossed[100]} coins apart.")
 }
 
-test "each age's legend has one more coin" {
+test "each age's legend has one more coin, and says which way it goes" {
   set_time_limit(120s)
   tab = open_tab("/")
   for age in Age.all {
     scroll_to(tab, "{age.name}-setting")
     expect tab.count(css(".legend")) == Int(age) + 1
+  }
+
+  for (metal, up, down) in [
+    ("copper", "north", "south"), ("silver", "east", "west"), ("gold", "up", "down"),
+  ] {
+    expect writing(tab, ".legend.{metal} :has([data-writing=H]) + *") == up
+    expect writing(tab, ".legend.{metal} :has([data-writing=T]) + *") == down
   }
 }

@@ -52,3 +52,29 @@ test "among the stars, each uncle's height is his gold heads less his gold tails
   expect drawn[0] / tossed[0] > 1.0 and (drawn[0] / tossed[0] * tossed[1]).is_near(drawn[1], 1.0)
   expect tab.count(css(".meeting")) == 0
 }
+
+// At dawn's angle, a pace north never outweighs a pace east or a pace up.
+test "among the stars, silver sends a stroke left or right, and gold up or down" {
+  set_time_limit(120s)
+  night = Story(1864).parting.night
+  tab = open_tab("/")
+  scroll_to(tab, "stars-dawn")
+  for uncle in Uncle.all {
+    trail = points(tab, ".trail.{uncle.name}")
+    for step in 1..=100 {
+      stroke = trail[step] - trail[step - 1]
+      expect (stroke.x > 0.0) == (night.face(Coin { step, uncle, metal: :silver }) == :heads)
+      expect (stroke.y < 0.0) == (night.face(Coin { step, uncle, metal: :gold }) == :heads)
+    }
+  }
+}
+
+test "a goodnight's sparks are where and when it was said" {
+  set_time_limit(120s)
+  tab = open_tab("/?seed=1937")
+  scroll_to(tab, "streets-walk", share: 0.04)
+  place = points(tab, ".spot.otto")[0]
+  scroll_to(tab, "streets-walk", share: 0.3)
+  expect tab.attribute(css(".meeting"), "transform") == "translate({place.svg()}) scale(1.2)"
+  expect tab.attribute(css(".said"), "transform") == "translate(106.4 688) scale(1)"
+}

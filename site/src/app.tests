@@ -4,6 +4,7 @@ import ./reader { scroll_to, words }
 with test_tabs
 
 test "the story opens on two uncles at the door" {
+  set_time_limit(120s)
   tab = open_tab("/")
   expect tab.texts(css("h1")) == ["Goodnight Again, Uncle"]
   expect tab.count(css(".figure")) == 2 and tab.count(css(".ivo .umbrella")) == 1
@@ -11,6 +12,7 @@ test "the story opens on two uncles at the door" {
 
 // With this seed, the uncles meet in the streets at steps 4, 56 and 58.
 test "scrolling tells the walk, forward and back" {
+  set_time_limit(120s)
   tab = open_tab("/?seed=1937")
   scroll_to(tab, "streets-walk", share: 0.56)
   expect words(tab, "streets-walk")

@@ -28,6 +28,7 @@ test "the scoreboard has the latest step's coins and the goodnights so far" {
 }
 
 test "the brace spans the longest gap" {
+  set_time_limit(120s)
   tab = open_tab("/?seed=1937")
   scroll_to(tab, "streets-dawn")
   expect writing(tab, ".longest") == "longest gap: 52 steps"

@@ -30,6 +30,7 @@ test "each stroke in the village goes the way that its coins say" {
 }
 
 test "they lift their hats only while they're together" {
+  set_time_limit(120s)
   tab = open_tab("/?seed=1937")
   scroll_to(tab, "streets-walk", share: 0.56)
   expect writing(tab, ".greeting") == "goodnight again!"

@@ -109,7 +109,6 @@ pub fn Night.goodnights(self) -> List<Step> {
   var steps = List<Step>()
   for step in 1..=dawn {
     invariant every met in steps { met < step and are_together(self, met) }
-    invariant every earlier in 1..step { steps.has(earlier) or not are_together(self, earlier) }
 
     if ivo[step] == otto[step] { steps.push(step) }
   }

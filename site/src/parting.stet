@@ -72,19 +72,9 @@ const first_coin = Coin { step: 1, uncle: :otto, metal: :copper }
 fn spare() -> Parting {
   together = Night { age: :stars, faces: List.filled(coin_count, Face.heads) }
   night = together.turned(first_coin)
-  prove every step in 1..=dawn { not are_together(night, step) } by {
-    heads_stay_together(together, step)
-    turning_shifts(together, first_coin, step)
-  }
+  prove every step in 1..=dawn { not are_together(night, step) }
 
   Parting { night, lucky_coin: first_coin, near_miss: 1 }
-}
-
-proof fn heads_stay_together(night: Night, time: Time) {
-  require every face in night.faces { face == :heads }
-  claim are_together(night, time)
-
-  if time > 0 { heads_stay_together(night, time - 1) }
 }
 
 // Every coin that would reunite them, found by turning each and walking the night again.

@@ -75,6 +75,12 @@ pub spec fn are_together(night: Night, time: Time) -> Bool {
     and drift(night, :ivo, :gold, time) == drift(night, :otto, :gold, time)
 }
 
+// How many goodnights have been said by this time.
+pub spec fn times_met(night: Night, time: Time) -> Int {
+  if time == 0 { return 0 }
+  times_met(night, time - 1) + Int(are_together(night, time))
+}
+
 spec fn is_at(night: Night, uncle: Uncle, time: Time, place: Place) -> Bool {
   place.copper == drift(night, uncle, :copper, time)
     and place.silver == drift(night, uncle, :silver, time)
@@ -104,15 +110,21 @@ pub fn Night.goodnights(self) -> List<Step> {
   claim every step in 1..=dawn { result.has(step) == are_together(self, step) }
   claim result.is_empty() or are_together(self, result[0])
   claim every i in 1..result.size { result[i - 1] < result[i] }
+  claim every time in 0..=dawn { result.count(met => met <= time) == times_met(self, time) }
+  claim result.size == times_met(self, dawn)
 
   (ivo, otto) = (@path(:ivo), @path(:otto))
   var steps = List<Step>()
   for step in 1..=dawn {
     invariant every met in steps { met < step and are_together(self, met) }
+    invariant every time in 0..=dawn {
+      steps.count(met => met <= time) == times_met(self, min(time, step - 1))
+    }
 
     if ivo[step] == otto[step] { steps.push(step) }
   }
 
+  prove steps.count(met => met <= dawn) == steps.size
   steps
 }
 

@@ -1,5 +1,5 @@
 // Counting goodnights. Each chart, and each sentence about one, gets its numbers from here.
-import ./night { Night, Step, Time, dawn }
+import ./night { Night, Step, Time, are_together, dawn, times_met }
 
 // A night that has been walked, so that its goodnights needn't be worked out again.
 pub type Walk { pub readonly night: Night, pub readonly goodnights: List<Step> }
@@ -7,20 +7,67 @@ pub type Walk { pub readonly night: Night, pub readonly goodnights: List<Step> }
 
 pub fn Walk.new(take night: Night) -> Walk { Walk { goodnights: night.goodnights(), night } }
 
-pub fn Walk.said_by(self, time: Time) -> Int { @goodnights.count(step => step <= time) }
+pub fn Walk.said_by(self, time: Time) -> Int {
+  claim result == times_met(@night, time)
 
-pub fn Walk.last_met(self, time: Time) -> Step? { @goodnights.last_where(step => step <= time) }
+  @goodnights.count(step => step <= time)
+}
+
+pub fn Walk.last_met(self, time: Time) -> Step? {
+  claim if result is some(step) { step <= time and are_together(@night, step) }
+  claim every step in 1..=time { step <= (result else 0) or not are_together(@night, step) }
+
+  @goodnights.last_where(step => step <= time)
+}
 
 // A stretch from the door or a goodnight, to the next goodnight or dawn.
 pub data Gap { from: Time, to: Time }
 
-pub fn Gap.length(self) -> Int { @to - @from }
+pub fn Gap.length(self) -> Int {
+  claim @from + result == @to
+
+  @to - @from
+}
+
+spec fn is_gap(night: Night, gap: Gap) -> Bool {
+  gap.from < gap.to
+    and (gap.from == 0 or are_together(night, gap.from))
+    and (gap.to == dawn or are_together(night, gap.to))
+    and every step in gap.from + 1..gap.to { not are_together(night, step) }
+}
+
+spec fn outlasts(gap: Gap, other: Gap) -> Bool {
+  (length, other_length) = (gap.to - gap.from, other.to - other.from)
+  length > other_length or (length == other_length and gap.from <= other.from)
+}
 
 // If several are as long as each other, this is the earliest.
 pub fn Walk.longest_gap(self) -> Gap {
+  claim is_gap(@night, result)
+  claim every other: Gap {
+    if is_gap(@night, other) { outlasts(result, other) }
+  }
+
   var longest = Gap { from: 0, to: 0 }
   var from: Time = 0
-  for to in @goodnights + [dawn] {
+  ends = @goodnights + [dawn]
+  prove every later in 0..ends.size {
+    every earlier in 0..later { ends[earlier] <= ends[later] }
+  }
+
+  for at, to in ends {
+    invariant from == (if at == 0 { 0 } else { ends[at - 1] }) and longest.from <= from
+    invariant if at == 0 { longest == Gap { from: 0, to: 0 } } else { is_gap(@night, longest) }
+    invariant every other: Gap {
+      if is_gap(@night, other) and other.from < from { outlasts(longest, other) }
+    }
+
+    prove every step in from + 1..to { not @goodnights.has(step) }
+    prove from == to or is_gap(@night, Gap { from, to })
+    prove every other: Gap {
+      if is_gap(@night, other) and from <= other.from < to { other.from == from and other.to == to }
+    }
+
     if to - from > longest.length() { longest = Gap { from, to } }
     from = to
   }

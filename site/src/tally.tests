@@ -1,4 +1,5 @@
-import ./by_hand { written }
+import ./by_hand { meetings, written }
+import ./night { Coin }
 
 // These meet at steps 1, 2 and 6; never; and at every step.
 fn three_walks() -> List<Walk> {
@@ -30,3 +31,17 @@ test "averages go to the nearest step" {
 
 expect (total([]), most([]), unmet([], 100)) == (0, 0, 0)
 expect pile_up([2, 0, 2, 2], 4) == Piles { levels: [0, 0, 1, 2], sizes: [1, 0, 3, 0] }
+
+test "any night's score and longest gap are those of the slow walk" (
+  coins: List<Coin>,
+  time: Time,
+) {
+  var night = written(:lane, "")
+  for coin in coins { night = night.turned(Coin { ..coin, metal: :copper }) }
+  walk = Walk(night)
+  met = meetings(night)
+  so_far = met.filter(step => step <= time)
+  expect walk.said_by(time) == so_far.size
+  expect walk.last_met(time).map(step => Int(step)) == so_far.last()
+  expect walk.longest_gap().length() == by_hand.longest_gap(met)
+}

@@ -77,6 +77,9 @@ pub spec fn are_together(night: Night, time: Time) -> Bool {
 
 // How many goodnights have been said by this time.
 pub spec fn times_met(night: Night, time: Time) -> Int {
+  claim result >= 0
+  claim (result == 0) == every step in 1..=time { not are_together(night, step) }
+
   if time == 0 { return 0 }
   times_met(night, time - 1) + Int(are_together(night, time))
 }

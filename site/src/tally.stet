@@ -75,27 +75,59 @@ pub fn Walk.longest_gap(self) -> Gap {
   longest
 }
 
-pub fn total(walks: [Walk]) -> Int { walks.sum(walk => walk.goodnights.size) }
+pub fn total(walks: [Walk]) -> Int {
+  claim result == walks.sum(walk => times_met(walk.night, dawn))
 
-pub fn most(walks: [Walk]) -> Int { walks.map(walk => walk.goodnights.size).max() else 0 }
+  walks.sum(walk => walk.goodnights.size)
+}
+
+pub fn most(walks: [Walk]) -> Int {
+  claim every walk in walks { times_met(walk.night, dawn) <= result }
+  claim if walks.is_empty() {
+    result == 0
+  } else {
+    any walk in walks { times_met(walk.night, dawn) == result }
+  }
+
+  walks.map(walk => walk.goodnights.size).max() else 0
+}
 
 // How many pairs haven't met again by this time.
-pub fn unmet(walks: [Walk], time: Time) -> Int { walks.count(walk => walk.said_by(time) == 0) }
+pub fn unmet(walks: [Walk], time: Time) -> Int {
+  claim result == walks.count(walk => times_met(walk.night, time) == 0)
+
+  walks.count(walk => walk.said_by(time) == 0)
+}
 
 // The mean of the nights' longest gaps, to the nearest step.
 pub fn average_gap(walks: [Walk]) -> Int {
   require not walks.is_empty()
+  claim is_nearest(result, walks.sum(walk => walk.longest_gap().length()), walks.size)
 
   rounded(walks.sum(walk => walk.longest_gap().length()), walks.size)
 }
 
 // To the nearest step. It's none if there were no goodnights.
 pub fn steps_per_goodnight(walks: [Walk]) -> Int? {
+  spec meetings = walks.sum(walk => times_met(walk.night, dawn))
+  claim (result is none) == (meetings == 0)
+  claim if result is some(steps) { is_nearest(steps, walks.size * dawn, meetings) }
+
   said = total(walks)
   if said == 0 { none } else { rounded(walks.size * dawn, said) }
 }
 
-fn rounded(dividend: Int, divisor: Int) -> Int { (dividend + divisor / 2) / divisor }
+// The quotient is within a half of the exact one. A tie goes up.
+spec fn is_nearest(quotient: Int, dividend: Int, divisor: Int) -> Bool {
+  -divisor < 2 * (quotient * divisor - dividend) <= divisor
+}
+
+fn rounded(dividend: Int, divisor: Int) -> Int {
+  proved require dividend >= 0 and divisor > 0
+  claim is_nearest(result, dividend, divisor)
+
+  (dividend + divisor / 2) / divisor
+}
 
 // `levels` says how many things lie under each thing, and `sizes` how many each pile has.
 pub data Piles { levels: List<Int>, sizes: List<Int> }

@@ -32,6 +32,13 @@ pub fn meetings(night: Night) -> List<Int> {
   })
 }
 
+// Each head that one uncle has over the other takes one coin to put right.
+pub fn coins_between(night: Night, time: Int) -> Int {
+  Metal.all[..Int(night.age) + 1].sum(
+    metal => (heads(night, :ivo, metal, time) - heads(night, :otto, metal, time)).abs()
+  )
+}
+
 pub fn every_coin() -> List<Coin> {
   List.filled_by(600, i => Coin {
     step: i % 100 + 1,

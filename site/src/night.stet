@@ -65,6 +65,8 @@ pub fn Night.stride(self, coin: Coin) -> Int {
 
 // How far one metal has carried an uncle. The claims about walks all rest on this definition.
 pub spec fn drift(night: Night, uncle: Uncle, metal: Metal, time: Time) -> Int {
+  claim if has_metal(night.age, metal) { (result + time) % 2 == 0 } else { result == 0 }
+
   if time == 0 { return 0 }
   drift(night, uncle, metal, time - 1) + night.stride(Coin { step: time, uncle, metal })
 }
@@ -82,6 +84,21 @@ pub spec fn times_met(night: Night, time: Time) -> Int {
 
   if time == 0 { return 0 }
   times_met(night, time - 1) + Int(are_together(night, time))
+}
+
+// How many paces Ivo is ahead of Otto along one axis. They always move together, so it's even.
+pub spec fn lead(night: Night, metal: Metal, time: Time) -> Int {
+  claim result % 2 == 0
+
+  drift(night, :ivo, metal, time) - drift(night, :otto, metal, time)
+}
+
+// fewest_coins.stet proves that this is the fewest coins that would bring the uncles together.
+pub spec fn distance(night: Night, time: Time) -> Int {
+  (
+    lead(night, :copper, time).abs() + lead(night, :silver, time).abs()
+      + lead(night, :gold, time).abs()
+  ) / 2
 }
 
 spec fn is_at(night: Night, uncle: Uncle, time: Time, place: Place) -> Bool {
@@ -133,11 +150,16 @@ pub fn Night.goodnights(self) -> List<Step> {
 
 // How many coins apart the uncles are at each time, from the door to dawn.
 pub fn Night.distances(self) -> List<Int> {
+  claim result.size == dawn + 1
+  claim every time in 0..=dawn { result[time] == distance(self, time) }
+  claim every time in 0..=dawn { (result[time] == 0) == are_together(self, time) }
+
   (ivo, otto) = (@path(:ivo), @path(:otto))
   List.filled_by(dawn + 1, time => coins_apart(ivo[time], otto[time]))
 }
 
 pub fn Night.turned(self, coin: Coin) -> Night {
+  claim never panics
   claim result.age == @age
   claim result.face(coin) != @face(coin)
   claim every other: Coin { other == coin or result.face(other) == @face(other) }

@@ -1,4 +1,4 @@
-import ./by_hand { every_coin, meetings, written }
+import ./by_hand { coins_between, every_coin, meetings, written }
 
 test "in the lane only the copper counts" {
   night = written(:lane, "HTT/THH H/T T/H T/H H/T")
@@ -35,3 +35,14 @@ test "turning a coin changes no other, and turning it again puts it back" (coin:
   expect every_coin().filter(other => turned.face(other) != night.face(other)) == [coin]
   expect turned.turned(coin) == night
 }
+
+test "a night with any coins turned is as many coins apart as the slow walk" (
+  age: Age,
+  coins: List<Coin>,
+) {
+  var night = written(age, "")
+  for coin in coins { night = night.turned(coin) }
+  expect night.distances() == List.filled_by(101, time => coins_between(night, time))
+}
+
+expect written(:stars, "HTH/THT ".repeat(100)).distances()[100] == 300

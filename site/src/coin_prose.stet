@@ -26,14 +26,9 @@ pub fn verdict(walk: Walk, coin: Coin) -> Text {
 }
 
 fn closest_after(walk: Walk, coin: Coin) -> Text {
-  distances = walk.night.distances()
-  var closest: Int = coin.step
-  for step in coin.step..=dawn {
-    if distances[step] < distances[closest] { closest = step }
-  }
-
-  apart = distances[closest].with_noun("coin", "coins")
-  "From there on, the nearest they come is {apart} apart, at step {closest}."
+  closest = walk.night.closest_from(coin.step)
+  apart = closest.coins_apart.with_noun("coin", "coins")
+  "From there on, the nearest they come is {apart} apart, at step {closest.step}."
 }
 
 pub fn reunited(parting: Parting, step: Step) -> List<Text> {

@@ -11,7 +11,11 @@ pub const chart_top = 584.0
 pub const chart_bottom = 708.0
 
 // The top of the scale for a night. It leaves room for the one coin that the reader may turn.
-pub fn ceiling_for(night: Night) -> Int { (night.distances().max() else 0) + 1 }
+pub fn ceiling_for(night: Night) -> Int {
+  claim every time in 0..=dawn { night.distances()[time] < result }
+
+  (night.distances().max() else 0) + 1
+}
 
 // The scale is stretched near the bottom, where the difference between 1 and 0 is the whole story.
 pub fn distance_y(distance: Int, ceiling: Int) -> F64 {

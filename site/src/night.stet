@@ -158,6 +158,23 @@ pub fn Night.distances(self) -> List<Int> {
   List.filled_by(dawn + 1, time => coins_apart(ivo[time], otto[time]))
 }
 
+pub data Approach { step: Step, coins_apart: Int }
+
+// The nearest that the uncles come from a step on. If they're that near twice, it's the first time.
+pub fn Night.closest_from(self, first: Step) -> Approach {
+  claim result.step >= first and result.coins_apart == distance(self, result.step)
+  claim every step in first..=dawn { result.coins_apart <= distance(self, step) }
+  claim every step in first..result.step { result.coins_apart < distance(self, step) }
+
+  distances = @distances()
+  var closest = first
+  for step in first..=dawn {
+    if distances[step] < distances[closest] { closest = step }
+  }
+
+  Approach { step: closest, coins_apart: distances[closest] }
+}
+
 pub fn Night.turned(self, coin: Coin) -> Night {
   claim never panics
   claim result.age == @age

@@ -1,4 +1,5 @@
 // Nights that are written out, and a slow way to walk one that shares no code with the page's.
+import random
 import ./night { Age, Coin, Face, Metal, Night, Uncle }
 
 // Each word is a step, such as "HTH/TTH", with Ivo's coins and then Otto's. The rest land heads.
@@ -13,6 +14,11 @@ pub fn written(age: Age, steps: Str) -> Night {
   }
 
   Night { age, faces }
+}
+
+pub fn tossed(age: Age, seed: Int, count: Size) -> List<Night> {
+  var rng = random.new(seed)
+  List.filled_by(count, _ => Night { age, faces: List.filled_by(600, _ => Face.all[rng.below(2)]) })
 }
 
 pub fn heads(night: Night, uncle: Uncle, metal: Metal, time: Int) -> Int {

@@ -1,5 +1,7 @@
 import test_tabs { css, open_tab, wait }
-import ./by_hand { written }
+import ./by_hand { coins_between, heads, meetings, tossed, written }
+import ./night { Coin, Step, Uncle }
+import ./parting { choose }
 import ./reader { scroll_to }
 
 fn hint_for(steps: Str, hint: Hint) -> Text {
@@ -14,6 +16,39 @@ test "a hint says which way the uncles missed each other" {
   expect hint_for("HHT/THH THH/HHH", :metal)
     .starts_with("As it first fell, at step 2 Otto was just two paces above Ivo.")
   expect hint_for("HHT/HHH", :face) == "Any gold of Ivo’s that came up tails will do, up to step 1."
+}
+
+fn last_number(words: Str) -> Step {
+  digits = words.words().list().filter_map(word => word.replace(".", "").to_int())
+  Step.of(digits.last() else 0) else panic("there's no step in those words")
+}
+
+test "whatever the coins, each hint's words are true of the slow walk" (seed: Int) {
+  set_time_limit(120s)
+  parting = choose(tossed(:stars, seed, 30))
+  night = parting.night
+  said = Hint.all.map(hint => hint.words(parting).replace("*", ""))
+  near_miss = last_number(said[0])
+  expect coins_between(night, near_miss) == 1
+
+  uncle = if said[3].contains("Turn Ivo’s") { Uncle.ivo } else { Uncle.otto }
+  metal = Metal.all.first_where(one => said[3].contains(one.name)) else panic("no metal is named")
+  answer = Coin { step: last_number(said[3]), uncle, metal }
+  expect meetings(night.turned(answer)).has(near_miss)
+
+  (owner, other) = if uncle == :ivo { ("Ivo", Uncle.otto) } else { ("Otto", Uncle.ivo) }
+  extra_heads = heads(night, uncle, metal, near_miss) - heads(night, other, metal, near_miss)
+  (face, bearings) = match extra_heads {
+    1 => ("heads", ["north of", "east of", "above"])
+    -1 => ("tails", ["south of", "west of", "below"])
+    else => panic("they aren't two paces apart along that axis")
+  }
+
+  expect said[1].contains(
+    "step {near_miss} {owner} was just two paces {bearings[Int(metal)]} {other.label}. Only {metal.name} "
+  )
+  expect said[2]
+    == "Any {metal.name} of {owner}’s that came up {face} will do, up to step {near_miss}."
 }
 
 test "doing what the last hint says reunites them" with test_tabs {

@@ -1,6 +1,6 @@
 // The night among the stars that the reader may mend.
 import ./night {
-  Coin, Face, Metal, Night, Step, Time, Uncle, are_together, coin_count, dawn, drift,
+  Coin, Face, Metal, Night, Step, Time, Uncle, are_together, coin_count, dawn, distance, drift,
   turning_shifts,
 }
 
@@ -87,7 +87,31 @@ pub fn Parting.lucky_coins(self) -> List<Coin> {
   coins
 }
 
-// The hints promise that any coin like the lucky one will do, up to the near miss.
+// The first hint says that they were one coin apart at the near miss. The second says that the
+// lucky coin's owner was two paces from the other, the way that its face points, and otherwise level.
+pub proof fn near_miss_is_two_paces(parting: Parting) {
+  spec (night, lucky, step) = (parting.night, parting.lucky_coin, parting.near_miss)
+
+  claim distance(night, step) == 1 and lucky.step <= step
+  claim every metal: Metal {
+    paces = if metal != lucky.metal { 0 } else if night.face(lucky) == :heads { 2 } else { -2 }
+    drift(night, lucky.uncle, metal, step) == drift(night, lucky.uncle.other(), metal, step) + paces
+  }
+
+  turning_shifts(night, lucky, step)
+}
+
+// The hints say to look no later than the near miss, and that no other metal can close that gap.
+pub proof fn unlike_coins_miss(parting: Parting, coin: Coin) {
+  require coin.metal != parting.lucky_coin.metal or coin.step > parting.near_miss
+
+  claim not are_together(parting.night.turned(coin), parting.near_miss)
+
+  near_miss_is_two_paces(parting)
+  turning_shifts(parting.night, coin, parting.near_miss)
+}
+
+// The third hint promises that any coin like the lucky one will do, up to the near miss.
 pub proof fn like_coins_reunite(parting: Parting, coin: Coin) {
   spec (night, lucky) = (parting.night, parting.lucky_coin)
 

@@ -46,6 +46,21 @@ pub const coin_count = dawn * 6
 
 fn Coin.index(self) -> Int { (@step - 1) * 6 + Int(@uncle) * 3 + Int(@metal) }
 
+pub fn all_coins() -> List<Coin> {
+  claim result.size == coin_count and result.all_distinct(coin => coin)
+  claim every coin: Coin { result.has(coin) }
+
+  coins = List.filled_by(coin_count, index => Coin {
+    step: index / 6 + 1,
+    uncle: Uncle.all[index % 6 / 3],
+    metal: Metal.all[index % 3],
+  })
+
+  prove every index in 0..coin_count { coins[index].index() == index }
+  prove every coin: Coin { coins[coin.index()] == coin }
+  coins
+}
+
 // Where an uncle is: his heads less his tails, for each metal.
 pub data Place { copper: Int = 0, silver: Int = 0, gold: Int = 0 }
 

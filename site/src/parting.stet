@@ -1,7 +1,7 @@
 // The night among the stars that the reader may mend.
 import ./night {
-  Coin, Face, Metal, Night, Step, Time, Uncle, are_together, coin_count, dawn, distance, drift,
-  turning_shifts,
+  Coin, Face, Metal, Night, Step, Time, Uncle, all_coins, are_together, coin_count, dawn, distance,
+  drift, times_met, turning_shifts,
 }
 
 // Only this file can make a Parting, so the page can't offer a night that is past mending.
@@ -13,6 +13,8 @@ pub type Parting {
   claim @night.age == :stars
   claim @night.goodnights().is_empty()
   claim @night.turned(@lucky_coin).goodnights().has(@near_miss)
+
+pub spec fn reunites(night: Night, coin: Coin) -> Bool { times_met(night.turned(coin), dawn) > 0 }
 
 // Gives none if the uncles meet anyway, or if they never come within one coin of it.
 pub fn Parting.of(night: Night) -> Parting? {
@@ -35,6 +37,8 @@ pub fn Parting.of(night: Night) -> Parting? {
 }
 
 fn coins_of(step: Step) -> List<Coin> {
+  claim every coin: Coin { result.has(coin) == (coin.step == step) }
+
   Uncle.all.flat_map(uncle => Metal.all.map(metal => Coin { step, uncle, metal }))
 }
 
@@ -79,16 +83,17 @@ fn spare() -> Parting {
 
 // Every coin that would reunite them, found by turning each and walking the night again.
 pub fn Parting.lucky_coins(self) -> List<Coin> {
-  var coins = List<Coin>()
-  for step in 1..=dawn {
-    coins.append(coins_of(step).filter(coin => not @night.turned(coin).goodnights().is_empty()))
-  }
+  claim every coin: Coin { result.has(coin) == reunites(@night, coin) }
 
-  coins
+  // None is listed twice, so the list's size is how many there are.
+  claim result.all_distinct(coin => coin)
+
+  all_coins().filter(coin => not @night.turned(coin).goodnights().is_empty())
 }
 
 // The first hint says that they were one coin apart at the near miss. The second says that the
-// lucky coin's owner was two paces from the other, the way that its face points, and otherwise level.
+// lucky coin's owner was two paces from the other, the way that its face points, and otherwise
+// level.
 pub proof fn near_miss_is_two_paces(parting: Parting) {
   spec (night, lucky, step) = (parting.night, parting.lucky_coin, parting.near_miss)
 

@@ -22,6 +22,13 @@ test "another seed starts from the top, just as its address would, even in the m
   expect tab.texts(css("#the-lane-piles")) == first and tab.value("Seed") == "1931"
 }
 
+test "a story with no spare night says that every coin was tossed" {
+  set_time_limit(120s)
+  expect words(open_tab("/?seed=12"), "colophon").contains(
+    "Every coin here was tossed from the seed 12, and every number was counted from those coins. I chose the three nights"
+  )
+}
+
 test "either button goes back to the cover, and only one changes the seed" {
   set_time_limit(120s)
   button = each("Tell this one", "Toss new coins")

@@ -9,6 +9,9 @@ pub type Parting {
   pub readonly night: Night,
   pub readonly lucky_coin: Coin,
   pub readonly near_miss: Step,
+
+  // The spare night is laid out by hand, and isn't tossed.
+  pub readonly is_spare: Bool,
 }
   claim @night.age == :stars
   claim @night.goodnights().is_empty()
@@ -18,7 +21,7 @@ pub spec fn reunites(night: Night, coin: Coin) -> Bool { times_met(night.turned(
 
 // Gives none if the uncles meet anyway, or if they never come within one coin of it.
 pub fn Parting.of(night: Night) -> Parting? {
-  claim if result is some(parting) { parting.night == night }
+  claim if result is some(parting) { parting.night == night and not parting.is_spare }
 
   if night.age != :stars or not night.goodnights().is_empty() { return none }
   near_miss = try near_misses(night).first()
@@ -28,7 +31,7 @@ pub fn Parting.of(night: Night) -> Parting? {
     step = (near_miss / 2 + offset) % near_miss + 1
     for lucky_coin in coins_of(step) {
       if night.turned(lucky_coin).goodnights().has(near_miss) {
-        return Parting { night, lucky_coin, near_miss }
+        return Parting { night, lucky_coin, near_miss, is_spare: false }
       }
     }
   }
@@ -55,6 +58,8 @@ pub fn near_misses(night: Night) -> List<Step> {
 
 // Takes the first night that makes a good puzzle, or else the first that can be mended at all.
 pub fn choose(nights: [Night]) -> Parting {
+  claim result.is_spare or nights.has(result.night)
+
   for night in nights {
     if is_good_puzzle(night) and Parting.of(night) is some(parting) { return parting }
   }
@@ -74,11 +79,13 @@ const first_coin = Coin { step: 1, uncle: :otto, metal: :copper }
 // No seed is known to need this, but chance alone can't promise a night that can be mended. Every
 // coin lands heads except one, so the uncles walk side by side till dawn.
 fn spare() -> Parting {
+  claim result.is_spare
+
   together = Night { age: :stars, faces: List.filled(coin_count, Face.heads) }
   night = together.turned(first_coin)
   prove every step in 1..=dawn { not are_together(night, step) }
 
-  Parting { night, lucky_coin: first_coin, near_miss: 1 }
+  Parting { night, lucky_coin: first_coin, near_miss: 1, is_spare: true }
 }
 
 // Every coin that would reunite them, found by turning each and walking the night again.

@@ -1,4 +1,5 @@
 // The night among the stars that the reader may mend.
+import ./fewest_coins { helpful_coin, helpful_coin_helps, one_coin_moves_one }
 import ./night {
   Coin, Face, Metal, Night, Step, Time, Uncle, all_coins, are_together, coin_count, dawn, distance,
   drift, times_met, turning_shifts,
@@ -19,37 +20,79 @@ pub type Parting {
 
 pub spec fn reunites(night: Night, coin: Coin) -> Bool { times_met(night.turned(coin), dawn) > 0 }
 
+pub spec fn can_be_mended(night: Night) -> Bool {
+  night.age == :stars and times_met(night, dawn) == 0 and any coin: Coin { reunites(night, coin) }
+}
+
 // Gives none if the uncles meet anyway, or if they never come within one coin of it.
 pub fn Parting.of(night: Night) -> Parting? {
   claim if result is some(parting) { parting.night == night and not parting.is_spare }
+  claim (result is not none) == can_be_mended(night)
 
   if night.age != :stars or not night.goodnights().is_empty() { return none }
+  proof only_near_misses_mend(night)
   near_miss = try near_misses(night).first()
+  lucky_coin = try coin_to_close(night, near_miss)
+  prove reunites(night, lucky_coin)
+  Parting { night, lucky_coin, near_miss, is_spare: false }
+}
+
+proof fn only_near_misses_mend(night: Night) {
+  claim if can_be_mended(night) {
+    any step in 1..=dawn { distance(night, step) == 1 }
+  }
+
+  prove every coin: Coin {
+    every step in 1..=dawn {
+      if are_together(night.turned(coin), step) {
+        are_together(night, step) or distance(night, step) == 1
+      }
+    }
+  } by {
+    one_coin_moves_one(night, coin, step)
+  }
+}
+
+fn coin_to_close(night: Night, near_miss: Step) -> Coin? {
+  claim if result is some(coin) { are_together(night.turned(coin), near_miss) }
+  claim if distance(night, near_miss) == 1 { result is not none }
+
+  spec helpful = helpful_coin(night, near_miss)
+  prove if distance(night, near_miss) == 1 {
+    helpful.step <= near_miss and are_together(night.turned(helpful), near_miss)
+  } by {
+    helpful_coin_helps(night, near_miss)
+  }
 
   // A coin from halfway back leaves a stretch of new path to watch before the reunion.
-  for offset in 0..near_miss {
-    step = (near_miss / 2 + offset) % near_miss + 1
-    for lucky_coin in coins_of(step) {
-      if night.turned(lucky_coin).goodnights().has(near_miss) {
-        return Parting { night, lucky_coin, near_miss, is_spare: false }
-      }
+  if first_to_close(night, near_miss, near_miss / 2 + 1) is some(coin) { return coin }
+  first_to_close(night, near_miss, 1)
+}
+
+fn first_to_close(night: Night, near_miss: Step, earliest: Step) -> Coin? {
+  claim if result is some(coin) { are_together(night.turned(coin), near_miss) }
+  claim every coin: Coin {
+    if earliest <= coin.step <= near_miss and are_together(night.turned(coin), near_miss) {
+      result is not none
     }
   }
 
-  none
-}
-
-fn coins_of(step: Step) -> List<Coin> {
-  claim every coin: Coin { result.has(coin) == (coin.step == step) }
-
-  Uncle.all.flat_map(uncle => Metal.all.map(metal => Coin { step, uncle, metal }))
+  all_coins().first_where(
+    coin => earliest <= coin.step <= near_miss and night.turned(coin).goodnights().has(near_miss)
+  )
 }
 
 // The steps at which the uncles are just one coin apart.
 pub fn near_misses(night: Night) -> List<Step> {
+  claim every step in 1..=dawn { result.has(step) == (distance(night, step) == 1) }
+
   distances = night.distances()
   var steps = List<Step>()
   for step in 1..=dawn {
+    invariant every other in 1..=dawn {
+      steps.has(other) == (other < step and distances[other] == 1)
+    }
+
     if distances[step] == 1 { steps.push(step) }
   }
 
@@ -59,6 +102,7 @@ pub fn near_misses(night: Night) -> List<Step> {
 // Takes the first night that makes a good puzzle, or else the first that can be mended at all.
 pub fn choose(nights: [Night]) -> Parting {
   claim result.is_spare or nights.has(result.night)
+  claim result.is_spare == every night in nights { not can_be_mended(night) }
 
   for night in nights {
     if is_good_puzzle(night) and Parting.of(night) is some(parting) { return parting }

@@ -17,9 +17,13 @@ pub var standing: Time = first_step
 // The night is always worked out afresh from the first one, so two coins can never be turned.
 pub var turned: Coin? = none
 
-pub live walk = match @turned {
-  some(coin) => Walk(reading.tale.parting.night.turned(coin))
-  none => reading.tale.stars.told
+pub live walk = reading.tale.last_night(@turned)
+
+// Story.last_night is proved to change no other coin. Page tests check that after every event too,
+// in case `walk` ever comes from somewhere else.
+tested claim match @turned {
+  some(coin) => @walk.night.turned(coin) == reading.tale.stars.told.night
+  none => @walk.night == reading.tale.stars.told.night
 }
 
 pub live reunion = @walk.goodnights.first()
@@ -27,6 +31,10 @@ pub live reunion = @walk.goodnights.first()
 // How far the sleeve has got, and then the chalk.
 pub var wiped = 1.0
 pub var redrawn: Time = dawn
+
+// The uncles never get ahead of the chalk, and with no coin turned, the whole night is drawn.
+tested claim @standing <= @redrawn
+tested claim if @turned is none { @redrawn == dawn and @wiped == 1.0 }
 
 // Polly doesn't say how it came out until the slate shows it.
 pub live is_decided = @redrawn >= (@reunion else dawn)

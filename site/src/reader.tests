@@ -30,3 +30,9 @@ pub fn turn_coin(tab: BrowserTab, coin: Coin) {
   tab.type("Go back to step", "{coin.step}")
   tab.click(css(".coin.{coin.metal.name}[data-owner={coin.uncle.name}]"))
 }
+
+// Reads the chart of how many coins apart they are, against its own scale.
+pub fn charted_distances(tab: BrowserTab) -> List<Int> {
+  (zero, one) = (points(tab, ".rule-0")[0].y, points(tab, ".rule-1")[0].y)
+  points(tab, ".distance").map(at => ((at.y - zero) / (one - zero)).powi(2).round().to_int() else panic("that's off the chart"))
+}

@@ -1,6 +1,6 @@
 // Everything that one seed tosses: a night to tell for each age, and a thousand others behind it.
 import random
-import ./night { Age, Face, Night, coin_count, dawn }
+import ./night { Age, Coin, Face, Night, coin_count, dawn }
 import ./parting { Parting, choose }
 import ./tally { Walk }
 
@@ -45,6 +45,22 @@ pub fn Story.chapter(self, age: Age) -> read Chapter {
     :lane => @lane
     :streets => @streets
     :stars => @stars
+  }
+}
+
+// The night on the slate, while the reader has this coin turned, or none.
+pub fn Story.last_night(self, turned: Coin?) -> Walk {
+  spec first = @stars.told.night
+  claim result.night.age == :stars
+  claim every coin: Coin { (result.night.face(coin) != first.face(coin)) == (turned == coin) }
+
+  // A reader can't win by doing nothing, or lose by turning the coin that Polly names.
+  claim if turned is none { result.goodnights.is_empty() }
+  claim if turned == @parting.lucky_coin { result.goodnights.has(@parting.near_miss) }
+
+  match turned {
+    some(coin) => Walk(@parting.night.turned(coin))
+    none => @stars.told
   }
 }
 

@@ -1,0 +1,125 @@
+import random
+import test_tabs { BrowserTab, css, open_tab, wait }
+import ./by_hand { coins_between, meetings }
+import ./night { Coin, Face, Metal, Night, Step, Uncle }
+import ./parting { Parting }
+import ./reader { charted_distances, scroll_to, words }
+import ./story { Story }
+
+type Move = press | press_again | slide | drag | hint | put_back | pause | new_seed | back | reload
+
+// What a reader would expect to see, from what they've done since the seed was opened.
+data Expected { step: Step = 30, turned: Coin? = none, hints: Int = 0 }
+
+fn Expected.night(self, parting: Parting) -> Night {
+  var faces = parting.night.faces
+  if @turned is some(coin) {
+    at = (coin.step - 1) * 6 + Int(coin.uncle) * 3 + Int(coin.metal)
+    faces[at] = if faces[at] == :heads { Face.tails } else { Face.heads }
+  }
+
+  Night { age: :stars, faces }
+}
+
+fn Expected.press(edit self, tab: BrowserTab, uncle: Uncle, metal: Metal) {
+  tab.click(css(".coin.{metal.name}[data-owner={uncle.name}]"))
+  coin = Coin { step: @step, uncle, metal }
+  @turned = if @turned == coin { none } else { coin }
+}
+
+fn Expected.slide(edit self, tab: BrowserTab, to: Step) {
+  tab.type("Go back to step", "{to}")
+  @step = to
+}
+
+fn Expected.drag(edit self, tab: BrowserTab, to: Step) {
+  chart = css(".scrubber")
+  unit = tab.bounding_box(chart).width / 800.0
+  tab.point_at(chart, 400.0 * unit, 40.0)
+  tab.pointer_down()
+  tab.point_at(chart, (80.0 + 6.6 * F64(to)) * unit, 40.0)
+  tab.pointer_up()
+  @step = to
+}
+
+fn expect_shown(tab: BrowserTab, expected: Expected, parting: Parting) {
+  night = expected.night(parting)
+  for uncle in Uncle.all {
+    for metal in Metal.all {
+      coin = Coin { step: expected.step, uncle, metal }
+      button = ".coin.{metal.name}[data-owner={uncle.name}][aria-pressed={expected.turned == coin}]"
+      expect tab.texts(css("{button} .disc"))
+        == [if night.face(coin) == :heads { "H" } else { "T" }]
+    }
+  }
+
+  verdict = tab.texts(css(".verdict"))[0].replace(".", " ")
+  expect verdict.contains(match expected.turned {
+    some(coin) => "{coin.uncle.label}’s {coin.metal.name} at step {coin.step} "
+    none => "Slide to a step"
+  })
+
+  // Part of the night may still be under the sleeve.
+  drawn = charted_distances(tab)
+  expect drawn == List.filled_by(drawn.size, time => coins_between(night, time))
+  expect verdict.contains("Mind my sleeve") or drawn.size > (meetings(night).first() else 100)
+  expect words(tab, "ending").starts_with("“This is yours,”") == (meetings(night).size > 0)
+}
+
+test "after any run of moves, the night shown is the seed's, but for the one coin shown"
+    with test_tabs {
+  set_time_limit(300s)
+  var rng = random.new(each(1, 2, 3))
+  seeds = [1931, 3882]
+  partings = seeds.map(seed => Story(seed).parting)
+
+  // Every run has every kind of move, and most moves follow a press.
+  var moves = List<Move>()
+  for move in Move.all { moves.extend([:press, move, :hint]) }
+  moves.extend([:pause, :pause, :pause, :slide, :drag, :press_again, :new_seed])
+  rng.shuffle(edit moves)
+
+  var which = 0, history = 0, expected = Expected {}
+  tab = open_tab("/?seed={seeds[which]}")
+  tab.set_frame_rate(2)
+  scroll_to(tab, "coin", share: 0.4)
+  for move in moves {
+    match move {
+      :press => expected.press(tab, Uncle.all[rng.below(2)], Metal.all[rng.below(3)])
+      :press_again => if expected.turned is some(coin) {
+        expected.slide(tab, coin.step)
+        expected.press(tab, coin.uncle, coin.metal)
+      }
+      :slide => expected.slide(tab, rng.between(1, 100))
+      :drag => expected.drag(tab, rng.between(1, 100))
+      :hint => if tab.is_enabled("Ask for a hint") {
+        tab.click("Ask for a hint")
+        expected.hints += 1
+        if expected.hints == 4 { expected.step = partings[which].lucky_coin.step }
+      }
+      :put_back => if expected.turned.take() is not none { tab.click("Put it back") }
+      :pause => wait(3s)
+      :new_seed => {
+        which = 1 - which
+        history += 1
+        tab.type("Seed", "{seeds[which]}")
+        tab.press("enter")
+      }
+      :back => {
+        if history == 0 { continue }
+        which = 1 - which
+        history -= 1
+        tab.back()
+      }
+      :reload => tab.reload()
+    }
+
+    if move is :new_seed | :back | :reload {
+      expected = Expected {}
+      wait(100ms)
+      scroll_to(tab, "coin", share: 0.4)
+    }
+
+    expect_shown(tab, expected, partings[which])
+  }
+}

@@ -1,6 +1,6 @@
 // Where each night's dot goes, in a chart that's made by piling them up.
 import ./chalk { Point, point }
-import ./night { Age }
+import ./night { Age, dawn, times_met }
 import ./tally { Walk, pile_up }
 
 pub const floor_y = 716.0
@@ -33,11 +33,27 @@ fn label(measure: Measure, pile: Int, is_last: Bool) -> Text {
   }
 }
 
+// What the labels say of the nights on a pile.
+spec fn belongs_on(pile: Int, last: Int, measure: Measure, walk: Walk) -> Bool {
+  met = times_met(walk.night, dawn)
+  0 <= pile <= last and match measure {
+    :goodnights => if pile == last { met >= pile } else { met == pile }
+    :longest_gap => pile * 10 + 1 <= walk.longest_gap().length() <= pile * 10 + 10
+  }
+}
+
 pub data Dot { pile: Int, at: Point, has_met: Bool }
 pub data Column { label: Text, x: F64 }
 pub data Heaps { dots: List<Dot>, columns: List<Column>, spacing: F64 }
 
 pub fn Heaps.new(measure: Measure, age: Age, walks: [Walk]) -> Heaps {
+  spec last = result.columns.size - 1
+  claim result.dots.size == walks.size
+  claim every i, dot in result.dots { dot.has_met == (times_met(walks[i].night, dawn) > 0) }
+  claim every i, dot in result.dots {
+    if walks[i].night.age == age { belongs_on(dot.pile, last, measure, walks[i]) }
+  }
+
   count = pile_count(measure, age)
   choices = walks.map(walk => pile_for(measure, walk))
   piles = pile_up(choices, count)

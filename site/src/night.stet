@@ -80,6 +80,7 @@ pub fn Night.stride(self, coin: Coin) -> Int {
 
 // How far one metal has carried an uncle. The claims about walks all rest on this definition.
 pub spec fn drift(night: Night, uncle: Uncle, metal: Metal, time: Time) -> Int {
+  claim -time <= result <= time
   claim if has_metal(night.age, metal) { (result + time) % 2 == 0 } else { result == 0 }
 
   if time == 0 { return 0 }
@@ -165,6 +166,7 @@ pub fn Night.goodnights(self) -> List<Step> {
 
 // How many coins apart the uncles are at each time, from the door to dawn.
 pub fn Night.distances(self) -> List<Int> {
+  claim never panics
   claim result.size == dawn + 1
   claim every time in 0..=dawn { result[time] == distance(self, time) }
   claim every time in 0..=dawn { (result[time] == 0) == are_together(self, time) }

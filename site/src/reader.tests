@@ -34,5 +34,7 @@ pub fn turn_coin(tab: BrowserTab, coin: Coin) {
 // Reads the chart of how many coins apart they are, against its own scale.
 pub fn charted_distances(tab: BrowserTab) -> List<Int> {
   (zero, one) = (points(tab, ".rule-0")[0].y, points(tab, ".rule-1")[0].y)
-  points(tab, ".distance").map(at => ((at.y - zero) / (one - zero)).powi(2).round().to_int() else panic("that's off the chart"))
+  points(tab, ".distance").map(
+    at => ((at.y - zero) / (one - zero)).powi(2).round().to_int() else panic("that's off the chart")
+  )
 }

@@ -16,18 +16,30 @@ pub data Chapter { told: Walk, crowd: List<Walk> }
 
 pub fn Chapter.age(self) -> Age { @told.night.age }
 
+spec fn is_set_in(chapter: Chapter, age: Age) -> Bool {
+  chapter.told.night.age == age
+    and chapter.crowd.size == 1000
+    and every walk in chapter.crowd { walk.night.age == age }
+}
+
 pub type Story {
   pub readonly lane: Chapter,
   pub readonly streets: Chapter,
   pub readonly stars: Chapter,
   pub readonly parting: Parting,
 }
+  // Each chapter has a night to tell and a thousand others, all of its own age.
+  claim is_set_in(@lane, :lane) and is_set_in(@streets, :streets) and is_set_in(@stars, :stars)
   // Whatever the seed, the uncles miss each other among the stars, and one coin would mend that.
   claim @stars.told.night == @parting.night
   claim @stars.told.goodnights.is_empty()
   claim not @stars.told.night.turned(@parting.lucky_coin).goodnights().is_empty()
 
 pub fn Story.new(seed: Int) -> Story {
+  // Every seed has a story.
+  claim never panics
+  claim terminates
+
   var rng = random.new(seed)
   lane = pick(toss_walks(edit rng, :lane, pool_size), is_inseparable)
   streets = pick(toss_walks(edit rng, :streets, pool_size), has_long_gap)
@@ -52,7 +64,9 @@ pub fn Story.chapter(self, age: Age) -> read Chapter {
 pub fn Story.last_night(self, turned: Coin?) -> Walk {
   spec first = @stars.told.night
   claim result.night.age == :stars
-  claim every coin: Coin { (result.night.face(coin) != first.face(coin)) == (turned == coin) }
+  claim every coin: Coin {
+    (result.night.face(coin) != first.face(coin)) == (turned == coin)
+  }
 
   // A reader can't win by doing nothing, or lose by turning the coin that Polly names.
   claim if turned is none { result.goodnights.is_empty() }
@@ -78,11 +92,15 @@ fn toss_nights(edit rng: random.Rng, age: Age, count: Size) -> List<Night> {
 }
 
 fn toss_walks(edit rng: random.Rng, age: Age, count: Size) -> List<Walk> {
+  claim result.size == count and every walk in result { walk.night.age == age }
+
   List.filled_by(count, _ => Walk(toss_night(edit rng, age)))
 }
 
 // If no night suits, the busiest will do, since the words are written from the walk.
 fn pick(pool: [Walk], suits: fn(Walk) -> Bool) -> Walk {
+  claim pool.has(result)
+
   busiest = pool.max_by(walk => walk.goodnights.size) else panic("the pool is never empty")
   pool.first_where(suits) else busiest
 }

@@ -5,7 +5,11 @@ import ./night { Night, Step, Time, are_together, dawn, times_met }
 pub type Walk { pub readonly night: Night, pub readonly goodnights: List<Step> }
   claim @goodnights == @night.goodnights()
 
-pub fn Walk.new(take night: Night) -> Walk { Walk { goodnights: night.goodnights(), night } }
+pub fn Walk.new(take night: Night) -> Walk {
+  claim result.night == old night
+
+  Walk { goodnights: night.goodnights(), night }
+}
 
 pub fn Walk.said_by(self, time: Time) -> Int {
   claim result == times_met(@night, time)

@@ -1,6 +1,6 @@
 import test_tabs { open_tab }
 import ./by_hand { meetings }
-import ./reader { points, scroll_to, words, writing }
+import ./reader { points, scroll_to, words, writing, writing_start }
 import ./story { Story }
 
 test "each curve falls as its pairs first meet, and ends where the words say" with test_tabs {
@@ -8,6 +8,12 @@ test "each curve falls as its pairs first meet, and ends where the words say" wi
   story = Story(12)
   tab = open_tab("/?seed=12")
   scroll_to(tab, "ages")
+  for (label, y) in [
+    ("0", 700.0), ("250", 550.0), ("500", 400.0), ("750", 250.0), ("1,000", 100.0),
+  ] {
+    expect writing_start(tab, "[data-writing='{label}']").y == y + 6.0
+  }
+
   for (age, place) in [
     (Age.lane, "in the lane"),
     (Age.streets, "in the streets"),

@@ -16,3 +16,8 @@ test "it's only said that the gaps have grown if they have" {
   expect gaps(:streets, crowd(3, 1), crowd(2, 2)).join(" ").contains("The gaps have grown long")
   expect gaps(:streets, crowd(2, 2), crowd(2, 2)).join(" ").ends_with("In the lane it was 51.")
 }
+
+test "a crowd that never meets has no rate of goodnights" {
+  expect piles(crowd(3, 0))[0]
+    .ends_with("3 nights come to *0 goodnights*. The most in any one night is *0*.")
+}

@@ -14,6 +14,18 @@ test "a night at the edge of a pile goes on the one whose label covers it" {
   expect labels(:longest_gap, walks) == ["91-100", "91-100", "91-100", "91-100", "81-90", "1-10"]
 }
 
+test "in every age, each pile's label covers the nights on it" {
+  (age, last) = each((Age.lane, 30), (Age.streets, 8), (Age.stars, 3))
+  walks = List.filled_by(100, count => Walk(written(age, "H/H ".repeat(count) + "H/T")))
+  (by_count, by_gap) = (Heaps(:goodnights, age, walks), Heaps(:longest_gap, age, walks))
+  for count in 0..100 {
+    expect by_count.columns[by_count.dots[count].pile].label
+      == (if count < last { "{count}" } else { "{last}+" })
+    top = (100 - count).ceil_div(10) * 10
+    expect by_gap.columns[by_gap.dots[count].pile].label == "{top - 9}-{top}"
+  }
+}
+
 test "even if every night is on one pile, it fits the chart" {
   heaps = Heaps(:goodnights, :streets, List.filled(1000, parting_after(0)))
   expect heaps.dots.all(dot => floor_y - tallest_pile - 1.0 < dot.at.y < floor_y)

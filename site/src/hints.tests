@@ -2,7 +2,7 @@ import test_tabs { css, open_tab, wait }
 import ./by_hand { coins_between, heads, meetings, tossed, written }
 import ./night { Coin, Step, Uncle }
 import ./parting { choose }
-import ./reader { scroll_to }
+import ./reader { points, scroll_to }
 
 fn hint_for(steps: Str, hint: Hint) -> Text {
   parting = Parting.of(written(:stars, steps)) else panic("this night can't be mended")
@@ -77,4 +77,6 @@ test "the first hint rings the near miss" with test_tabs {
   tab.click("Ask for a hint")
   expect tab.has_text(css(".hint"), "they were only one coin apart at step 63.")
   expect tab.attribute(css(".ring"), "cx")?.to_float()?.round() == 496.0
+  expect tab.attribute(css(".ring"), "cy")?.to_float()?.is_near(points(tab, ".distance")[63].y, 0.1)
+    == true
 }

@@ -50,6 +50,13 @@ fn expect_shown(tab: BrowserTab, expected: Expected, parting: Parting) {
       button = ".coin.{metal.name}[data-owner={uncle.name}][aria-pressed={expected.turned == coin}]"
       expect tab.texts(css("{button} .disc"))
         == [if night.face(coin) == :heads { "H" } else { "T" }]
+      ways = if night.face(coin) == :heads {
+        ["north", "east", "up"]
+      } else {
+        ["south", "west", "down"]
+      }
+
+      expect tab.texts(css("{button} small")) == [ways[Int(metal)]]
     }
   }
 

@@ -32,6 +32,8 @@ test "both charts, and the words about them, agree with the slow walk of every n
   scroll_to(tab, "{age.name}-piles")
   expect_piles(tab, counts.map(count => min(count, pile_count - 1)), pile_count)
   expect points(tab, ".unmet").size == unmet
+  expect writing(tab, ".pile-0 .label") == "0"
+  expect writing(tab, ".pile-{pile_count - 1} .label") == "{pile_count - 1}+"
   expect words(tab, "{age.name}-piles").contains(
     "1,000 nights come to {counts.sum().with_commas()} goodnights, or about one in every {rate} steps. The most in any one night is {counts.max() else 0}. On {unmet} nights,"
   )
@@ -40,6 +42,7 @@ test "both charts, and the words about them, agree with the slow walk of every n
   gaps = met.map(steps => longest_gap(steps))
   average = (F64(gaps.sum()) / 1000.0).to_fixed(0)
   expect_piles(tab, gaps.map(gap => (gap + 9) / 10 - 1), 10)
+  expect writing(tab, ".pile-9 .label") == "91-100"
   expect words(tab, "{age.name}-gaps").contains("longest gap is {average} steps.")
   if age == :lane {
     for later in ["streets-gaps", "stars-gaps"] {

@@ -18,6 +18,13 @@ pub fn writing(tab: BrowserTab, selector: Str) -> Text {
   tab.attribute(css(selector), "data-writing") else panic("that isn't writing")
 }
 
+// The left end of some chalk writing's baseline.
+pub fn writing_start(tab: BrowserTab, selector: Str) -> Point {
+  transform = tab.attribute(css(selector), "transform") else panic("that isn't writing")
+  numbers = transform.replace("(", " ").replace(")", " ").words().list().filter_map(word => word.to_float())
+  Point { x: numbers[0], y: numbers[1] }
+}
+
 // The points of a path that's made of lines or dots.
 pub fn points(tab: BrowserTab, selector: Str) -> List<Point> {
   path = tab.attribute(css(selector), "d") else panic("that isn't a path")

@@ -1,6 +1,6 @@
 import test_tabs { css, open_tab }
 import ./by_hand { heads, meetings }
-import ./reader { points, scroll_to, words, writing }
+import ./reader { points, scroll_to, words, writing, writing_start }
 import ./story { Story }
 
 with test_tabs
@@ -68,4 +68,25 @@ test "each age's legend has one more coin, and says which way it goes" {
     expect writing(tab, ".legend.{metal} :has([data-writing=H]) + *") == up
     expect writing(tab, ".legend.{metal} :has([data-writing=T]) + *") == down
   }
+}
+
+test "each number on the distance chart's scale is beside the line for that distance" {
+  set_time_limit(120s)
+  tab = open_tab("/?seed=3882")
+  scroll_to(tab, "stars-dawn")
+  (zero, one) = (points(tab, ".rule-0")[0].y, points(tab, ".rule-1")[0].y)
+  for distance in [0, 1, 5, 10, 20, 40] {
+    y = points(tab, ".rule-{distance}")[0].y
+    expect ((y - zero) / (one - zero)).powi(2).round() == F64(distance)
+    expect writing_start(tab, "[data-writing='{distance}']").y.is_near(y + 6.0, 0.1)
+  }
+}
+
+test "at the door, no coin has been tossed and no goodnight counted" {
+  set_time_limit(120s)
+  tab = open_tab("/?seed=1498")
+  scroll_to(tab, "lane-walk", share: 0.0)
+  expect words(tab, "lane-walk").starts_with("Ready They’re at the door")
+  expect writing(tab, ".counter") == "step 0" and writing(tab, ".greeting") == "goodnight!"
+  expect tab.count(css(".hand .face, .tally, .said, .meeting")) == 0
 }

@@ -45,6 +45,19 @@ test "the coins are fair enough to agree with the theory" {
   expect unmet(story.stars.crowd, 100) > 500
 }
 
+// Over 3,000 nights, 150 is more than five standard deviations.
+test "each of the 600 coins is fair, and none copies a coin that's near it" {
+  set_time_limit(120s)
+  story = Story(1921)
+  nights = Age.all.flat_map(age => story.chapter(age).crowd.map(walk => walk.night.faces))
+  for at in 0..600 {
+    expect 1350 < nights.count(faces => faces[at] == :heads) < 1650
+    for earlier in max(at - 16, 0)..at {
+      expect 1350 < nights.count(faces => faces[at] == faces[earlier]) < 1650
+    }
+  }
+}
+
 test "any seed's pool has a real night that the slow walk agrees can be mended" (seed: Int) {
   set_time_limit(120s)
   var rng = random.new(seed)

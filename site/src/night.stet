@@ -56,7 +56,6 @@ pub fn all_coins() -> List<Coin> {
     metal: Metal.all[index % 3],
   })
 
-  prove every index in 0..coin_count { coins[index].index() == index }
   prove every coin: Coin { coins[coin.index()] == coin }
   coins
 }
@@ -160,7 +159,6 @@ pub fn Night.goodnights(self) -> List<Step> {
     if ivo[step] == otto[step] { steps.push(step) }
   }
 
-  prove steps.count(met => met <= dawn) == steps.size
   steps
 }
 

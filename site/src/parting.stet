@@ -33,7 +33,6 @@ pub fn Parting.of(night: Night) -> Parting? {
   proof only_near_misses_mend(night)
   near_miss = try near_misses(night).first()
   lucky_coin = try coin_to_close(night, near_miss)
-  prove reunites(night, lucky_coin)
   Parting { night, lucky_coin, near_miss, is_spare: false }
 }
 

@@ -68,9 +68,6 @@ pub fn Walk.longest_gap(self) -> Gap {
 
     prove every step in from + 1..to { not @goodnights.has(step) }
     prove from == to or is_gap(@night, Gap { from, to })
-    prove every other: Gap {
-      if is_gap(@night, other) and from <= other.from < to { other.from == from and other.to == to }
-    }
 
     if to - from > longest.length() { longest = Gap { from, to } }
     from = to

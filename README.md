@@ -22,7 +22,8 @@ It's written in Stet, whose pages are experimental. It has been tried only in Ch
 - They meet when they're in the same place at the same step. The goodnight at the door isn't counted,
   and "never" means "not by dawn". A gap runs from the door or a goodnight to the next one or dawn.
 - The three nights that are told are picked to suit the story, from pools that the seed tosses. The
-  thousands behind them are tossed separately and aren't picked. The page says so.
+  thousands behind them are tossed separately and aren't picked. The page says so. If no night in the
+  lane's pool or the streets' suits, the busiest is told.
 - One coin is turned at a time, and the reader may try as often as they like. A new seed or a reload
   puts it back. A seed in the address that isn't a whole number is ignored.
 - The remark about Pólya is his theorem, and doesn't come from the simulation. The cover, the chapter
@@ -30,33 +31,78 @@ It's written in Stet, whose pages are experimental. It has been tried only in Ch
 
 ## The rules, and what holds them
 
-**Turning a coin leaves all other tosses alone.** Proved: that coin changes face and no other does.
-Its owner moves two paces along one axis from that step on, and nothing else moves.
+The proofs are about numbers and nights. They stop where those become words and chalk: which number
+goes in which sentence, and all of the drawing, are only tested. The tests compare the page with a
+slow walk that counts heads (`by_hand.tests`).
 
-**At least one coin always reunites them.** Proved for every seed's story: the uncles never meet in
-the night among the stars, and they do once its lucky coin is turned. So they do for any coin of the
-same owner, metal and face, up to their near miss. If none of a seed's 1,500 candidate nights could be
-mended, a fixed spare night would be told, and that one isn't tossed from the seed. That seeds don't
-need it is only tested, as is that the hints name the lucky coin and the buttons turn the coin shown.
+### Turning a coin leaves all other tosses alone
 
-**Every figure and sentence agrees with the walks.** Partly proved:
+Proved:
+
+- The coin changes face and no other does. Its owner moves two paces along one axis from that step
+  on, and nothing else moves.
+- For any story, with any coin turned or none, the night that's worked out for the slate differs from
+  the story's in just that coin. The page stores only the coin, so earlier moves can leave no trace.
+
+Only tested: that the slate uses that night, which page tests check after every event; that a button
+turns the coin that it shows; and that a new seed puts the coin back. `moves.tests` reads the page
+after each move in three shuffled runs of presses, hints, drags, changes of seed and reloads.
+
+### At least one coin always reunites them
+
+Proved:
+
+- Every seed has a story. In its night among the stars the uncles never meet, and they do at their
+  near miss once its lucky coin is turned.
+- The facts behind the hints. At the near miss they're one coin apart. The lucky coin's owner is two
+  paces from the other, the way that its face points, and level on the other axes. Any coin of the
+  same owner, metal and face, up to that step, closes that gap, and no later coin or other metal does.
+- The night is chosen from the candidates unless none of them can be mended. Only then is a fixed
+  spare night told, and it's marked as the spare.
+
+Only tested: that the 1,500 candidates are tossed from the seed, that the hints' words match those
+facts, and that the closing passage owns up to a spare night, which isn't tossed. No known seed needs
+the spare, so its sentence is tested by itself and not on the page.
+
+### Every figure and sentence agrees with the walks
+
+Proved, for any coins:
 
 - Each path follows its coins, and a night's goodnights are exactly the steps at which the uncles are
   together, in order.
-- Piling up nights loses none, counts each pile rightly, and gives no two the same spot in a pile.
+- For one night: the goodnights so far, the last meeting, and the longest gap, which is the earliest
+  if there's a tie.
+- For a crowd: the total of goodnights, the most in one night, and the pairs still waiting at each
+  step. The average longest gap and the steps for each goodnight are rounded to the nearest step.
+- "Coins apart" is the fewest coins that would have to be turned to bring the uncles together at that
+  step: that many will do, and no fewer. It's 0 exactly when they meet. The nearest that they come
+  after a turned coin is found rightly.
+- The coins that the ending counts are exactly those of the 600 that would reunite them, each once.
+- Each chapter has a thousand other nights, all of its own age. Each gets one dot, on the pile for its
+  goodnights or its longest gap. Piles are counted rightly, and no two nights get the same level in one.
 
-The rest is only tested: which way a face points, which pile a night goes on, the totals, gaps and
-distances, the fairness of the coins, and all of the words and drawing. Sentences such as "most pairs
-never meet again" are chosen by the counts. For a few seeds, page tests read back the strokes, dots,
-curves and numbers, and compare them with a slow walk that counts heads (`by_hand.tests`).
+Only tested, besides the words and drawing:
 
-The proofs are about calls that return, and don't show that the page never panics.
+- That heads is a pace north, east or up, and which metals an age has. The claims share these with the
+  code.
+- That a seed always tosses the same coins, and that they're fair.
+- The piles' labels, the numbers written over them, and the charts' scales.
+- The choice of sentence, such as "most pairs never meet again", which follows the counts.
+
+Page tests read a few ordinary seeds, and some odd ones (`odd_seeds.tests`): 1498 and 20, where no
+night suits and the busiest is told, 3882, where the uncles get 45 coins apart, and two of 18 digits.
+
+### Panics
+
+Tossing a seed's story is proved to end, and never to panic. Most other claims are about calls that
+return. Elsewhere, an index or a range that the compiler can't prove safe is checked at run time, and
+it's only tested that the page doesn't panic.
 
 ## The code, in site/src
 
 | | |
 |-|-|
-| The rules | `night`, `parting`, `tally`, `story` |
+| The rules | `night`, `parting`, `tally`, `story`, and `fewest_coins`, which is all proofs |
 | The words | `prose`, `crowd_prose`, `coin_prose`, `quarrels`, `hints` |
 | The state | `reading` follows the seed and the scrolling through `script`, and `mending` has the coin |
 | The text column | `passages`, `tray`, `colophon` |

@@ -21,7 +21,8 @@ pub fn writing(tab: BrowserTab, selector: Str) -> Text {
 // The left end of some chalk writing's baseline.
 pub fn writing_start(tab: BrowserTab, selector: Str) -> Point {
   transform = tab.attribute(css(selector), "transform") else panic("that isn't writing")
-  numbers = transform.replace("(", " ").replace(")", " ").words().list().filter_map(word => word.to_float())
+  numbers =
+    transform.replace("(", " ").replace(")", " ").words().list().filter_map(word => word.to_float())
   Point { x: numbers[0], y: numbers[1] }
 }
 

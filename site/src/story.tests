@@ -1,4 +1,5 @@
-import ./by_hand { every_coin, meetings }
+import ./by_hand { every_coin, longest_gap, meetings }
+import ./prose { at_dawn }
 import ./tally { total, unmet }
 
 test "a seed always tells the same story, and another seed a different one" {
@@ -80,4 +81,14 @@ test "if no night in the lane is ideal, a busy one is told, and not the first" {
   set_time_limit(120s)
   told = Story(2017).lane.told
   expect not is_inseparable(told) and told.goodnights.size >= 12
+}
+
+// With 995 no night in the lane's pool is ideal, and with 3369 none in the streets' is.
+test "even with no ideal night, they're inseparable in youth, and the gaps grow in middle age" {
+  set_time_limit(120s)
+  story = Story(each(3369, 995))
+  (lane, streets) = (story.lane.told, story.streets.told)
+  expect longest_gap(meetings(lane.night)) < longest_gap(meetings(streets.night))
+  expect at_dawn(lane)[1].starts_with("They can hardly get rid of each other.")
+  expect at_dawn(streets)[1].starts_with("The longest gap is")
 }

@@ -101,8 +101,16 @@ fn toss_walks(edit rng: random.Rng, age: Age, count: Size) -> List<Walk> {
 fn pick(pool: [Walk], suits: fn(Walk) -> Bool) -> Walk {
   claim pool.has(result)
 
+  // If any night allows it, they're never long apart in youth, and the gaps are long in middle age.
+  claim if pool.any(is_true_to_its_age) { is_true_to_its_age(result) }
+
   busiest = pool.max_by(walk => walk.goodnights.size) else panic("the pool is never empty")
   pool.first_where(suits) else busiest
+}
+
+fn is_true_to_its_age(walk: Walk) -> Bool {
+  length = walk.longest_gap().length()
+  if walk.night.age == :lane { length <= 25 } else { length >= 45 }
 }
 
 fn is_inseparable(walk: Walk) -> Bool {

@@ -23,7 +23,7 @@ It's written in Stet, whose pages are experimental. It has been tried only in Ch
   and "never" means "not by dawn". A gap runs from the door or a goodnight to the next one or dawn.
 - The three nights that are told are picked to suit the story, from pools that the seed tosses. The
   thousands behind them are tossed separately and aren't picked. The page says so. If no night in the
-  lane's pool or the streets' suits, the busiest is told.
+  lane's pool or the streets' suits, the busiest of those that are true to their age is told.
 - One coin is turned at a time, and the reader may try as often as they like. A new seed or a reload
   puts it back. A seed in the address that isn't a whole number is ignored.
 - The remark about Pólya is his theorem, and doesn't come from the simulation. The cover, the chapter
@@ -64,6 +64,15 @@ Only tested: that the 1,500 candidates are tossed from the seed, that the hints'
 facts, and that the closing passage owns up to a spare night, which isn't tossed. No known seed needs
 the spare, so its sentence is tested by itself and not on the page.
 
+### They're inseparable in youth, and the gaps grow long in middle age
+
+A night is true to its age if no gap is over 25 steps in the lane, or one is 45 or more in the streets.
+
+Proved: if a pool has any such night, the one that's picked from it is such a night.
+
+Only tested: those two numbers, which the claim shares with the code. That a pool has such a night is
+left to chance. If it has none, the busiest is told, and the words follow it.
+
 ### Every figure and sentence agrees with the walks
 
 Proved, for any coins:
@@ -89,8 +98,8 @@ Only tested, besides the words and drawing:
 - The piles' labels, the numbers written over them, and the charts' scales.
 - The choice of sentence, such as "most pairs never meet again", which follows the counts.
 
-Page tests read a few ordinary seeds, and some odd ones (`odd_seeds.tests`): 1498 and 20, where no
-night suits and the busiest is told, 3882, where the uncles get 45 coins apart, and two of 18 digits.
+Page tests read a few ordinary seeds, and some odd ones (`odd_seeds.tests`): 1498 and 5803, where no
+night suits and a busy one is told, 3882, where the uncles get 45 coins apart, and two of 18 digits.
 
 ### Panics
 

@@ -62,7 +62,7 @@ fn expect_told(tab: BrowserTab, night: Night) {
 
 test "when no night suits and the busiest is told, the words and the slate follow it" {
   set_time_limit(180s)
-  (seed, age, count) = each((1498, Age.lane, 56), (20, Age.streets, 13))
+  (seed, age, count) = each((1498, Age.lane, 56), (5803, Age.streets, 13))
   night = Story(seed).chapter(age).told.night
   expect meetings(night).size == count
   tab = open_tab("/?seed={seed}")

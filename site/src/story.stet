@@ -97,14 +97,15 @@ fn toss_walks(edit rng: random.Rng, age: Age, count: Size) -> List<Walk> {
   List.filled_by(count, _ => Walk(toss_night(edit rng, age)))
 }
 
-// If no night suits, the busiest will do, since the words are written from the walk.
+// If no night suits, the busiest of those that are true to their age will do.
 fn pick(pool: [Walk], suits: fn(Walk) -> Bool) -> Walk {
   claim pool.has(result)
 
   // If any night allows it, they're never long apart in youth, and the gaps are long in middle age.
   claim if pool.any(is_true_to_its_age) { is_true_to_its_age(result) }
 
-  busiest = pool.max_by(walk => walk.goodnights.size) else panic("the pool is never empty")
+  busiest = pool.max_by(walk => (is_true_to_its_age(walk), walk.goodnights.size))
+    else panic("the pool is never empty")
   pool.first_where(suits) else busiest
 }
 
@@ -114,10 +115,10 @@ fn is_true_to_its_age(walk: Walk) -> Bool {
 }
 
 fn is_inseparable(walk: Walk) -> Bool {
-  12 <= walk.goodnights.size <= 18 and walk.longest_gap().length() <= 25
+  is_true_to_its_age(walk) and 12 <= walk.goodnights.size <= 18
 }
 
 fn has_long_gap(walk: Walk) -> Bool {
   gap = walk.longest_gap()
-  2 <= walk.goodnights.size <= 4 and gap.length() >= 45 and 0 < gap.from and gap.to < dawn
+  is_true_to_its_age(walk) and 2 <= walk.goodnights.size <= 4 and 0 < gap.from and gap.to < dawn
 }

@@ -1,8 +1,27 @@
 // The page in windows of all shapes.
-import test_tabs { css, open_tab }
+import random
+import test_tabs { BrowserTab, css, open_tab }
 import ./reader { scroll_to }
 
 with test_tabs
+
+// Some real windows, and then others that are drawn. The first is a laptop that's zoomed to 400%.
+fn windows(drawn: Size) -> List<(Int, Int)> {
+  var rng = random.new(1)
+  [(320, 256), (320, 454), (390, 760), (568, 320), (640, 480), (740, 740), (844, 390), (1280, 800)]
+    + List.filled_by(drawn, _ => (rng.between(320, 1000), rng.between(256, 1000)))
+}
+
+// It's in the window, and the slate doesn't cover it. Scrolling goes by whole pixels, so it may
+// leave a fraction of one out.
+fn is_in_sight(tab: BrowserTab, selector: Str, height: Int) -> Bool {
+  var box = tab.bounding_box(css(selector))
+  box.y += 1.0
+  box.height -= 2.0
+  box.y >= 0.0
+    and box.y + box.height <= F64(height)
+    and not box.overlaps(tab.bounding_box(css(".easel")))
+}
 
 test "on a small phone that's held sideways, the quarrel can be read as they walk" {
   set_time_limit(120s)
@@ -11,4 +30,35 @@ test "on a small phone that's held sideways, the quarrel can be read as they wal
   scroll_to(tab, "lane-walk")
   quarrel = tab.bounding_box(css("#the-lane-walk blockquote"))
   expect quarrel.y + quarrel.height <= 360.0
+}
+
+test "in any window, words that stay put can be read to their end" {
+  set_time_limit(300s)
+  tab = open_tab("/")
+  tab.set_reduced_motion(true)
+
+  // A miss and the second hint make the tray its tallest.
+  scroll_to(tab, "coin", share: 0.3)
+  tab.click(css(".coin.copper[data-owner=ivo]"))
+  for _ in 0..2 { tab.click("Ask for a hint") }
+
+  var cut_off = List<Text>()
+  for (width, height) in windows(24) {
+    tab.resize(width, height)
+    expect not tab.overflows_horizontally(css("html"))
+    for (passage, end) in [("stars-walk", ".ivo"), ("lane-crowd", ".score"), ("coin", ".hint")] {
+      words = css("#the-{passage} .words")
+      scroll_to(tab, passage, share: if passage == "stars-walk" { 0.76 } else { 0.3 })
+      top = tab.bounding_box(words).y
+      tab.scroll_by(css(".slate"), 0.0, 10.0)
+      if (tab.bounding_box(words).y - top).abs() > 5.0 { continue }
+
+      if not is_in_sight(tab, "#the-{passage} {end}", height) { tab.scroll_by(words, 0.0, 200.0) }
+      if not is_in_sight(tab, "#the-{passage} {end}", height) {
+        cut_off.push("{passage} at {width} by {height}")
+      }
+    }
+  }
+
+  expect cut_off == []
 }

@@ -27,15 +27,21 @@ article { grid-area: 1 / 1; min-width: 0; overflow-anchor: none }
   top: 0;
   z-index: 1;
   display: grid;
+  grid-template-columns: minmax(0, 1fr);
   align-content: center;
   height: 100svh;
 }
 
-@media (max-aspect-ratio: 1/1), (max-width: 40rem) {
+@media (max-width: 40rem) {
+  main { grid-template-columns: minmax(0, 1fr) min(45vw, 105svh - 5rem); padding: 0 0.75rem }
+}
+
+/* The slate goes over the words only if the window is upright, or too narrow for two columns. */
+@media (max-aspect-ratio: 1/1), (max-width: 30rem) {
   main {
     --slate-width: min(100vw - 1rem, 48svh);
     --covered: calc(var(--slate-width) * 0.95 + 3rem);
-    --reading-size: clamp(1rem, 2.8vw, 1.3rem);
+    --reading-size: clamp(1rem, min(2.8vw, 2.1svh), 1.3rem);
     display: block;
     padding: 0;
   }

@@ -6,7 +6,7 @@ a {
   justify-items: center;
   gap: 1px;
   color: var(--faded);
-  font-size: 0.9rem;
+  font-size: min(0.9rem, 4.5svh);
   font-style: italic;
   text-decoration: none;
   white-space: nowrap;

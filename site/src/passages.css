@@ -18,7 +18,14 @@ section.current, section:focus-within { opacity: 1 }
 .long { display: block; align-content: start; height: 380svh }
 #the-coin { --words-height: 21em; height: auto; min-height: 170svh }
 
-.long .words { position: sticky; top: calc(var(--covered) + max(0.5rem, (var(--room-to-read) - var(--words-height, 15em)) / 2)) }
+.long .words {
+  --room-above: max(0.5rem, (var(--room-to-read) - var(--words-height, 15em)) / 2);
+  position: sticky;
+  top: calc(var(--covered) + var(--room-above));
+}
+
+/* A commentary that's taller than the room for it scrolls by itself. */
+.long:not(#the-coin) .words { max-height: calc(var(--room-to-read) - var(--room-above)); overflow-y: auto }
 
 .words { display: grid; gap: 0.85em }
 
@@ -42,7 +49,7 @@ blockquote { display: grid; gap: 0.4em; margin: 0; padding: 0; border: 0; font-s
 blockquote p { display: grid; grid-template-columns: 3.2em 1fr; align-items: baseline }
 
 /* Where the tray is taller than the room for it, it has to scroll, or the hint couldn't be read. */
-@media (max-height: 46rem) and (max-aspect-ratio: 1/1), (max-height: 24rem) {
+@media (max-height: 46rem) and (max-aspect-ratio: 1/1), (max-height: 32rem) and (max-width: 40rem), (max-height: 24rem) {
   #the-coin { min-height: var(--room-to-read); padding-bottom: 30svh }
   #the-coin .words { position: static }
 }

@@ -8,8 +8,10 @@ with test_tabs
 // Some real windows, and then others that are drawn. The first is a laptop that's zoomed to 400%.
 fn windows(drawn: Size) -> List<(Int, Int)> {
   var rng = random.new(1)
-  [(320, 256), (320, 454), (390, 760), (568, 320), (640, 480), (740, 740), (844, 390), (1280, 800)]
-    + List.filled_by(drawn, _ => (rng.between(320, 1000), rng.between(256, 1000)))
+  [
+    (320, 256), (320, 454), (390, 760), (490, 320), (568, 270), (568, 320), (640, 480), (740, 740),
+    (844, 390), (1280, 800),
+  ] + List.filled_by(drawn, _ => (rng.between(320, 1000), rng.between(256, 1000)))
 }
 
 // It's in the window, and the slate doesn't cover it. Scrolling goes by whole pixels, so it may

@@ -1,6 +1,6 @@
 // The page in windows of all shapes.
 import random
-import test_tabs { BrowserTab, css, open_tab }
+import test_tabs { BrowserTab, css, open_tab, wait }
 import ./reader { scroll_to }
 
 with test_tabs
@@ -63,4 +63,24 @@ test "in any window, words that stay put can be read to their end" {
   }
 
   expect cut_off == []
+}
+
+test "in an upright window, Shift+Tab from the seed doesn't go behind the slate" {
+  set_time_limit(120s)
+  tab = open_tab("/")
+  tab.resize(390, 760)
+  scroll_to(tab, "colophon")
+  tab.press_in("Seed", "shift+tab")
+  expect tab.is_focused("Back to the coins") and is_in_sight(tab, ":focus", 760)
+}
+
+test "after the story starts again, the keyboard is at its top too" {
+  set_time_limit(120s)
+  tab = open_tab("/")
+  tab.press_in(each("Seed", "Tell this one", "Toss new coins"), "enter")
+  wait(200ms)
+  expect tab.count(css("#the-colophon :focus")) == 0
+  tab.press("shift+tab")
+  expect tab.is_focused(css("nav a", text: "One coin"))
+  expect tab.count(css("#the-cover.current")) == 1
 }

@@ -84,3 +84,26 @@ test "after the story starts again, the keyboard is at its top too" {
   expect tab.is_focused(css("nav a", text: "One coin"))
   expect tab.count(css("#the-cover.current")) == 1
 }
+
+test "in any window, each control that Tab reaches is in sight, and the coins have their picture" {
+  set_time_limit(300s)
+  tab = open_tab("/")
+  var lost = List<Text>()
+  for (width, height) in windows(6) {
+    tab.resize(width, height)
+    scroll_to(tab, "colophon")
+    tab.focus("Toss new coins")
+    for (key, last) in [("shift+tab", "Go back to step"), ("tab", "Toss new coins")] {
+      while not tab.is_focused(last) {
+        tab.press(key)
+        wait(50ms)
+        if not is_in_sight(tab, ":focus", height)
+            or tab.count(css("#the-coin:not(.current) :focus")) > 0 {
+          lost.push("{tab.name_of(css(":focus"))} at {width} by {height}")
+        }
+      }
+    }
+  }
+
+  expect lost == []
+}

@@ -14,6 +14,9 @@ section {
 
 section.current, section:focus-within { opacity: 1 }
 
+/* It takes the focus when the story starts again, but isn't a control. */
+#the-cover { outline: none }
+
 /* Scrolling through one of these works the chalk, so its words stay put. */
 .long { display: block; align-content: start; height: 380svh }
 #the-coin { --words-height: 21em; height: auto; min-height: 170svh }

@@ -15,7 +15,17 @@ pub live beat = @bookmark.beat
 
 pub fn retell(new_seed: Int) {
   router.push("?seed={new_seed}")
+  Window.focus(Beat.cover.id())
   Window.scroll_to(Beat.cover.id())
+}
+
+// The browser only brings a control into the window. There it may be behind the slate, or beside
+// another passage's picture.
+pub fn show_focus(passage: Beat) {
+  control = page.rect(":focus") else return
+  if control.overlaps(box_of(".easel")) or find_bookmark().beat != passage {
+    bring_to_line(control.y + control.height / 2.0)
+  }
 }
 
 task follow_scrolling {
@@ -30,7 +40,7 @@ task follow_scrolling {
 
 // The style sheet places the reading line, since it knows how much of the window the slate covers.
 fn find_bookmark() -> Bookmark {
-  line = page.rect("#reading-line") else return Bookmark {}
+  line = box_of("#reading-line")
   for candidate in reverse beats {
     if page.rect("#{candidate.id()}") is some(box) and box.y <= line.y and box.height > 0.0 {
       return Bookmark { beat: candidate, progress: min((line.y - box.y) / box.height, 1.0) }
@@ -39,3 +49,11 @@ fn find_bookmark() -> Bookmark {
 
   Bookmark {}
 }
+
+// Scrolls until what's now this far down the window is on the reading line.
+fn bring_to_line(y: F64) {
+  top = y - box_of("html").y - box_of("#reading-line").y
+  Window.scroll("html", 0, top.round().to_int() else panic("a page isn't that long"))
+}
+
+fn box_of(selector: Str) -> page.Rect { page.rect(selector) else panic("that is always on the page") }

@@ -107,3 +107,13 @@ test "in any window, each control that Tab reaches is in sight, and the coins ha
 
   expect lost == []
 }
+
+test "turning a phone sideways leaves the reader at the coins" {
+  set_time_limit(120s)
+  tab = open_tab("/")
+  tab.resize(390, 760)
+  scroll_to(tab, "coin", share: 0.3)
+  tab.resize(760, 390)
+  wait(100ms)
+  expect tab.attribute(css(".current"), "id") == "the-coin"
+}

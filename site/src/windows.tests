@@ -2,6 +2,7 @@
 import random
 import test_tabs { BrowserTab, css, open_tab, wait }
 import ./reader { scroll_to }
+import ./script { beats }
 
 with test_tabs
 
@@ -116,4 +117,29 @@ test "turning a phone sideways leaves the reader at the coins" {
   tab.resize(760, 390)
   wait(100ms)
   expect tab.attribute(css(".current"), "id") == "the-coin"
+}
+
+test "wherever the reader is, another window shows the same passage and the same step" {
+  set_time_limit(300s)
+  var rng = random.new(2)
+  sizes = windows(beats.size)
+  tab = open_tab("/")
+  for i, beat in beats {
+    scroll_to(tab, "{beat.id()}".replace("the-", ""), share: F64(rng.below(50)) / 100.0)
+    heading = tab.texts(css("[id$=walk].current h3"))
+    tab.resize(sizes[i].0, sizes[i].1)
+    wait(100ms)
+    expect tab.attribute(css(".current"), "id") == "{beat.id()}"
+    expect tab.texts(css("[id$=walk].current h3")) == heading
+  }
+}
+
+test "a reader who hasn't scrolled stays at the top in any window" {
+  set_time_limit(120s)
+  tab = open_tab("/")
+  for (width, height) in windows(0) {
+    tab.resize(width, height)
+    wait(100ms)
+    expect tab.bounding_box(css("main")).y == 0.0
+  }
 }

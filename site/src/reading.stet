@@ -1,6 +1,7 @@
 // Which story is being read, and where the reader is in it.
 import page
 import router
+import ./chalk { Point, point }
 import ./script { Beat, Bookmark, beats }
 import ./story { Story }
 
@@ -34,15 +35,31 @@ task follow_scrolling {
   await next_draw()
   loop {
     @bookmark = find_bookmark()
+    (before, has_scrolled) = (passage_size(), box_of("html").y < 0.0)
     await Window.wait_for(["scroll", "resize"])
+
+    // In another window, the same scroll in pixels is somewhere else in the story.
+    change = passage_size() - before
+    if has_scrolled and max(change.x.abs(), change.y.abs()) > 0.5 {
+      passage = box_of("#{@bookmark.beat.id()}")
+      bring_to_line(passage.y + passage.height * @bookmark.progress)
+      await next_draw()
+    }
   }
+}
+
+// A walk's passage follows the window's size, but not a phone's address bar as it comes and goes.
+fn passage_size() -> Point {
+  box = box_of("#{Beat.chapter(:lane, :walk).id()}")
+  point(box.width, box.height)
 }
 
 // The style sheet places the reading line, since it knows how much of the window the slate covers.
 fn find_bookmark() -> Bookmark {
   line = box_of("#reading-line")
   for candidate in reverse beats {
-    if page.rect("#{candidate.id()}") is some(box) and box.y <= line.y and box.height > 0.0 {
+    box = box_of("#{candidate.id()}")
+    if box.y <= line.y and box.height > 0.0 {
       return Bookmark { beat: candidate, progress: min((line.y - box.y) / box.height, 1.0) }
     }
   }

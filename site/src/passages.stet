@@ -17,7 +17,9 @@ pub view Passage(beat: Beat) {
     class.long={beat is :chapter(_, :walk | :crowd) | :coin}
     class.current={reading.beat == beat}
     tabindex={if beat == :cover { "-1" }}
-    on.keyup={if event.key == "Tab" and not event.ctrl and not event.alt { reading.show_focus(beat) }}
+    on.keyup={
+      if event.key == "Tab" and not event.ctrl and not event.alt { reading.show_focus(beat) }
+    }
   >
     <div class="words">
       match beat {

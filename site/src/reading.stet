@@ -73,4 +73,6 @@ fn bring_to_line(y: F64) {
   Window.scroll("html", 0, top.round().to_int() else panic("a page isn't that long"))
 }
 
-fn box_of(selector: Str) -> page.Rect { page.rect(selector) else panic("that is always on the page") }
+fn box_of(selector: Str) -> page.Rect {
+  page.rect(selector) else panic("that is always on the page")
+}

@@ -13,8 +13,9 @@ pub const chart_bottom = 708.0
 // The top of the scale for a night. It leaves room for the one coin that the reader may turn.
 pub fn ceiling_for(night: Night) -> Int {
   claim every time in 0..=dawn { night.distances()[time] < result }
+  claim night.distances().has(result - 1)
 
-  (night.distances().max() else 0) + 1
+  (night.distances().max() else panic("a night has steps")) + 1
 }
 
 // The scale is stretched near the bottom, where the difference between 1 and 0 is the whole story.

@@ -63,7 +63,7 @@ pub fn Heaps.new(measure: Measure, age: Age, walks: [Walk]) -> Heaps {
     x: chart_left + slot * (F64(pile) + 0.5),
   })
 
-  across = dots_across(slot * 0.85, piles.sizes.max() else 0)
+  across = dots_across(slot * 0.85, piles.sizes.max() else panic("a chart has piles"))
   spacing = slot * 0.85 / F64(across)
   dots = List.filled_by(walks.size, i => {
     (row, place) = (piles.levels[i] / across, piles.levels[i] % across)

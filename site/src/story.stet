@@ -53,6 +53,8 @@ pub fn Story.new(seed: Int) -> Story {
 }
 
 pub fn Story.chapter(self, age: Age) -> read Chapter {
+  claim is_set_in(result, age)
+
   match age {
     :lane => @lane
     :streets => @streets

@@ -139,6 +139,9 @@ pub fn pile_up(choices: [Int], pile_count: Size) -> Piles {
   claim every pile in 0..pile_count { result.sizes[pile] == choices.count(it => it == pile) }
   claim result.sizes.sum() == choices.size
 
+  // A pile has no holes, so it's no taller than its count.
+  claim every at, pile in choices { 0 <= result.levels[at] < result.sizes[pile] }
+
   // No night's dot is hidden under another's.
   claim every later in 0..choices.size {
     every earlier in 0..later {
@@ -148,7 +151,7 @@ pub fn pile_up(choices: [Int], pile_count: Size) -> Piles {
 
   var levels = List<Int>(), sizes = List.filled(pile_count, 0)
   for at, pile in choices {
-    invariant every earlier in 0..at { levels[earlier] < sizes[choices[earlier]] }
+    invariant every earlier in 0..at { 0 <= levels[earlier] < sizes[choices[earlier]] }
 
     levels.push(sizes[pile])
     sizes[pile] += 1

@@ -30,3 +30,30 @@ test "even if every night is on one pile, it fits the chart" {
   heaps = Heaps(:goodnights, :streets, List.filled(1000, parting_after(0)))
   expect heaps.dots.all(dot => floor_y - tallest_pile - 1.0 < dot.at.y < floor_y)
 }
+
+type Goodnights = Int where 0 <= it < 100
+
+test "a pile is drawn as tall as its count, and no dot hides another" (
+  age: Age,
+  measure: Measure,
+  counts: [Goodnights; 5],
+) {
+  set_time_limit(120s)
+  var walks = List<Walk>()
+  for i, count in counts {
+    walks += List.filled(1 + 23 * i, Walk(written(age, "H/H ".repeat(count) + "H/T")))
+  }
+
+  heaps = Heaps(measure, age, walks)
+  across = (0.85 * 730.0 / F64(heaps.columns.size) / heaps.spacing).round()
+  for pile in Set.of(heaps.dots.map(dot => dot.pile)) {
+    drawn = heaps.dots.filter(dot => dot.pile == pile).map(dot => dot.at)
+    expect drawn.map(at => ((floor_y - at.y) / heaps.spacing).round()).max()
+      == (F64(drawn.size) / across).ceil()
+    for i, at in drawn {
+      expect drawn[..i].all(
+        other => max((other.x - at.x).abs(), (other.y - at.y).abs()) > heaps.spacing / 2.0
+      )
+    }
+  }
+}

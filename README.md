@@ -15,6 +15,21 @@ with other coins.
 
 It's written in Stet, whose pages are experimental. It has been tried only in Chromium.
 
+## Questions for the owner
+
+The spec doesn't settle these. Each says what the page does today.
+
+- Should a turned coin last? A reload, or a new seed and then Back, forgets it and the hints, and the
+  ending says that the coins were left as they fell. It could be kept in the address.
+- Should "Tell this one" put the coin back when the seed is the same? It goes to the cover, and leaves
+  the coin and the hints as they were.
+- Should a key stop at every step of a walk? An arrow key scrolls about two, so it can pass over a
+  goodnight and its quarrel. The walks could be twice as long to scroll, or have keys of their own.
+- Should a finger that scrolls from the last chart also pick a step? It does, and that ends a wipe. The
+  chart could wait for a tap or a sideways drag.
+- May Polly say "Most pairs never meet again", when she has counted only to dawn? It's the spec's
+  wording, and theory agrees. She could say "by dawn".
+
 ## How the walk works
 
 - A night is 100 steps. For each, an uncle tosses one coin per axis and moves one pace along every
@@ -62,7 +77,8 @@ Proved:
 
 Only tested: that the 1,500 candidates are tossed from the seed, that the hints' words match those
 facts, and that the closing passage owns up to a spare night, which isn't tossed. No known seed needs
-the spare, so its sentence is tested by itself and not on the page.
+the spare, so its sentence is tested by itself and not on the page. Nearly half of all nights can be
+mended, so none is expected to. If one did, the ending would still speak of "the 600 coins tossed".
 
 ### They're inseparable in youth, and the gaps grow long in middle age
 
@@ -88,18 +104,26 @@ Proved, for any coins:
   after a turned coin is found rightly.
 - The coins that the ending counts are exactly those of the 600 that would reunite them, each once.
 - Each chapter has a thousand other nights, all of its own age. Each gets one dot, on the pile for its
-  goodnights or its longest gap. Piles are counted rightly, and no two nights get the same level in one.
+  goodnights or its longest gap. Piles are counted rightly and have no holes, and no two nights get the
+  same level in one.
 
 Only tested, besides the words and drawing:
 
 - That heads is a pace north, east or up, and which metals an age has. The claims share these with the
   code.
-- That a seed always tosses the same coins, and that they're fair.
-- The piles' labels, the numbers written over them, and the charts' scales.
+- That a seed always tosses the same coins, and that they're fair. No claim says that a crowd's nights
+  differ, or that they weren't picked.
+- Where each dot is drawn, the piles' labels, the numbers written over them, and the charts' scales.
 - The choice of sentence, such as "most pairs never meet again", which follows the counts.
 
 Page tests read a few ordinary seeds, and some odd ones (`odd_seeds.tests`): 1498 and 5803, where no
 night suits and a busy one is told, 3882, where the uncles get 45 coins apart, and two of 18 digits.
+
+### The page can be read in any window
+
+Only tested, in windows from 320 by 256 up (`windows.tests`): words that stay put can be read to their
+end, each control that Tab reaches in the text is in sight, and a change of window keeps the reader's
+place.
 
 ### Panics
 

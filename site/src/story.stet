@@ -9,7 +9,7 @@ pub const crowd_size = 1000
 // The night to tell is picked from a pool of its own, so that picking can't bias the crowd.
 const pool_size = 200
 
-// Only about one night in two hundred makes a good puzzle.
+// Only about one night in a hundred makes a good puzzle.
 const puzzle_pool_size = 1500
 
 pub data Chapter { told: Walk, crowd: List<Walk> }

@@ -15,20 +15,22 @@ with other coins.
 
 It's written in Stet, whose pages are experimental. It has been tried only in Chromium.
 
-## Questions for the owner
+## How it's read
 
-The spec doesn't settle these. Each says what the page does today.
-
-- Should a turned coin last? A reload, or a new seed and then Back, forgets it and the hints, and the
-  ending says that the coins were left as they fell. It could be kept in the address.
-- Should "Tell this one" put the coin back when the seed is the same? It goes to the cover, and leaves
-  the coin and the hints as they were.
-- Should a key stop at every step of a walk? An arrow key scrolls about two, so it can pass over a
-  goodnight and its quarrel. The walks could be twice as long to scroll, or have keys of their own.
-- Should a finger that scrolls from the last chart also pick a step? It does, and that ends a wipe. The
-  chart could wait for a tap or a sideways drag.
-- May Polly say "Most pairs never meet again", when she has counted only to dawn? It's the spec's
-  wording, and theory agrees. She could say "by dawn".
+- The walks in the lane and the streets have "Previous goodnight" and "Next goodnight". Each scrolls to
+  the nearest goodnight before or after the step that's shown, or else to the door or dawn. Previous
+  at the door and Next at dawn do nothing, and look unavailable. They stay put and keep the focus.
+- No goodnight in the lane or the streets has the same exchange as the door, or as any of the three
+  before it. Once the quarrel is over, weary lines come round again.
+- Every telling begins afresh, even of the same seed: no coin turned, no hints, and the tray at step
+  30. So does a reload. Scrolling back and the chapter links leave the coin and the hints alone.
+- On the last chart, a tap or a sideways drag picks a step, and a finger that scrolls only scrolls. The
+  mouse picks a step as soon as it's pressed.
+- Both endings are true of any night, even the spare one, which isn't tossed.
+- Wherever paths are drawn, a compass shows that age's ways, clear of the uncles. Among the stars, Polly
+  says why paths can cross without a meeting.
+- The charts' labels are easy to read at 390 by 760, and none overlaps another.
+- Polly says "Most pairs never meet again", though she has counted only to dawn.
 
 ## How the walk works
 
@@ -39,8 +41,8 @@ The spec doesn't settle these. Each says what the page does today.
 - The three nights that are told are picked to suit the story, from pools that the seed tosses. The
   thousands behind them are tossed separately and aren't picked. The page says so. If no night in the
   lane's pool or the streets' suits, the busiest of those that are true to their age is told.
-- One coin is turned at a time, and the reader may try as often as they like. A new seed or a reload
-  puts it back. A seed in the address that isn't a whole number is ignored.
+- One coin is turned at a time, and the reader may try as often as they like.
+- A seed in the address that isn't a whole number is ignored.
 - The remark about Pólya is his theorem, and doesn't come from the simulation. The cover, the chapter
   openings and the ending are illustrations.
 

@@ -45,6 +45,14 @@ pub fn exchange(age: Age, number: Int) -> Exchange {
   Exchange { otto, ivo }
 }
 
+// However many goodnights there are, none repeats the door's or any of the three before it.
+pub proof fn quarrel_never_runs_dry(age: Age, number: Size, earlier: Size) {
+  require age != :stars and earlier < number
+  require earlier == 0 or number - earlier <= 3
+
+  claim exchange(age, number) != exchange(age, earlier)
+}
+
 const alone_in_the_streets = [
   ("This was all fields.", "I should have said, “Takes one to know one.”"),
   ("He’s getting thin.", "That sounded like his cough."),

@@ -62,15 +62,18 @@ fn expect_told(tab: BrowserTab, night: Night) {
 
 test "when no night suits and the busiest is told, the words and the slate follow it" {
   set_time_limit(180s)
-  (seed, age, count) = each((1498, Age.lane, 56), (5803, Age.streets, 13))
+  (seed, age, count, last_words) = each(
+    (1498, Age.lane, 56, "“Mother would know. Goodnight.”"),
+    (5803, Age.streets, 13, "“Still me. Goodnight.”"),
+  )
   night = Story(seed).chapter(age).told.night
   expect meetings(night).size == count
   tab = open_tab("/?seed={seed}")
   expect_told(tab, night)
 
-  // By their last meeting, they've run out of quarrel.
+  // By their last meeting, the weary lines have come round again.
   scroll_to(tab, "{age.name}-walk", share: F64(meetings(night)[count - 1]) / 100.0)
-  expect words(tab, "{age.name}-walk").ends_with("“Goodnight, Otto.”")
+  expect words(tab, "{age.name}-walk").ends_with(last_words)
 }
 
 test "the chart has room for uncles who get 45 coins apart, and for a coin that makes it worse" {

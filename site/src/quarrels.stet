@@ -33,16 +33,31 @@ const in_the_streets = [
   ("We should have lunch. Goodnight.", "We should. Some time. Goodnight."),
 ]
 
-// The goodnight at the door is number 0. If they run out of things to say, they're just polite.
+// When a quarrel has run its course, these come round in turn.
+const weary = [
+  ("Still you. Goodnight.", "Still me. Goodnight."),
+  ("My feet hurt. Goodnight.", "Mine hurt more. Goodnight."),
+  ("What were we arguing about? Goodnight.", "Nothing at all. Goodnight."),
+  ("I have no more to say. Goodnight.", "You said it beautifully. Goodnight."),
+  ("Was that a yawn? Goodnight.", "It was a remark. Goodnight."),
+  ("Couldn’t we just nod? Goodnight.", "Mother would know. Goodnight."),
+  ("About that umbrella. Goodnight.", "Don’t start. Goodnight."),
+  ("And this time I mean it. Goodnight.", "You always do. Goodnight."),
+]
+
+// The goodnight at the door is number 0.
 pub fn exchange(age: Age, number: Int) -> Exchange {
-  scripted = match age {
-    :lane => in_the_lane.get(number)
-    :streets => in_the_streets.get(number)
-    :stars => none
+  (otto, ivo) = match age {
+    :lane => lines_from(in_the_lane, number)
+    :streets => lines_from(in_the_streets, number)
+    :stars => ("Goodnight, Ivo.", "Goodnight, Otto.")
   }
 
-  (otto, ivo) = scripted else ("Goodnight, Ivo.", "Goodnight, Otto.")
   Exchange { otto, ivo }
+}
+
+fn lines_from(quarrel: [(Str, Str)], number: Int) -> (Str, Str) {
+  if number < quarrel.size { quarrel[number] } else { weary[(number - quarrel.size) % weary.size] }
 }
 
 // However many goodnights there are, none repeats the door's or any of the three before it.
@@ -85,6 +100,6 @@ pub fn thoughts(age: Age, steps_alone: Int) -> Exchange? {
 }
 
 test "whatever else they say, they both say goodnight" {
-  said = exchange(Age.all[each(0..3)], each(0..25))
+  said = exchange(Age.all[each(0..3)], each(0..=100))
   expect said.otto.contains("Goodnight") and said.ivo.contains("Goodnight")
 }

@@ -22,6 +22,26 @@ test "another seed starts from the top, just as its address would, even in the m
   expect tab.texts(css("#the-lane-piles")) == first and tab.value("Seed") == "1931"
 }
 
+test "the chapter links keep the coin and the hint, and telling the same seed again doesn't" {
+  set_time_limit(120s)
+  tab = open_tab("/?seed=1864")
+  tab.set_reduced_motion(true)
+  scroll_to(tab, "coin", share: 0.4)
+  tab.click("Ask for a hint")
+  turn_coin(tab, Coin { step: 27, uncle: :ivo, metal: :copper })
+  tab.click(css("nav a", text: "The lane"))
+  wait(100ms)
+  scroll_to(tab, "coin", share: 0.4)
+  expect tab.has_text(css(".verdict"), "And at step 53, bump!") and tab.count(css(".ring")) == 1
+
+  tab.click("Tell this one")
+  wait(100ms)
+  scroll_to(tab, "coin", share: 0.4)
+  expect tab.value("Go back to step") == "30" and tab.has_text(css(".verdict"), "Slide to a step")
+  expect tab.texts(css(".hint")).join("") == "" and tab.count(css(".ring")) == 0
+  expect words(tab, "ending").starts_with("You’ve left the coins as they fell.")
+}
+
 test "a story with no spare night says that every coin was tossed" {
   set_time_limit(120s)
   expect words(open_tab("/?seed=12"), "colophon").contains(

@@ -6,9 +6,21 @@ import ./parting { Parting }
 import ./reader { charted_distances, scroll_to, words }
 import ./story { Story }
 
-type Move = press | press_again | slide | drag | hint | put_back | pause | new_seed | back | reload
+type Move =
+  | press
+  | press_again
+  | slide
+  | drag
+  | hint
+  | put_back
+  | pause
+  | reread
+  | new_seed
+  | same_seed
+  | back
+  | reload
 
-// What a reader would expect to see, from what they've done since the seed was opened.
+// What a reader would expect to see, from what they've done in this telling.
 data Expected { step: Step = 30, turned: Coin? = none, hints: Int = 0 }
 
 fn Expected.night(self, parting: Parting) -> Night {
@@ -43,6 +55,9 @@ fn Expected.drag(edit self, tab: BrowserTab, to: Step) {
 }
 
 fn expect_shown(tab: BrowserTab, expected: Expected, parting: Parting) {
+  expect tab.value("Go back to step") == "{expected.step}"
+  expect tab.count(css(".ring")) == min(expected.hints, 1)
+
   night = expected.night(parting)
   for uncle in Uncle.all {
     for metal in Metal.all {
@@ -106,9 +121,13 @@ test "after any run of moves, the night shown is the seed's, but for the one coi
       }
       :put_back => if expected.turned.take() is not none { tab.click("Put it back") }
       :pause => wait(3s)
-      :new_seed => {
-        which = 1 - which
-        history += 1
+      :reread => scroll_to(tab, "lane-walk")
+      :new_seed | :same_seed => {
+        if move == :new_seed {
+          which = 1 - which
+          history += 1
+        }
+
         tab.type("Seed", "{seeds[which]}")
         tab.press("enter")
       }
@@ -116,13 +135,13 @@ test "after any run of moves, the night shown is the seed's, but for the one coi
         if history == 0 { continue }
         which = 1 - which
         history -= 1
-        tab.back()
+        while tab.address() != "/?seed={seeds[which]}" { tab.back() }
       }
       :reload => tab.reload()
     }
 
-    if move is :new_seed | :back | :reload {
-      expected = Expected {}
+    if move is :reread | :new_seed | :same_seed | :back | :reload {
+      if move != :reread { expected = Expected {} }
       wait(100ms)
       scroll_to(tab, "coin", share: 0.4)
     }

@@ -42,7 +42,7 @@ pub live is_decided = @redrawn >= (@reunion else dawn)
 pub var hint: Hint? = none
 
 task start_afresh {
-  restart on reading.seed
+  restart on reading.seed, reading.retellings
 
   @turned = none
   @hint = none

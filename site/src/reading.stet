@@ -11,10 +11,14 @@ const first_seed = 1864
 pub live seed = router.query("seed")?.to_int() else first_seed
 pub live tale = Story(@seed)
 
+// The same seed can be told again, so the seed alone doesn't say when a telling begins.
+pub var retellings = 0
+
 pub var bookmark = Bookmark {}
 pub live beat = @bookmark.beat
 
 pub fn retell(new_seed: Int) {
+  @retellings += 1
   router.push("?seed={new_seed}")
   Window.focus(Beat.cover.id())
   Window.scroll_to(Beat.cover.id())

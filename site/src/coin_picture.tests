@@ -1,6 +1,7 @@
-// A finger on the last chart.
+// A finger on the last chart, and on the tray beside it.
+import random
 import test_tabs { BrowserTab, css, open_blank_tab, wait }
-import ./reader { scroll_to, turn_coin }
+import ./reader { scroll_to, turn_coin, words }
 
 with test_tabs
 
@@ -37,4 +38,84 @@ test "a finger that scrolls from the chart leaves the tray and the wipe alone, a
   tab.finger_up()
   expect tab.value("Go back to step") == "75"
   expect tab.has_text(css(".verdict"), "Ivo’s copper at step 27 now says")
+}
+
+type Gesture = scroll | interrupted | tap | drag
+
+test "wherever it lands and however it wavers, a finger picks a step only by a tap or a drag" {
+  set_time_limit(180s)
+  var rng = random.new(1), step = 30
+  (tab, chart) = (open_on_phone(), css(".scrubber"))
+  for turn in 0..32 {
+    scroll_to(tab, "coin", share: 0.3)
+    from = rng.between(1, 100)
+    (x, y) = (across(tab, from), F64(rng.between(20, 70)))
+    tab.finger_down(chart, x + F64(rng.between(-7, 7)), y + F64(rng.between(-3, 3)))
+    tab.finger_move(chart, x, y)
+    expect tab.value("Go back to step") == "{step}"
+
+    match Gesture.all[turn % 4] {
+      :scroll => {
+        top = tab.bounding_box(css("main")).y
+        tab.finger_move(chart, x + F64(rng.between(-15, 15)), y + [-70.0, 70.0][rng.below(2)])
+        tab.finger_up()
+        expect tab.bounding_box(css("main")).y != top
+      }
+      :interrupted => tab.cancel_touch()
+      :tap => {
+        step = from
+        tab.finger_up()
+      }
+      :drag => {
+        step = (from + rng.between(20, 80)) % 100 + 1
+        tab.finger_move(chart, across(tab, step), y + F64(rng.between(-15, 15)))
+        expect tab.value("Go back to step") == "{step}"
+        tab.finger_up()
+      }
+    }
+
+    expect tab.value("Go back to step") == "{step}"
+  }
+}
+
+test "a finger that scrolls from one of the tray's controls only scrolls" {
+  set_time_limit(120s)
+  tab = open_on_phone()
+  for control in ["Go back to step", css(".coin.gold[data-owner=ivo]"), "Ask for a hint"] {
+    (top, tray) = (tab.bounding_box(css("main")).y, words(tab, "coin"))
+    tab.finger_down(control, 20.0, 15.0)
+    tab.finger_move(control, 20.0, -35.0)
+    tab.finger_up()
+    expect tab.bounding_box(css("main")).y < top and words(tab, "coin") == tray
+    expect tab.value("Go back to step") == "30"
+  }
+}
+
+test "a tap or a drag on the slider still picks a step" {
+  set_time_limit(120s)
+  (tab, slider) = (open_on_phone(), "Go back to step")
+  end = tab.bounding_box(slider).width - 2.0
+  tab.finger_down(slider, end, 15.0)
+  tab.finger_up()
+  expect words(tab, "coin").starts_with("Step 100 ")
+  tab.finger_down(slider, end / 2.0, 15.0)
+  tab.finger_move(slider, 2.0, 15.0)
+  expect words(tab, "coin").starts_with("Step 1 ")
+  tab.finger_up()
+  expect words(tab, "coin").starts_with("Step 1 ")
+}
+
+test "two fingers that move up the chart together pick no step" {
+  set_time_limit(120s)
+  (tab, chart) = (open_on_phone(), css(".scrubber"))
+  for finger in 1..=2 {
+    tab.finger_down(chart, across(tab, 40 * finger), 60.0, finger: finger)
+  }
+
+  for finger in 1..=2 {
+    tab.finger_move(chart, across(tab, 40 * finger), 10.0, finger: finger)
+  }
+
+  for finger in 1..=2 { tab.finger_up(finger: finger) }
+  expect tab.value("Go back to step") == "30"
 }

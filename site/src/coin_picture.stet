@@ -1,6 +1,6 @@
 // What's on the slate while the reader looks for the coin.
 import ./camera { close_up, step_at, time_x }
-import ./chalk { line, point, slate_box, slate_width }
+import ./chalk { Point, line, point, slate_box, slate_width }
 import ./chapter_picture { Heading }
 import ./distance_chart {
   DistanceChart, ceiling_for, chart_bottom, chart_top, distance_curve, distance_y,
@@ -82,21 +82,47 @@ view Cursor() {
   <path class="copper" fill="currentColor" d="M{x} {chart_top + 4.0}l-6-10h12z"/>
 }
 
+// A finger that has just landed may be about to scroll the page.
+type Grip = free | unsure(landed: Point) | held
+
+// In pixels. A browser lets a finger stray nearly this far before it starts to scroll.
+const waver = 16.0
+
 // Pressing or dragging on the chart does what the tray's slider does.
 view Scrubber() {
-  var is_held = false
+  var grip = Grip.free
 
   fn follow(event: PointerEvent) { mending.go_to(step_at(event.x * slate_width / event.width)) }
 
-  <div
-    class="scrubber"
-    on.pointerdown={
-      if event.button != 0 { return }
-      @is_held = true
+  fn press(event: PointerEvent) {
+    if event.touch or event.pen {
+      // A second finger makes it neither a tap nor a drag.
+      @grip = if @grip == :free { :unsure(point(event.x, event.y)) } else { :free }
+    } else {
+      @grip = :held
       follow(event)
     }
-    on.pointermove={if @is_held { follow(event) }}
-    on.pointerup={@is_held = false}
-    on.pointercancel={@is_held = false}
+  }
+
+  fn move(event: PointerEvent) {
+    if @grip is :unsure(landed) {
+      (across, down) = ((event.x - landed.x).abs(), (event.y - landed.y).abs())
+      if max(across, down) > waver {
+        @grip = if across > down { :held } else { :free }
+      }
+    }
+
+    if @grip == :held { follow(event) }
+  }
+
+  <div
+    class="scrubber"
+    on.pointerdown={if event.button == 0 { press(event) }}
+    on.pointermove={move(event)}
+    on.pointerup={
+      if @grip is :unsure(_) { follow(event) }
+      @grip = :free
+    }
+    on.pointercancel={@grip = :free}
   ></div>
 }

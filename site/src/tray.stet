@@ -1,7 +1,7 @@
 // The controls for turning a coin.
 import ./coin_prose
 import ./mending
-import ./night { Coin, Metal, Uncle, dawn }
+import ./night { Coin, Metal, Step, Uncle, dawn }
 import ./paragraphs { Paragraph }
 import ./prose
 import ./reading
@@ -11,14 +11,7 @@ pub view Tray() {
 
   <div class="when">
     <span>"Step {mending.step}"</span>
-    <input
-      type="range"
-      aria-label="Go back to step"
-      min="1"
-      max={dawn}
-      value={mending.step}
-      on.input={mending.go_to(value)}
-    />
+    <Slider/>
   </div>
   <div class="hands">
     for uncle in Uncle.all {
@@ -42,6 +35,40 @@ pub view Tray() {
   } else {
     <Paragraph class="hint" role="status" text={mending.hint?.words(reading.tale.parting) else ""}/>
   }
+}
+
+// The browser moves a slider as soon as a finger lands, though the finger may only mean to scroll.
+// So that first move waits until the finger lifts or drags.
+view Slider() {
+  var is_landing = false
+  var waiting: Step? = none
+  live shown: Step = @waiting else mending.step
+
+  fn slide(step: Step) {
+    @waiting = if @is_landing { step } else { none }
+    if not @is_landing { mending.go_to(step) }
+    @is_landing = false
+  }
+
+  fn let_go() {
+    @is_landing = false
+    @waiting = none
+  }
+
+  <input
+    type="range"
+    aria-label="Go back to step"
+    min="1"
+    max={dawn}
+    value={@shown}
+    on.pointerdown={@is_landing = event.touch or event.pen}
+    on.input={slide(value)}
+    on.pointerup={
+      if @waiting is some(step) { mending.go_to(step) }
+      let_go()
+    }
+    on.pointercancel={let_go()}
+  />
 }
 
 fn news() -> Text {

@@ -100,7 +100,8 @@ test "dragging on the chart picks a step, until the drag ends or is interrupted"
   tab.pointer_up()
   tab.point_at(chart, 410.0 * unit, 40.0)
   expect tab.value("Go back to step") == "1"
-  tab.finger_down(chart, 790.0 * unit, 40.0)
+  tab.finger_down(chart, 410.0 * unit, 40.0)
+  tab.finger_move(chart, 790.0 * unit, 40.0)
   tab.cancel_touch()
   tab.point_at(chart, 200.0, 40.0)
   expect tab.value("Go back to step") == "100"

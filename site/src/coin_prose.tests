@@ -1,4 +1,5 @@
 import ./by_hand { written }
+import ./parting { choose }
 
 fn verdict_on(steps: Str, coin: Coin) -> Text {
   verdict(Walk(written(:stars, steps).turned(coin)), coin).replace("*", "")
@@ -12,4 +13,10 @@ test "a miss is measured from the coin on, and not from before it" {
 test "every goodnight that a coin buys is counted" {
   expect verdict_on("HHH/THH", Coin { step: 98, uncle: :ivo, metal: :copper })
     == "Ivo’s copper at step 98 now says south. And at step 98, bump! You’ve bought them 3 goodnights."
+}
+
+test "neither ending says that the spare night's coins were tossed" {
+  spare = choose([])
+  ending = if each(true, false) { reunited(spare, 1) } else { still_apart(spare, none) }
+  expect spare.is_spare and not ending.join(" ").contains("toss")
 }

@@ -35,7 +35,7 @@ pub fn reunited(parting: Parting, step: Step) -> List<Text> {
   [
     "“This is yours,” says *Ivo*, at step {step}. “It has an O on the handle.”",
     "“That’s a nought,” says *Otto*. “But there’s room under it for two.”",
-    "Of the {coin_count} coins tossed that night, *{parting.lucky_coins().size}* would have done it. Thank you for finding one.",
+    "Of the {coin_count} coins in that night, *{parting.lucky_coins().size}* would have done it. Thank you for finding one.",
   ]
 }
 
@@ -43,9 +43,10 @@ pub fn still_apart(parting: Parting, turned: Coin?) -> List<Text> {
   [
     match turned {
       some(coin) => "Turning {name(coin)} was a kind thought, but they still don’t meet."
+      none if parting.is_spare => "You’ve left the coins as they lay. That’s allowed."
       none => "You’ve left the coins as they fell. That’s allowed."
     },
     "Ivo goes on carrying the umbrella, a little in front of him, ready.",
-    "Of the {coin_count} coins tossed that night, *{parting.lucky_coins().size}* would bring them together. I haven’t wiped the slate yet.",
+    "Of the {coin_count} coins in that night, *{parting.lucky_coins().size}* would bring them together. I haven’t wiped the slate yet.",
   ]
 }

@@ -16,7 +16,7 @@ test "the ending follows the coin that's turned now, and not one that was tried 
   tab.set_reduced_motion(true)
   scroll_to(tab, "ending")
   expect words(tab, "ending").starts_with("You’ve left the coins as they fell.")
-  expect words(tab, "ending").contains("Of the 600 coins tossed that night, {lucky} would bring")
+  expect words(tab, "ending").contains("Of the 600 coins in that night, {lucky} would bring")
 
   tab.click("Back to the coins")
   wait(100ms)

@@ -30,6 +30,45 @@ section.current, section:focus-within { opacity: 1 }
 /* A commentary that's taller than the room for it scrolls by itself. */
 .long:not(#the-coin) .words { max-height: calc(var(--room-to-read) - var(--room-above)); overflow-y: auto }
 
+/* A walk's buttons are pinned under its words, and stay put while those arrive, change and leave. */
+.long:has(.stops) {
+  --stops-height: clamp(2rem, 20svh - 1.5rem, 4.25rem);
+  --room-to-read: calc(100svh - var(--covered) - var(--stops-height));
+  display: grid;
+  grid-template-rows: 100%;
+  align-items: start;
+}
+
+.long:has(.stops) > * { grid-area: 1 / 1 }
+
+.stops {
+  position: sticky;
+  top: calc(100svh - var(--stops-height));
+  z-index: 1;
+  display: flex;
+  align-items: center;
+  gap: 0.5rem;
+  height: var(--stops-height);
+  /* This keeps them pinned for as long as any of the passage is on the reading line. */
+  margin-block: -1rem -60svh;
+  background: var(--room);
+  transition: opacity 200ms;
+}
+
+section:not(.current) .stops { opacity: 0; pointer-events: none }
+
+.stops button {
+  flex: auto;
+  height: min(100% - 4px, 2.75rem);
+  min-height: 0;
+  padding: 0 0.25rem;
+  font-size: clamp(0.8rem, 4vmin, 1rem);
+  line-height: 1;
+  touch-action: manipulation;
+}
+
+.stops button:active { scale: none; transform: none }
+
 .words { display: grid; gap: 0.85em }
 
 h1, h2, h3 { margin: 0; font-weight: 400; font-style: italic; line-height: 1.05 }

@@ -3,12 +3,13 @@ import ./coin_prose
 import ./colophon { Colophon }
 import ./crowd_prose
 import ./mending
-import ./night { Age }
+import ./night { Age, Time }
 import ./paragraphs { Paragraph, Paragraphs }
 import ./prose
 import ./quarrels
 import ./reading
-import ./script { Beat, Part }
+import ./script { Beat, Bookmark, Part }
+import ./stops { next_stop, previous_stop }
 import ./tray { Tray }
 
 pub view Passage(beat: Beat) {
@@ -38,6 +39,7 @@ pub view Passage(beat: Beat) {
         }
       }
     </div>
+    if beat is :chapter(age, :walk) and age != :stars { <StopButtons age={age}/> }
   </section>
 }
 
@@ -78,6 +80,25 @@ view Commentary(age: Age) {
     said = quarrels.exchange(age, walk.said_by(@time))
     <Voices caption="Their latest words" otto="“{said.otto}”" ivo="“{said.ivo}”"/>
   }
+}
+
+view StopButtons(age: Age) {
+  live walk = reading.tale.chapter(age).told
+  live time = reading.bookmark.time(age)
+  live previous = previous_stop(@walk, @time)
+  live next = next_stop(@walk, @time)
+
+  fn go_to(stop: Time) {
+    if stop != @time { reading.go_to(Bookmark.at(age, stop)) }
+  }
+
+  // A button that was really disabled would lose the focus.
+  <div class="stops" role="group" aria-label={prose.title(age)}>
+    <button aria-disabled={@previous == @time} on.click={go_to(@previous)}>
+      "Previous goodnight"
+    </button>
+    <button aria-disabled={@next == @time} on.click={go_to(@next)}>"Next goodnight"</button>
+  </div>
 }
 
 view Voices(caption: Str, otto: Str, ivo: Str) {

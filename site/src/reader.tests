@@ -1,7 +1,7 @@
 // What the page tests do as a reader would.
 import test_tabs { BrowserTab, css, wait }
 import ./chalk { Point }
-import ./night { Coin }
+import ./night { Age, Coin }
 
 // Scrolls until a beat's drawing is this far along.
 pub fn scroll_to(tab: BrowserTab, name: Str, share: F64 = 0.5) {
@@ -11,7 +11,13 @@ pub fn scroll_to(tab: BrowserTab, name: Str, share: F64 = 0.5) {
   wait(100ms)
 }
 
-pub fn words(tab: BrowserTab, name: Str) -> Text { tab.texts(css("#the-{name}")).join("") }
+pub fn words(tab: BrowserTab, name: Str) -> Text { tab.texts(css("#the-{name} .words")).join("") }
+
+pub fn previous_button(age: Age) -> Text {
+  css("#the-{age.name}-walk button", text: "Previous goodnight")
+}
+
+pub fn next_button(age: Age) -> Text { css("#the-{age.name}-walk button", text: "Next goodnight") }
 
 // What some chalk writing says.
 pub fn writing(tab: BrowserTab, selector: Str) -> Text {

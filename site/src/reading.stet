@@ -24,11 +24,22 @@ pub fn retell(new_seed: Int) {
   Window.scroll_to(Beat.cover.id())
 }
 
+// This doesn't wait to hear of the scroll, so that a second press goes on from the first.
+pub fn go_to(place: Bookmark) {
+  @bookmark = place
+  passage = box_of("#{place.beat.id()}")
+  bring_to_line(passage.y + passage.height * place.progress)
+}
+
 // The browser only brings a control into the window. There it may be behind the slate, or beside
 // another passage's picture.
 pub fn show_focus(passage: Beat) {
   control = page.rect(":focus") else return
-  if control.overlaps(box_of(".easel")) or find_bookmark().beat != passage {
+  here = find_bookmark()
+  if passage is :chapter(age, :walk) {
+    // A walk's buttons are pinned, and are in sight for as long as it's being read.
+    if here.beat != passage { go_to(Bookmark.at(age, here.time(age))) }
+  } else if control.overlaps(box_of(".easel")) or here.beat != passage {
     bring_to_line(control.y + control.height / 2.0)
   }
 }
@@ -45,8 +56,7 @@ task follow_scrolling {
     // In another window, the same scroll in pixels is somewhere else in the story.
     change = passage_size() - before
     if has_scrolled and max(change.x.abs(), change.y.abs()) > 0.5 {
-      passage = box_of("#{@bookmark.beat.id()}")
-      bring_to_line(passage.y + passage.height * @bookmark.progress)
+      go_to(@bookmark)
       await next_draw()
     }
   }

@@ -35,16 +35,28 @@ fn Beat.number(self) -> Int { beats.find(self) else panic("this beat isn't in th
 // `progress` is the share of the beat that has been scrolled past.
 pub data Bookmark { beat: Beat = :cover, progress: F64 = 0.0 }
 
-// How far a beat's drawing has got. It rests at each end, while the words arrive and leave.
+// A beat's drawing rests at each end, while the words arrive and leave.
+const first_rest = 0.1
+const drawing_share = 0.75
+
+// How far a beat's drawing has got.
 pub fn Bookmark.share_of(self, beat: Beat) -> F64 {
   if @beat.number() < beat.number() { return 0.0 }
   if @beat.number() > beat.number() { return 1.0 }
-  ((@progress - 0.1) / 0.75).clamp(0.0, 1.0)
+  ((@progress - first_rest) / drawing_share).clamp(0.0, 1.0)
 }
 
 // How many steps of an age's night have been chalked.
 pub fn Bookmark.time(self, age: Age) -> Time {
   (@share_of(:chapter(age, :walk)) * F64(dawn)).round().to_int_clamped(0, dawn)
+}
+
+// Where a reader has to be, for just this many steps to have been chalked.
+pub fn Bookmark.at(age: Age, time: Time) -> Bookmark {
+  Bookmark {
+    beat: :chapter(age, :walk),
+    progress: first_rest + drawing_share * F64(time) / F64(dawn),
+  }
 }
 
 // The view draws back to make room, before any other night is chalked.
@@ -67,4 +79,9 @@ test "earlier walks are finished, and later ones haven't begun" {
   bookmark = Bookmark { beat: :chapter(:streets, :walk), progress: 0.4 }
   expect Age.all.map(age => bookmark.time(age)) == [100, 40, 0]
   expect Age.all.map(age => Int(bookmark.nights(age))) == [1000, 0, 0]
+}
+
+test "every step of a walk has a bookmark that shows it" {
+  (age, time) = (Age.all[each(0..3)], each(0..=dawn))
+  expect Bookmark.at(age, time).time(age) == time
 }

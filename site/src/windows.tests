@@ -1,7 +1,8 @@
 // The page in windows of all shapes.
 import random
 import test_tabs { BrowserTab, css, open_tab, wait }
-import ./reader { scroll_to }
+import ./night { Age }
+import ./reader { next_button, previous_button, scroll_to }
 import ./script { beats }
 
 with test_tabs
@@ -49,7 +50,10 @@ test "in any window, words that stay put can be read to their end" {
   for (width, height) in windows(24) {
     tab.resize(width, height)
     expect not tab.overflows_horizontally(css("html"))
-    for (passage, end) in [("stars-walk", ".ivo"), ("lane-crowd", ".score"), ("coin", ".hint")] {
+    for (passage, end) in [
+      ("lane-walk", ".ivo"), ("streets-walk", ".ivo"), ("stars-walk", ".ivo"),
+      ("lane-crowd", ".score"), ("coin", ".hint"),
+    ] {
       words = css("#the-{passage} .words")
       scroll_to(tab, passage, share: if passage == "stars-walk" { 0.76 } else { 0.3 })
       top = tab.bounding_box(words).y
@@ -64,6 +68,28 @@ test "in any window, words that stay put can be read to their end" {
   }
 
   expect cut_off == []
+}
+
+test "in any window, a walk's buttons stay put and in sight, from its first line to its last" {
+  set_time_limit(300s)
+  tab = open_tab("/")
+  for i, (width, height) in windows(12) {
+    age = Age.all[i % 2]
+    (passage, buttons) = ("{age.name}-walk", css("#the-{age.name}-walk button"))
+    tab.resize(width, height)
+    scroll_to(tab, passage)
+    places = tab.bounding_boxes(buttons)
+    said = tab.bounding_box(css(".current .words"))
+    expect is_in_sight(tab, ".current .stops", height) and not places.any(box => box.overlaps(said))
+    expect not tab.overflows_horizontally(css(".current .stops"))
+    for (share, button) in [(-0.13, next_button(age)), (1.19, previous_button(age))] {
+      scroll_to(tab, passage, share: share)
+      expect tab.bounding_boxes(buttons) == places
+      tab.click(button)
+      wait(50ms)
+      expect tab.bounding_boxes(buttons) == places and tab.has_text(css(".current"), "Bump!")
+    }
+  }
 }
 
 test "in an upright window, Shift+Tab from the seed doesn't go behind the slate" {
@@ -86,7 +112,7 @@ test "after the story starts again, the keyboard is at its top too" {
   expect tab.count(css("#the-cover.current")) == 1
 }
 
-test "in any window, each control that Tab reaches is in sight, and the coins have their picture" {
+test "in any window, each control that Tab reaches is in sight, beside its own picture" {
   set_time_limit(300s)
   tab = open_tab("/")
   var lost = List<Text>()
@@ -94,12 +120,12 @@ test "in any window, each control that Tab reaches is in sight, and the coins ha
     tab.resize(width, height)
     scroll_to(tab, "colophon")
     tab.focus("Toss new coins")
-    for (key, last) in [("shift+tab", "Go back to step"), ("tab", "Toss new coins")] {
+    for (key, last) in [("shift+tab", previous_button(:lane)), ("tab", "Toss new coins")] {
       while not tab.is_focused(last) {
         tab.press(key)
         wait(50ms)
         if not is_in_sight(tab, ":focus", height)
-            or tab.count(css("#the-coin:not(.current) :focus")) > 0 {
+            or tab.count(css(".long:not(.current) :focus")) > 0 {
           lost.push("{tab.name_of(css(":focus"))} at {width} by {height}")
         }
       }

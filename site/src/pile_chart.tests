@@ -1,9 +1,18 @@
 import test_tabs { BrowserTab, css, open_tab }
 import ./by_hand { longest_gap, meetings }
+import ./chalk { Point, point }
 import ./reader { points, scroll_to, words, writing }
 import ./story { Story }
 
 with test_tabs
+
+fn is_clear_of(tab: BrowserTab, selector: Str, drawn: [Point]) -> Bool {
+  (slate, box) = (tab.bounding_box(css(".slate")), tab.bounding_box(css(selector)))
+  not drawn.any(dot => {
+    at = point(slate.x - box.x, slate.y - box.y) + dot * (slate.width / 800.0)
+    0.0 <= at.x <= box.width and 0.0 <= at.y <= box.height
+  })
+}
 
 // Counts the dots that are drawn above each label, and checks any number that's written on them.
 fn expect_piles(tab: BrowserTab, piles: [Int], pile_count: Int) {
@@ -15,6 +24,7 @@ fn expect_piles(tab: BrowserTab, piles: [Int], pile_count: Int) {
       == size
     if size > 0 and (pile_count <= 10 or pile % 5 == 0) {
       expect writing(tab, ".pile-{pile} .size") == "{size}"
+      expect is_clear_of(tab, ".pile-{pile} .size", drawn)
     }
   }
 }

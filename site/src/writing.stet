@@ -7,8 +7,13 @@ pub table Align | share: F64 {
   right         | 1.0
 }
 
+// In a window of 390 by 760, this comes to a little over 12px.
+const smallest = 28.0
+
+type Legible = F64 where it >= smallest
+
 // Words in chalk, with their baseline at y. A size of 20 is about that of a 20px font.
-pub view Writing(text: Str, x: F64, y: F64, size: F64 = 20.0, align: Align = :left, ...g) {
+pub view Writing(text: Str, x: F64, y: F64, size: Legible = 20.0, align: Align = :left, ...g) {
   lettering = alphabet.lay_out(text)
   scale = size / 20.0
   left = x - lettering.width * scale * align.share

@@ -22,14 +22,7 @@ pub view AgesChart() {
       stroke-dasharray="3 7"
       d={line([point(time_x(0), y), point(time_x(dawn), y)])}
     />
-    <Writing
-      class="soft"
-      text={pairs.with_commas()}
-      x={time_x(0) - 10.0}
-      y={y + 6.0}
-      size={19.0}
-      align={:right}
-    />
+    <Writing text={pairs.with_commas()} x={time_x(0) - 7.0} y={y + 10.0} align={:right}/>
   }
   for age in Age.all { <Curve age={age}/> }
 }

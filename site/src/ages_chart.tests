@@ -11,7 +11,7 @@ test "each curve falls as its pairs first meet, and ends where the words say" wi
   for (label, y) in [
     ("0", 700.0), ("250", 550.0), ("500", 400.0), ("750", 250.0), ("1,000", 100.0),
   ] {
-    expect writing_start(tab, "[data-writing='{label}']").y == y + 6.0
+    expect writing_start(tab, "[data-writing='{label}']").y == y + 10.0
   }
 
   for (age, place) in [

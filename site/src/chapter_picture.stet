@@ -63,5 +63,5 @@ view Reckoning(walk: Walk) {
 
 pub view Heading(title: Str, count: Str) {
   <Writing text={title} x={30.0} y={48.0} size={30.0}/>
-  <Writing class="counter soft" text={count} x={770.0} y={48.0} size={26.0} align={:right}/>
+  <Writing class="counter" text={count} x={770.0} y={48.0} align={:right}/>
 }

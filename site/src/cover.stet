@@ -22,8 +22,8 @@ pub view Cover() {
   />
   <Figure uncle={:ivo} age={:lane} at={point(205.0, 700.0)} size={3.1} lifts_hat has_umbrella/>
   <Figure uncle={:otto} age={:lane} at={point(595.0, 700.0)} size={3.1} lifts_hat faces_left/>
-  <Writing text="Ivo" x={210.0} y={738.0} size={24.0} align={:center} class="ivo"/>
-  <Writing text="Otto" x={590.0} y={738.0} size={24.0} align={:center} class="otto"/>
+  <Writing text="Ivo" x={210.0} y={738.0} align={:center} class="ivo"/>
+  <Writing text="Otto" x={590.0} y={738.0} align={:center} class="otto"/>
 }
 
 view NightSky() {

@@ -7,8 +7,8 @@ import ./scoreboard { TimeAxis }
 import ./tally { Walk }
 import ./writing { Writing }
 
-pub const chart_top = 584.0
-pub const chart_bottom = 708.0
+pub const chart_top = 576.0
+pub const chart_bottom = 704.0
 
 // The top of the scale for a night. It leaves room for the one coin that the reader may turn.
 pub fn ceiling_for(night: Night) -> Int {
@@ -33,23 +33,46 @@ pub fn distance_curve(night: Night, ceiling: Int, from: Time, to: Time) -> Text 
   )
 }
 
-pub view DistanceChart(walk: Walk, ceiling: Int, time: Time) {
-  <Writing text="how many coins apart" x={time_x(0)} y={566.0} size={22.0}/>
-  <TimeAxis y={chart_bottom}/>
-  for distance in [0, 1, 5, 10, 20, 40] if distance <= ceiling {
+data Mark { key distance: Int, y: F64, is_on_left: Bool }
+
+const number_height = 26.0
+
+// A number with no room over the last one goes at the other end of its line.
+fn scale(ceiling: Int) -> List<Mark> {
+  var marks = List<Mark>()
+  for distance in [0, 1, 5, 10, 20, 40].filter(distance => distance <= ceiling) {
     y = distance_y(distance, ceiling)
+    is_crowded = marks.any(below => below.is_on_left and below.y - y < number_height)
+    marks.push(Mark { distance, y, is_on_left: not is_crowded })
+  }
+
+  marks
+}
+
+test "the scale's numbers have room, even if the uncles get a hundred coins apart" {
+  marks = scale(each(1..=101))
+  for i, mark in marks {
+    expect marks[..i].all(
+      below => below.is_on_left != mark.is_on_left or below.y - mark.y >= number_height
+    )
+  }
+}
+
+pub view DistanceChart(walk: Walk, ceiling: Int, time: Time) {
+  <Writing text="how many coins apart" x={time_x(0)} y={550.0}/>
+  <TimeAxis y={chart_bottom}/>
+  for mark in scale(ceiling) {
+    (distance, y) = (mark.distance, mark.y)
     <path
       class="rule-{distance} faint"
       stroke-dasharray="3 7"
       d={line([point(time_x(0), y), point(time_x(dawn), y)])}
     />
     <Writing
-      class="soft"
       text="{distance}"
-      x={time_x(0) - 14.0}
-      y={y + 6.0}
-      size={18.0}
-      align={:right}
+      x={if mark.is_on_left { time_x(0) - 14.0 } else { time_x(dawn) + 16.0 }}
+      y={y + 10.0}
+      align={if mark.is_on_left { :right } else { :left }}
     />
   }
   <path class="distance" stroke-width="2.6" d={distance_curve(walk.night, ceiling, 0, time)}/>

@@ -3,10 +3,10 @@ import ./chalk { Point, point }
 import ./night { Age, dawn, times_met }
 import ./tally { Walk, pile_up }
 
-pub const floor_y = 716.0
+pub const floor_y = 692.0
 pub const chart_left = 35.0
 pub const chart_width = 730.0
-const tallest_pile = 112.0
+const tallest_pile = 98.0
 const widest_spacing = 7.0
 
 pub type Measure = goodnights | longest_gap

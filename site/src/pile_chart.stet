@@ -16,7 +16,7 @@ pub view PileChart(age: Age, count: Int, swept: F64) {
     "nights, by their longest gap, in steps"
   }
 
-  <Writing class="chart-title" text={title} x={400.0} y={562.0} size={22.0} align={:center}/>
+  <Writing class="chart-title" text={title} x={400.0} y={544.0} align={:center}/>
   <path
     class="soft"
     d={freehand(point(chart_left, floor_y), point(chart_left + chart_width, floor_y), 5)}
@@ -46,27 +46,38 @@ fn in_flight(from: Heaps, to: Heaps, count: Int, swept: F64, has_met: Bool) -> L
 view Labels(heaps: Heaps, count: Int) {
   stride = if heaps.columns.size > 10 { 5 } else { 1 }
 
+  // Ranges are too wide to stand side by side, so they take turns on two rows.
+  rows = if heaps.columns.any(column => column.label.size > 3) { 2 } else { 1 }
+
   for pile, column in heaps.columns if pile % stride == 0 key pile {
-    piled = heaps.dots[..count].filter(dot => dot.pile == pile)
+    drop = 26.0 * F64(pile % rows)
     <g class="pile-{pile}">
+      if drop > 0.0 { <path class="soft" d="M{column.x} {floor_y}v{drop}"/> }
       <Writing
-        class="label soft"
+        class="label"
         text={column.label}
         x={column.x}
-        y={floor_y + 27.0}
-        size={if column.label.size > 3 { 19.0 } else { 22.0 }}
+        y={floor_y + 30.0 + drop}
         align={:center}
       />
-      if piled.last() is some(top) {
-        <Writing
-          class="size"
-          text="{piled.size}"
-          x={column.x}
-          y={top.at.y - 10.0}
-          size={20.0}
-          align={:center}
-        />
-      }
+      <PileSize heaps={heaps} count={count} pile={pile}/>
     </g>
   }
+}
+
+// Half the width of a number of three digits, and a little more.
+const number_reach = 28.0
+
+// The number is written clear of any taller neighbor, with a line down to its own pile.
+view PileSize(heaps: Heaps, count: Int, pile: Int) {
+  x = heaps.columns[pile].x
+  piled = heaps.dots[..count].filter(dot => dot.pile == pile)
+  top = piled.last() else return
+  under = heaps.dots[..count].filter(dot => dot.pile == pile or (dot.at.x - x).abs() < number_reach)
+  highest = under.map(dot => dot.at.y).min() else panic("its own pile is under it")
+
+  if highest < top.at.y - 2.0 {
+    <path class="soft" d="M{x} {top.at.y - 6.0}V{highest - 5.0}"/>
+  }
+  <Writing class="size" text="{piled.size}" x={x} y={highest - 10.0} align={:center}/>
 }

@@ -14,7 +14,7 @@ pub view Legend(age: Age) {
   for i, metal in metals key i {
     x = 350.0 + 230.0 * (F64(i) - F64(metals.size - 1) / 2.0)
     <g class="legend {metal.name}">
-      <Writing text={metal.name} x={x + 50.0} y={594.0} size={28.0} align={:center}/>
+      <Writing text={metal.name} x={x + 50.0} y={594.0} align={:center}/>
       for row, face in Face.all key row {
         y = 642.0 + 64.0 * F64(row)
         <ChalkCoin at={point(x, y)} metal={metal} face={face}/>
@@ -28,7 +28,7 @@ pub view Legend(age: Age) {
 pub view Scoreboard(walk: Walk, time: Time) {
   <Hand night={walk.night} uncle={:ivo} time={time} x={160.0}/>
   <Hand night={walk.night} uncle={:otto} time={time} x={650.0}/>
-  <Writing class="goodnight" text="goodnights" x={405.0} y={572.0} size={22.0} align={:center}/>
+  <Writing class="goodnight" text="goodnights" x={405.0} y={572.0} align={:center}/>
   <TallyMarks count={walk.said_by(time)}/>
 }
 
@@ -36,7 +36,7 @@ view Hand(night: Night, uncle: Uncle, time: Time, x: F64) {
   metals = night.age.metals()
 
   <g class="hand {uncle.name}">
-    <Writing text="{uncle.label} tosses" x={x} y={572.0} size={22.0} align={:center}/>
+    <Writing text="{uncle.label} tosses" x={x} y={572.0} align={:center}/>
     for i, metal in metals key i {
       <ChalkCoin
         at={point(x + 58.0 * (F64(i) - F64(metals.size - 1) / 2.0), 614.0)}
@@ -55,8 +55,7 @@ view ChalkCoin(at: Point, metal: Metal, face: Face?) {
         class="face"
         text={prose.initial(shown)}
         x={at.x - 1.0}
-        y={at.y + 10.0}
-        size={25.0}
+        y={at.y + 11.0}
         align={:center}
       />
     }
@@ -66,7 +65,7 @@ view ChalkCoin(at: Point, metal: Metal, face: Face?) {
 // Four strokes and a fifth across them. A long tally is squeezed to fit.
 view TallyMarks(count: Int) {
   if count == 0 {
-    <Writing class="soft" text="none yet" x={405.0} y={622.0} size={22.0} align={:center}/>
+    <Writing text="none yet" x={405.0} y={622.0} align={:center}/>
   }
 
   pitch = min(10.0, 230.0 / F64(max(count, 1)))
@@ -98,14 +97,12 @@ pub view Timeline(walk: Walk, time: Time) {
 }
 
 pub view TimeAxis(y: F64) {
-  <g class="soft">
-    <path d={freehand(point(time_x(0), y), point(time_x(dawn), y), 3)}/>
-    for time in 0..=dawn by 25 {
-      label = if time == 0 { "the door" } else if time == dawn { "dawn" } else { "step {time}" }
-      <path d="M{time_x(time)} {y}v7"/>
-      <Writing text={label} x={time_x(time)} y={y + 31.0} align={:center}/>
-    }
-  </g>
+  <path class="soft" d={freehand(point(time_x(0), y), point(time_x(dawn), y), 3)}/>
+  for time in 0..=dawn by 25 {
+    label = if time == 0 { "the door" } else if time == dawn { "dawn" } else { "step {time}" }
+    <path class="soft" d="M{time_x(time)} {y}v7"/>
+    <Writing text={label} x={time_x(time)} y={y + 39.0} align={:center}/>
+  }
 }
 
 // A brace over part of the timeline.
@@ -121,7 +118,6 @@ pub view LongestGap(gap: Gap) {
     text="longest gap: {prose.steps(gap.length())}"
     x={((from + to) / 2.0).clamp(190.0, 610.0)}
     y={630.0}
-    size={28.0}
     align={:center}
   />
 }

@@ -78,7 +78,7 @@ test "each number on the distance chart's scale is beside the line for that dist
   for distance in [0, 1, 5, 10, 20, 40] {
     y = points(tab, ".rule-{distance}")[0].y
     expect ((y - zero) / (one - zero)).powi(2).round() == F64(distance)
-    expect writing_start(tab, "[data-writing='{distance}']").y.is_near(y + 6.0, 0.1)
+    expect writing_start(tab, "[data-writing='{distance}']").y.is_near(y + 10.0, 0.1)
   }
 }
 

@@ -91,12 +91,12 @@ view PlumbLine(uncle: Uncle, from: Point, to: Point) {
 }
 
 view Greeting(at: Point, text: Str) {
-  x = at.x.clamp(120.0, 680.0)
+  x = at.x.clamp(130.0, 670.0)
   y = if at.y < 190.0 { at.y + 42.0 } else { at.y - 92.0 }
 
-  <Clearing at={point(x, y - 6.0)} reach={point(F64(text.size) * 9.0, 30.0)}/>
+  <Clearing at={point(x, y - 6.0)} reach={point(F64(text.size) * 10.5, 34.0)}/>
 
-  <Writing class="greeting goodnight" text={text} x={x} y={y} size={24.0} align={:center}/>
+  <Writing class="greeting goodnight" text={text} x={x} y={y} align={:center}/>
 }
 
 // A patch that's rubbed clean, so that what's drawn on it stands out from the tangle.

@@ -10,10 +10,13 @@ pub table Align | share: F64 {
 // In a window of 390 by 760, this comes to a little over 12px.
 const smallest = 28.0
 
+// On a phone, a thinner stroke is lost in the slate's grain.
+const thinnest = 3.0
+
 type Legible = F64 where it >= smallest
 
 // Words in chalk, with their baseline at y. A size of 20 is about that of a 20px font.
-pub view Writing(text: Str, x: F64, y: F64, size: Legible = 20.0, align: Align = :left, ...g) {
+pub view Writing(text: Str, x: F64, y: F64, size: Legible = smallest, align: Align = :left, ...g) {
   lettering = alphabet.lay_out(text)
   scale = size / 20.0
   left = x - lettering.width * scale * align.share
@@ -21,7 +24,7 @@ pub view Writing(text: Str, x: F64, y: F64, size: Legible = 20.0, align: Align =
   <g
     data-writing={text}
     transform="translate({left} {y}) scale({scale}) skewX(-5)"
-    stroke-width={(1.0 + size * 0.055) / scale}
+    stroke-width={max(1.0 + size * 0.055, thinnest) / scale}
     ...
   >
     for i, letter in lettering.letters key i {

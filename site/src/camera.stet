@@ -2,10 +2,11 @@
 import ./chalk { Point, blend, point }
 import ./night { Age, Night, Place, Step, Uncle, dawn }
 
-// The part of the slate that walks are drawn in. There's room above it for an uncle's hat.
+// The part of the slate that walks are drawn in. There's room above it for an uncle's hat, and
+// above that for the compass.
 pub const field_left = 80.0
 pub const field_right = 740.0
-const field_top = 140.0
+pub const field_top = 180.0
 const field_bottom = 505.0
 
 // Without a limit, a walk that stayed near the door would be drawn absurdly large.
@@ -47,18 +48,25 @@ pub fn close_up(night: Night, turn: F64 = resting_turn) -> Camera {
   fitted(night.age, turn, footprints(night, turn))
 }
 
+// Leaves room for any one coin to be turned, which moves an uncle two paces.
+pub fn puzzle_shot(night: Night) -> Camera {
+  room = point(2.0, flatten(:stars, resting_turn, Place { gold: 2 }, 0).y)
+  fitted(night.age, resting_turn, footprints(night, resting_turn).flat_map(at => [at - room, at + room]))
+}
+
 // Stands back far enough for nearly every other night, and for all of this one.
 pub fn wide_shot(night: Night) -> Camera {
   reach = if night.age == :lane { point(0.0, 21.0) } else { point(16.0, 12.0) }
   fitted(night.age, resting_turn, footprints(night, resting_turn) + [reach, reach * -1.0])
 }
 
+// Every place moves across the slate in a straight line, so one that both views have in the field
+// stays in it.
 pub fn Camera.toward(self, other: Camera, share: F64) -> Camera {
-  Camera {
-    ..self,
-    middle: @middle + (other.middle - @middle) * share,
-    scale: @scale + (other.scale - @scale) * share,
-  }
+  scale = @scale + (other.scale - @scale) * share
+  shift = (other.middle - @middle) * share
+  middle = @middle + point(shift.x * other.scale.x / scale.x, shift.y * other.scale.y / scale.y)
+  Camera { ..self, middle, scale }
 }
 
 fn footprints(night: Night, turn: F64) -> List<Point> {

@@ -1,6 +1,7 @@
 // What's on the slate during a chapter, once the uncles have set off.
 import ./camera { Camera, close_up, resting_turn, wide_shot }
 import ./chalk { ease, slate_box }
+import ./compass { Compass }
 import ./crowd_picture { Crowd }
 import ./crowd_prose
 import ./distance_chart { DistanceChart, ceiling_for }
@@ -39,6 +40,7 @@ pub view ChapterPicture(age: Age, part: Part) {
     <Heading title={prose.title(age).lower_ascii()} count={@count}/>
     <Trails walk={@told} camera={@camera} time={@time}/>
     <Walkers night={@told.night} camera={@camera} time={@time}/>
+    <Compass camera={@camera}/>
   </svg>
   <svg class="sheet" viewBox={slate_box}>
     match part {

@@ -1,7 +1,8 @@
 // What's on the slate while the reader looks for the coin.
-import ./camera { close_up, step_at, time_x }
+import ./camera { puzzle_shot, step_at, time_x }
 import ./chalk { Point, line, point, slate_box, slate_width }
 import ./chapter_picture { Heading }
+import ./compass { Compass }
 import ./distance_chart {
   DistanceChart, ceiling_for, chart_bottom, chart_top, distance_curve, distance_y,
 }
@@ -13,7 +14,7 @@ import ./sleeve { Sleeve, Wiped }
 import ./walk_picture { Trails, Walkers, chalked }
 
 // Both follow the night as it first fell, so that turning a coin doesn't move the whole picture.
-live view_point = close_up(reading.tale.parting.night)
+live view_point = puzzle_shot(reading.tale.parting.night)
 live ceiling = ceiling_for(reading.tale.parting.night)
 
 pub view CoinPicture() {
@@ -41,6 +42,7 @@ pub view CoinPicture() {
       umbrella={umbrella}
     />
     if mending.reunion is some(step) and step == mending.standing { <Rejoicing step={step}/> }
+    <Compass camera={@view_point}/>
   </svg>
   if mending.wiped < 1.0 { <Sleeve wiped={mending.wiped}/> }
   <Scrubber/>

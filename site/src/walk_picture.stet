@@ -1,5 +1,5 @@
 // One night, as Polly chalks it.
-import ./camera { Camera }
+import ./camera { Camera, field_top }
 import ./chalk { Point, dots, line, point }
 import ./figures { Cloud, Figure, Hall, Spark }
 import ./night { Night, Place, Time, Uncle, dawn }
@@ -92,7 +92,7 @@ view PlumbLine(uncle: Uncle, from: Point, to: Point) {
 
 view Greeting(at: Point, text: Str) {
   x = at.x.clamp(130.0, 670.0)
-  y = if at.y < 190.0 { at.y + 42.0 } else { at.y - 92.0 }
+  y = if at.y < field_top + 50.0 { at.y + 42.0 } else { at.y - 92.0 }
 
   <Clearing at={point(x, y - 6.0)} reach={point(F64(text.size) * 10.5, 34.0)}/>
 

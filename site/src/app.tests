@@ -26,6 +26,16 @@ test "scrolling tells the walk, forward and back" {
   expect words(tab, "streets-dawn").contains("52 steps, from step 4 to step 56")
 }
 
+test "among the stars, Polly says why paths can cross without a meeting" {
+  set_time_limit(120s)
+  tab = open_tab("/")
+  scroll_to(tab, "stars-walk", share: 0.6)
+  expect words(tab, "stars-walk").starts_with("Step 60 They haven’t met")
+  expect words(tab, "stars-walk")
+    .ends_with("one behind the other, or were walked at different times.")
+  expect tab.count(css("[id$=walk] .aside")) == 1
+}
+
 test "the chapter links bring the slate along, and keep the seed" {
   set_time_limit(120s)
   tab = open_tab("/?seed=12#the-streets-setting")

@@ -19,6 +19,7 @@ section.current, section:focus-within { opacity: 1 }
 
 /* Scrolling through one of these works the chalk, so its words stay put. */
 .long { display: block; align-content: start; height: 380svh }
+#the-stars-walk { --words-height: 20em }
 #the-coin { --words-height: 21em; height: auto; min-height: 170svh }
 
 .long .words {

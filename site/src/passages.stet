@@ -80,6 +80,7 @@ view Commentary(age: Age) {
     said = quarrels.exchange(age, walk.said_by(@time))
     <Voices caption="Their latest words" otto="“{said.otto}”" ivo="“{said.ivo}”"/>
   }
+  if age == :stars { <p class="aside">{prose.crossings}</p> }
 }
 
 view StopButtons(age: Age) {

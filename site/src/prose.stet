@@ -53,6 +53,8 @@ pub fn so_far(walk: Walk, time: Time) -> Text {
   if latest == time { "Bump! {score}" } else { "They last met {steps(time - latest)} ago. {score}" }
 }
 
+pub const crossings = "My slate is flat, and the sky isn’t. Paths that cross here are one behind the other, or were walked at different times."
+
 pub fn at_dawn(walk: Walk) -> List<Text> {
   count = walk.goodnights.size
   if count == 0 { return never_met(walk) }

@@ -51,7 +51,7 @@ test "in any window, words that stay put can be read to their end" {
     tab.resize(width, height)
     expect not tab.overflows_horizontally(css("html"))
     for (passage, end) in [
-      ("lane-walk", ".ivo"), ("streets-walk", ".ivo"), ("stars-walk", ".ivo"),
+      ("lane-walk", ".ivo"), ("streets-walk", ".ivo"), ("stars-walk", ".aside"),
       ("lane-crowd", ".score"), ("coin", ".hint"),
     ] {
       words = css("#the-{passage} .words")
@@ -60,7 +60,7 @@ test "in any window, words that stay put can be read to their end" {
       tab.scroll_by(css(".slate"), 0.0, 10.0)
       if (tab.bounding_box(words).y - top).abs() > 5.0 { continue }
 
-      if not is_in_sight(tab, "#the-{passage} {end}", height) { tab.scroll_by(words, 0.0, 200.0) }
+      if not is_in_sight(tab, "#the-{passage} {end}", height) { tab.scroll_by(words, 0.0, 300.0) }
       if not is_in_sight(tab, "#the-{passage} {end}", height) {
         cut_off.push("{passage} at {width} by {height}")
       }

@@ -4,9 +4,9 @@ A scrolling chalk story about random walks. Uncle Ivo and Uncle Otto toss coins 
 from a wedding, and must say goodnight whenever they meet. Their niece Polly chalks one night in a
 lane, one in a grid of streets and one among the stars, with a thousand other nights behind each.
 
-Scroll to read it. At the end, pick a step with the slider or on the chart, and press a coin to turn
-it over. Polly has four hints. The form at the bottom, or `?seed=12` in the address, tells the story
-with other coins.
+Scroll to read it, or press a walk's buttons to go from one goodnight to the next. At the end, pick a
+step with the slider or on the chart, and press a coin to turn it over. Polly has four hints. The form
+at the bottom, or `?seed=12` in the address, tells the story with other coins.
 
     stet run --watch    # serves it at http://127.0.0.1:8080
     stet prove
@@ -19,16 +19,18 @@ It's written in Stet, whose pages are experimental. It has been tried only in Ch
 
 - The walks in the lane and the streets have "Previous goodnight" and "Next goodnight". Each scrolls to
   the nearest goodnight before or after the step that's shown, or else to the door or dawn. Previous
-  at the door and Next at dawn do nothing, and look unavailable. They stay put and keep the focus.
+  at the door and Next at dawn do nothing, and look unavailable. They stay at the foot of the window
+  while their walk is being read, and keep the focus.
 - No goodnight in the lane or the streets has the same exchange as the door, or as any of the three
   before it. Once the quarrel is over, weary lines come round again.
 - Every telling begins afresh, even of the same seed: no coin turned, no hints, and the tray at step
   30. So does a reload. Scrolling back and the chapter links leave the coin and the hints alone.
-- On the last chart, a tap or a sideways drag picks a step, and a finger that scrolls only scrolls. The
-  mouse picks a step as soon as it's pressed.
+- On the last chart or the slider, a tap or a sideways drag picks a step, and a finger that scrolls only
+  scrolls. The mouse picks a step as soon as it's pressed.
 - Both endings are true of any night, even the spare one, which isn't tossed.
-- Wherever paths are drawn, a compass shows that age's ways, clear of the uncles. Among the stars, Polly
-  says why paths can cross without a meeting.
+- Wherever paths are drawn, a compass shows that age's ways, clear of the uncles. Its arrows are a pace
+  each, all enlarged alike. Among the stars it circles with the view, and Polly says why paths can cross
+  without a meeting.
 - The charts' labels are easy to read at 390 by 760, and none overlaps another.
 - Polly says "Most pairs never meet again", though she has counted only to dawn.
 
@@ -62,8 +64,8 @@ Proved:
   the story's in just that coin. The page stores only the coin, so earlier moves can leave no trace.
 
 Only tested: that the slate uses that night, which page tests check after every event; that a button
-turns the coin that it shows; and that a new seed puts the coin back. `moves.tests` reads the page
-after each move in three shuffled runs of presses, hints, drags, changes of seed and reloads.
+turns the coin that it shows; and that every telling puts the coin back. `moves.tests` reads the page
+after each move in three shuffled runs of presses, hints, drags, rereadings, retellings and reloads.
 
 ### At least one coin always reunites them
 
@@ -79,8 +81,21 @@ Proved:
 
 Only tested: that the 1,500 candidates are tossed from the seed, that the hints' words match those
 facts, and that the closing passage owns up to a spare night, which isn't tossed. No known seed needs
-the spare, so its sentence is tested by itself and not on the page. Nearly half of all nights can be
-mended, so none is expected to. If one did, the ending would still speak of "the 600 coins tossed".
+the spare, so that sentence and its endings are tested by themselves and not on the page. Nearly half
+of all nights can be mended, so none is expected to.
+
+### The whole quarrel can be heard
+
+Proved:
+
+- For any night and step, the stop that's worked out for Next or Previous is the nearest goodnight that
+  way, or else dawn or the door. Going from stop to stop from the door reaches every goodnight, once
+  each and in order, and from dawn reaches them in reverse.
+- In the lane and the streets, the exchange for a goodnight of any number differs from the door's, and
+  from those of the three numbers before it.
+
+Only tested: that a press scrolls to just that stop, however quick it is, that the step reads as it does
+after scrolling, and that the page shows the exchange for the latest goodnight.
 
 ### They're inseparable in youth, and the gaps grow long in middle age
 
@@ -124,8 +139,12 @@ night suits and a busy one is told, 3882, where the uncles get 45 coins apart, a
 ### The page can be read in any window
 
 Only tested, in windows from 320 by 256 up (`windows.tests`): words that stay put can be read to their
-end, each control that Tab reaches in the text is in sight, and a change of window keeps the reader's
-place.
+end, a walk's buttons stay put and in sight, each control that Tab reaches in the text is in sight, and
+a change of window keeps the reader's place.
+
+A type keeps all chalk writing to a size that's 12px or more at 390 by 760. Only tested: that labels
+there don't touch, for four seeds; that the compass matches the strokes and keeps clear of the uncles;
+and what a finger does, on an emulated touch screen.
 
 ### Panics
 
@@ -137,7 +156,7 @@ it's only tested that the page doesn't panic.
 
 | | |
 |-|-|
-| The rules | `night`, `parting`, `tally`, `story`, and `fewest_coins`, which is all proofs |
+| The rules | `night`, `parting`, `tally`, `story`, `stops`, and `fewest_coins`, which is all proofs |
 | The words | `prose`, `crowd_prose`, `coin_prose`, `quarrels`, `hints` |
 | The state | `reading` follows the seed and the scrolling through `script`, and `mending` has the coin |
 | The text column | `passages`, `tray`, `colophon` |

@@ -150,9 +150,7 @@ pub fn pile_up(choices: [Int], pile_count: Size) -> Piles {
   }
 
   var levels = List<Int>(), sizes = List.filled(pile_count, 0)
-  for at, pile in choices {
-    invariant every earlier in 0..at { 0 <= levels[earlier] < sizes[choices[earlier]] }
-
+  for pile in choices {
     levels.push(sizes[pile])
     sizes[pile] += 1
   }

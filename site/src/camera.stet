@@ -51,7 +51,8 @@ pub fn close_up(night: Night, turn: F64 = resting_turn) -> Camera {
 // Leaves room for any one coin to be turned, which moves an uncle two paces.
 pub fn puzzle_shot(night: Night) -> Camera {
   room = point(2.0, flatten(:stars, resting_turn, Place { gold: 2 }, 0).y)
-  fitted(night.age, resting_turn, footprints(night, resting_turn).flat_map(at => [at - room, at + room]))
+  fitted(night.age, resting_turn, footprints(night, resting_turn)
+    .flat_map(at => [at - room, at + room]))
 }
 
 // Stands back far enough for nearly every other night, and for all of this one.

@@ -23,8 +23,9 @@ It's written in Stet, whose pages are experimental. It has been tried only in Ch
   while their walk is being read, and keep the focus.
 - No goodnight in the lane or the streets has the same exchange as the door, or as any of the three
   before it. Once the quarrel is over, weary lines come round again.
-- Every telling begins afresh, even of the same seed: no coin turned, no hints, and the tray at step
-  30. So does a reload. Scrolling back and the chapter links leave the coin and the hints alone.
+- Every telling begins afresh, even of the same seed: no night open, and Polly's own on the tray, at step
+  30, with no coin turned and no hints. So does a reload, and none of this goes in the address. Scrolling
+  back and the chapter links leave it all alone.
 - On the last chart or the slider, a tap or a sideways drag picks a step, and a finger that scrolls only
   scrolls. The mouse picks a step as soon as it's pressed.
 - Both endings are true of any night, even the spare one, which isn't tossed.
@@ -33,6 +34,36 @@ It's written in Stet, whose pages are experimental. It has been tried only in Ch
   without a meeting.
 - The charts' labels are easy to read at 390 by 760, and none overlaps another.
 - Polly says "Most pairs never meet again", though she has counted only to dawn.
+
+### Opening a night
+
+- Each age's nights are numbered 1 to 1,000, in the order that they're chalked in. On its two charts of
+  piles, a click or tap anywhere in a pile's column opens that pile's first night. A finger that scrolls
+  only scrolls. There are no columns to press while the dots are being chalked, or are in the air.
+- A list of the piles, with their counts, does the same for a keyboard or a finger. It stays at the foot
+  of the window while its chart is on the slate, with "Previous night", "Next night" and "Close this
+  night". Those keep the focus, and look unavailable when they'd do nothing.
+- A pile runs from most goodnights to fewest, or from longest gap to shortest. Ties go to the lower
+  number. Choosing an empty pile closes any open night, and Polly says that it's empty.
+- The open night is drawn whole in place of Polly's, and its dot is ringed. She gives its number, its
+  place in the pile, its goodnights and its longest gap, and a screen reader hears that once. If her
+  words are out of sight, or the dots haven't landed, a choice scrolls far enough to mend that.
+- Each age remembers its own open night, and shows it only at its two charts. The ring, the place and
+  the buttons follow its dot from one chart to the other.
+- With no night open, the pile where Polly's would fall is boxed, and gets no dot. She says how many of
+  the thousand have more goodnights, or a longer gap. The charts of gaps have a key to white and yellow.
+- The piles and the open nights always show the coins as they first fell.
+
+### Mending another parting
+
+- Among the stars, Polly says how many of the white pile one coin could reunite. Just those nights offer
+  "Try a coin on this night". It takes the reader and the focus to the tray, and begins that puzzle
+  afresh, even if it's already there. "Back to Polly's night" does the same for hers.
+- The paths, coins, chart, hints, verdict and endings are then that night's. The tray, the passage before
+  it and the endings give its number. Its hints lead to its last near miss.
+- For any other parted pair there, she gives the fewest coins that it would take, and the earliest step
+  after the door at which that many would do.
+- Opening or closing a night leaves the puzzle alone.
 
 ## How the walk works
 

@@ -63,3 +63,15 @@ pub fn longest_gap(meetings: [Int]) -> Int {
 
   longest
 }
+
+// The nights' numbers, from the highest score to the lowest, with ties in the order of chalking.
+pub fn best_first(scores: [Int]) -> List<Int> {
+  var numbers = List<Int>()
+  for wanted in reverse 0..=100 {
+    for i, score in scores {
+      if score == wanted { numbers.push(i + 1) }
+    }
+  }
+
+  numbers
+}

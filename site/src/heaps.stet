@@ -12,23 +12,25 @@ const widest_spacing = 7.0
 pub type Measure = goodnights | longest_gap
 
 // The last pile of goodnights takes every night that has that many or more.
-table pile_count(measure: Measure, age: Age) -> Size {
+pub table pile_count(measure: Measure, age: Age) -> Size {
   :goodnights  | :lane    => 31
   :goodnights  | :streets => 9
   :goodnights  | :stars   => 4
   :longest_gap | _        => 10
 }
 
-fn pile_for(measure: Measure, walk: Walk) -> Int {
+pub fn pile_for(measure: Measure, walk: Walk) -> Int {
+  claim belongs_on(result, pile_count(measure, walk.night.age) - 1, measure, walk)
+
   match measure {
     :goodnights => min(walk.goodnights.size, pile_count(measure, walk.night.age) - 1)
     :longest_gap => (walk.longest_gap().length() - 1) / 10
   }
 }
 
-fn label(measure: Measure, pile: Int, is_last: Bool) -> Text {
+pub fn label(measure: Measure, age: Age, pile: Int) -> Text {
   match measure {
-    :goodnights => if is_last { "{pile}+" } else { "{pile}" }
+    :goodnights => if pile == pile_count(measure, age) - 1 { "{pile}+" } else { "{pile}" }
     :longest_gap => "{pile * 10 + 1}-{pile * 10 + 10}"
   }
 }
@@ -49,6 +51,7 @@ pub data Heaps { dots: List<Dot>, columns: List<Column>, spacing: F64 }
 pub fn Heaps.new(measure: Measure, age: Age, walks: [Walk]) -> Heaps {
   spec last = result.columns.size - 1
   claim result.dots.size == walks.size
+  claim every i, dot in result.dots { dot.pile == pile_for(measure, walks[i]) }
   claim every i, dot in result.dots { dot.has_met == (times_met(walks[i].night, dawn) > 0) }
   claim every i, dot in result.dots {
     if walks[i].night.age == age { belongs_on(dot.pile, last, measure, walks[i]) }
@@ -59,7 +62,7 @@ pub fn Heaps.new(measure: Measure, age: Age, walks: [Walk]) -> Heaps {
   piles = pile_up(choices, count)
   slot = chart_width / F64(count)
   columns = List.filled_by(count, pile => Column {
-    label: label(measure, pile, pile == count - 1),
+    label: label(measure, age, pile),
     x: chart_left + slot * (F64(pile) + 0.5),
   })
 

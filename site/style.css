@@ -29,6 +29,8 @@ strong { white-space: nowrap }
 .copper { color: var(--copper) }
 .silver { color: var(--silver) }
 .gold { color: var(--gold) }
+/* Polly points things out on the piles in a chalk that she uses for nothing else. */
+.pointer { color: #8ff0b4 }
 .faint { color: #f3efe42e }
 .soft { color: #f3efe4b3 }
 

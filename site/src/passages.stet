@@ -4,6 +4,7 @@ import ./colophon { Colophon }
 import ./crowd_prose
 import ./mending
 import ./night { Age, Time }
+import ./night_prose
 import ./paragraphs { Paragraph, Paragraphs }
 import ./prose
 import ./quarrels
@@ -60,8 +61,14 @@ view ChapterPart(age: Age, part: Part) {
     :walk => <Commentary age={age}/>
     :dawn => <Paragraphs texts={prose.at_dawn(chapter.told)}/>
     :crowd => <CrowdCommentary age={age}/>
-    :piles => <Paragraphs texts={crowd_prose.piles(chapter.crowd)}/>
-    :gaps => <Paragraphs texts={crowd_prose.gaps(age, chapter.crowd, reading.tale.lane.crowd)}/>
+    :piles => {
+      <Paragraphs texts={crowd_prose.piles(chapter.crowd)}/>
+      <Paragraph text={night_prose.her_own(:goodnights, chapter)}/>
+    }
+    :gaps => {
+      <Paragraphs texts={crowd_prose.gaps(age, chapter.crowd, reading.tale.lane.crowd)}/>
+      <Paragraph text={night_prose.her_own(:longest_gap, chapter)}/>
+    }
   }
 }
 

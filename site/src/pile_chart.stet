@@ -1,6 +1,6 @@
 // A dot for each night, piled by its goodnights, and then swept into new piles by its longest gap.
-import ./chalk { Point, blend, dots, ease, freehand, point, wobble }
-import ./heaps { Heaps, chart_left, chart_width, floor_y }
+import ./chalk { Point, blend, dots, ease, freehand, line, point, wobble }
+import ./heaps { Heaps, chart_left, chart_width, floor_y, pile_for }
 import ./night { Age }
 import ./reading
 import ./writing { Writing }
@@ -9,6 +9,7 @@ import ./writing { Writing }
 pub view PileChart(age: Age, count: Int, swept: F64) {
   live first = Heaps(:goodnights, age, reading.tale.chapter(age).crowd)
   live second = Heaps(:longest_gap, age, reading.tale.chapter(age).crowd)
+  live chart = reading.bookmark.chart(age)
 
   title = if swept == 0.0 {
     "nights, by how many goodnights"
@@ -25,10 +26,45 @@ pub view PileChart(age: Age, count: Int, swept: F64) {
     <path class="met goodnight" d={dots(in_flight(@first, @second, count, swept, true))}/>
     <path class="unmet" d={dots(in_flight(@first, @second, count, swept, false))}/>
   </g>
+  if @chart is some(measure) {
+    <OwnPile
+      heaps={if measure == :goodnights { @first } else { @second }}
+      pile={pile_for(measure, reading.tale.chapter(age).told)}
+    />
+  }
 
   // While the dots are in the air, no label would be true.
   if swept == 0.0 { <Labels heaps={@first} count={count}/> }
-  if swept == 1.0 { <Labels heaps={@second} count={count}/> }
+  if swept == 1.0 { <Labels heaps={@second} count={count}/> <Key/> }
+}
+
+// Few nights have only short gaps, so there's room over the first piles.
+view Key() {
+  <g class="key" stroke-width="12">
+    <g>
+      <path d={dots([point(26.0, 574.0)])}/>
+      <Writing text="never met" x={40.0} y={581.0}/>
+    </g>
+    <g class="goodnight">
+      <path d={dots([point(26.0, 603.0)])}/>
+      <Writing text="met again" x={40.0} y={610.0}/>
+    </g>
+  </g>
+}
+
+// A box round the pile where Polly's own night would fall.
+view OwnPile(heaps: Heaps, pile: Int) {
+  (x, reach) = (heaps.columns[pile].x, chart_width / F64(heaps.columns.size) / 2.0)
+  highest = heaps.dots.last_where(dot => dot.pile == pile)?.at.y else floor_y
+  (top, bottom) = (highest - 6.0, floor_y + 4.0)
+  corners = [
+    point(x - reach, bottom),
+    point(x - reach, top),
+    point(x + reach, top),
+    point(x + reach, bottom),
+  ]
+
+  <path class="own-pile pointer" stroke-width="3.5" d={line(corners + [corners[0]])}/>
 }
 
 fn in_flight(from: Heaps, to: Heaps, count: Int, swept: F64, has_met: Bool) -> List<Point> {

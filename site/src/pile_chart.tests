@@ -70,3 +70,36 @@ test "the piles hold only the nights that have been chalked" {
   expect chalked.size > 100
   expect_piles(tab, chalked.map(steps => min(Int(steps.size), 8)), 9)
 }
+
+test "Polly's own night has its pile boxed but gets no dot, and she counts those that outdo it" {
+  set_time_limit(180s)
+  tab = open_tab("/?seed=1864")
+  for (passage, pile, pile_count, label, others) in [
+    ("lane-piles", 16, 31, "16", "217 have more goodnights"),
+    ("lane-gaps", 2, 10, "21-30", "936 have a longer gap"),
+    ("streets-piles", 4, 9, "4", "82 have more goodnights"),
+    ("streets-gaps", 5, 10, "51-60", "934 have a longer gap"),
+    ("stars-piles", 0, 4, "0", "264 have more goodnights"),
+    ("stars-gaps", 9, 10, "91-100", "none has a longer gap"),
+  ] {
+    scroll_to(tab, passage)
+    expect words(tab, passage)
+      .contains("pile {label}, in the green box. Of the thousand, {others}. Choose a pile")
+    box = points(tab, ".own-pile")
+    expect box.map(corner => ((corner.x - 35.0) / 730.0 * F64(pile_count)).round())
+      == [pile, pile, pile + 1, pile + 1, pile].map(edge => F64(edge))
+    drawn = points(tab, ".met") + points(tab, ".unmet")
+    expect drawn.size == 1000
+    if passage == "lane-piles" { expect drawn.count(dot => box[0].x < dot.x < box[3].x) == 30 }
+  }
+}
+
+test "a chart of gaps has a key to white and yellow" {
+  set_time_limit(120s)
+  tab = open_tab("/")
+  for age in Age.all {
+    scroll_to(tab, "{age.name}-gaps")
+    expect writing(tab, ".key > :not(.goodnight) g") == "never met"
+    expect writing(tab, ".key > .goodnight g") == "met again"
+  }
+}

@@ -1,4 +1,5 @@
 // The order of the story, and how far a reader has got through it.
+import ./heaps { Measure }
 import ./night { Age, Time, dawn }
 import ./story { crowd_size }
 
@@ -74,6 +75,12 @@ pub fn Bookmark.nights(self, age: Age) -> Size {
 
 // How far the dots have moved to their second piles. They land before the words are centered.
 pub fn Bookmark.swept(self, age: Age) -> F64 { min(@share_of(:chapter(age, :gaps)) * 2.2, 1.0) }
+
+// The chart of piles that's on the slate, once all of its dots are there and at rest.
+pub fn Bookmark.chart(self, age: Age) -> Measure? {
+  if @beat != :chapter(age, :piles) and @beat != :chapter(age, :gaps) { return none }
+  if @swept(age) == 0.0 { :goodnights } else if @swept(age) == 1.0 { :longest_gap } else { none }
+}
 
 test "earlier walks are finished, and later ones haven't begun" {
   bookmark = Bookmark { beat: :chapter(:streets, :walk), progress: 0.4 }

@@ -75,3 +75,13 @@ pub fn best_first(scores: [Int]) -> List<Int> {
 
   numbers
 }
+
+// The earliest of the longest gaps, as Polly would give it.
+pub fn gap_in_words(met: [Int]) -> Text {
+  length = longest_gap(met)
+  from = ([0] + met).first_where(start => not met.any(step => start < step < start + length))
+    else panic("some gap is the longest")
+  start = if from == 0 { "the door" } else { "step {from}" }
+  end = if from + length == 100 { "dawn" } else { "step {from + length}" }
+  "{length.with_noun("step", "steps")}, from {start} to {end}"
+}

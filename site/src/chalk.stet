@@ -1,6 +1,7 @@
 // Points on the slate, and the SVG paths that join them.
 
 pub const slate_width = 800.0
+pub const slate_height = 760.0
 pub const slate_box = "0 0 800 760"
 
 pub data Point { x: F64 = 0.0, y: F64 = 0.0 }

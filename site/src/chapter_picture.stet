@@ -6,14 +6,16 @@ import ./crowd_picture { Crowd }
 import ./crowd_prose
 import ./distance_chart { DistanceChart, ceiling_for }
 import ./night { Age, dawn }
-import ./pile_chart { PileChart }
+import ./night_prose
+import ./opening
+import ./pile_chart { Columns, PileChart }
 import ./prose
 import ./reading
 import ./scenery { Scenery }
 import ./scoreboard { LongestGap, Scoreboard, Timeline }
 import ./script { Part }
 import ./tally { Walk }
-import ./walk_picture { Trails, Walkers }
+import ./walk_picture { Trails, Walkers, WholeNight }
 import ./writing { Writing }
 
 pub view ChapterPicture(age: Age, part: Part) {
@@ -21,6 +23,11 @@ pub view ChapterPicture(age: Age, part: Part) {
   live time = reading.bookmark.time(age)
   live nights = reading.bookmark.nights(age)
   live swept = reading.bookmark.swept(age)
+  live chart = reading.bookmark.chart(age)
+  live open = if part is :piles | :gaps { opening.open_night(age) } else { none }
+
+  // The night in front of the thousand.
+  live shown = if @open is some(index) { reading.tale.chapter(age).crowd[index] } else { @told }
 
   // The view circles as they walk among the stars, which is what makes the paths look solid.
   live turn = if age == :stars {
@@ -31,15 +38,28 @@ pub view ChapterPicture(age: Age, part: Part) {
 
   live wide = wide_shot(@told.night)
   live zoom = ease(reading.bookmark.zoom(age))
-  live camera = close_up(@told.night, turn: @turn).toward(@wide, @zoom)
-  live count = if part is :walk | :dawn { "step {@time}" } else { crowd_prose.nights(@nights) }
+  live camera = if @open is none {
+    close_up(@told.night, turn: @turn).toward(@wide, @zoom)
+  } else {
+    close_up(@shown.night)
+  }
+
+  live count = match @open {
+    some(index) => night_prose.name(index)
+    none if part is :walk | :dawn => "step {@time}"
+    none => crowd_prose.nights(@nights)
+  }
 
   <svg class="sheet vignette" viewBox={slate_box}><Scenery camera={@camera}/></svg>
-  <Crowd camera={@wide} count={@nights}/>
+  <Crowd camera={@wide} count={@nights} behind={@open.map(_ => @camera)}/>
   <svg class="sheet" viewBox={slate_box}>
     <Heading title={prose.title(age).lower_ascii()} count={@count}/>
-    <Trails walk={@told} camera={@camera} time={@time}/>
-    <Walkers night={@told.night} camera={@camera} time={@time}/>
+    if @open is none {
+      <Trails walk={@told} camera={@camera} time={@time}/>
+      <Walkers night={@told.night} camera={@camera} time={@time}/>
+    } else {
+      <WholeNight walk={@shown} camera={@camera}/>
+    }
     <Compass camera={@camera}/>
   </svg>
   <svg class="sheet" viewBox={slate_box}>
@@ -49,9 +69,10 @@ pub view ChapterPicture(age: Age, part: Part) {
         <Timeline walk={@told} time={@time}/>
       }
       :dawn => <Reckoning walk={@told}/>
-      else => <PileChart age={age} count={@nights} swept={@swept}/>
+      else => <PileChart age={age} count={@nights} swept={@swept} open={@open}/>
     }
   </svg>
+  if @chart is some(measure) { <Columns age={age} measure={measure}/> }
 }
 
 view Reckoning(walk: Walk) {

@@ -1,50 +1,9 @@
 import test_tabs { BrowserTab, css, open_tab }
-import ./night { Age, Coin, Night, Uncle }
-import ./reader { points, scroll_to, writing }
+import ./night { Age }
+import ./reader { arrow, expect_true_to_strokes, points, scroll_to }
 import ./story { Story }
 
 with test_tabs
-
-fn arrow(tab: BrowserTab, metal: Metal) -> Point {
-  shaft = points(tab, ".compass .{metal.name} .shaft")
-  shaft[1] - shaft[0]
-}
-
-// Every stroke so far is its coins' arrows added up, all to one scale. Polly's hand may be out by
-// 0.11 of a pace at each end.
-fn expect_true_to_strokes(tab: BrowserTab, night: Night, time: Int) {
-  metals = night.age.metals()
-  expect tab.count(css(".compass .shaft")) == metals.size
-  for metal in metals {
-    expect writing(tab, ".compass .{metal.name} g") == ["north", "east", "up"][Int(metal)]
-  }
-
-  arrows = metals.map(metal => arrow(tab, metal))
-  for uncle in Uncle.all {
-    trail = points(tab, ".trail.{uncle.name}")
-    strokes = List.filled_by(time, i => trail[i + 1] - trail[i])
-    sums = List.filled_by(time, i => {
-      var sum = Point {}
-      for metal in metals {
-        is_heads = night.face(Coin { step: i + 1, uncle, metal }) == :heads
-        sum += arrows[Int(metal)] * (if is_heads { 1.0 } else { -1.0 })
-      }
-
-      sum
-    })
-
-    // This is the scale that fits best, by least squares.
-    scale = List.filled_by(time, i => strokes[i].x * sums[i].x + strokes[i].y * sums[i].y).sum()
-      / sums.sum(sum => sum.x * sum.x + sum.y * sum.y)
-    slip = scale * 22.0
-    for i, stroke in strokes {
-      expect stroke.y.is_near(sums[i].y * scale, slip)
-
-      // In the lane, it's time that runs to the right.
-      expect night.age == :lane or stroke.x.is_near(sums[i].x * scale, slip)
-    }
-  }
-}
 
 test "each age's compass is true to its paths, however far the view has circled or drawn back" {
   set_time_limit(180s)

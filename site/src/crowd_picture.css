@@ -7,3 +7,6 @@
 
 .goodnight { stroke-width: 3.4; stroke-opacity: 0.9 }
 .crowd-lane .goodnight { stroke-width: 2; stroke-opacity: 0.55 }
+
+.sheet { transform-origin: 0 0 }
+.faded { opacity: 0.3 }

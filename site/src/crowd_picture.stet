@@ -1,23 +1,36 @@
 // The thousand other nights, chalked faintly behind the one that's told.
 import ./camera { Camera }
-import ./chalk { Point, dots, line, slate_box }
-import ./night { Uncle }
+import ./chalk { Point, dots, line, point, slate_box, slate_height, slate_width }
+import ./night { Place, Uncle }
 import ./reading
 import ./tally { Walk }
 
 // The nights are spread over several sheets, so that adding one repaints only those on its sheet.
 const batch_size = 100
 
-pub view Crowd(camera: Camera, count: Int) {
-  <div class="sheet vignette crowd-{camera.age.name}">
-    for first in 0..count by batch_size {
-      <Paths camera={camera} first={first} end={min(count, first + batch_size)}/>
-    }
-    <svg class="sheet goodnight" viewBox={slate_box}>
+// `behind` is the view of an open night. The crowd fades, and is stretched and moved to match it,
+// since chalking it again at each press would be slow.
+pub view Crowd(camera: Camera, count: Int, behind: Camera?) {
+  front = behind else camera
+  (across, down) = (front.scale.x / camera.scale.x, front.scale.y / camera.scale.y)
+  door = camera.see(Place {})
+  shift = front.see(Place {}) - point(door.x * across, door.y * down)
+
+  <div class="sheet vignette crowd-{camera.age.name}" class.faded={behind is not none}>
+    <div
+      class="sheet"
+      style.translate="{100.0 * shift.x / slate_width}% {100.0 * shift.y / slate_height}%"
+      style.scale="{across} {down}"
+    >
       for first in 0..count by batch_size {
-        <Specks camera={camera} first={first} end={min(count, first + batch_size)}/>
+        <Paths camera={camera} first={first} end={min(count, first + batch_size)}/>
       }
-    </svg>
+      <svg class="sheet goodnight" viewBox={slate_box}>
+        for first in 0..count by batch_size {
+          <Specks camera={camera} first={first} end={min(count, first + batch_size)}/>
+        }
+      </svg>
+    </div>
   </div>
 }
 

@@ -82,6 +82,12 @@ pub fn Heaps.new(measure: Measure, age: Age, walks: [Walk]) -> Heaps {
   Heaps { dots, columns, spacing }
 }
 
+// The pile whose column this is. The first and the last have the slate's margins too.
+pub fn pile_at(measure: Measure, age: Age, x: F64) -> Int {
+  count = pile_count(measure, age)
+  ((x - chart_left) / chart_width * F64(count)).floor().to_int_clamped(0, count - 1)
+}
+
 // The fewest dots to a row that keep the largest pile inside the chart.
 fn dots_across(width: F64, largest: Int) -> Int {
   var across = (width / widest_spacing).ceil().to_int_clamped(1, 1000)

@@ -1,8 +1,25 @@
 // Polly's words about one night on a chart of piles.
 import ./heaps { Measure, pile_for }
-import ./prose { goodnights, steps }
-import ./ranking { outdoing }
+import ./night { Age }
+import ./prose { goodnights, span, steps }
+import ./ranking { outdoing, rank }
 import ./story { Chapter }
+
+// Readers count the nights from 1.
+pub fn name(index: Int) -> Text { "night {(index + 1).with_commas()}" }
+
+pub fn opened(measure: Measure, chapter: Chapter, index: Int) -> Text {
+  walk = chapter.crowd[index]
+  here = rank(measure, chapter.crowd, index)
+  place = "{here.place.with_commas()} of {here.out_of.with_commas()}"
+  pile = heaps.label(measure, chapter.age(), here.pile)
+  said = if walk.goodnights.is_empty() { "no goodnight" } else { goodnights(walk.goodnights.size) }
+  "Here’s *{name(index)}*, {place} on pile {pile}. It has *{said}*, and its longest gap is {span(walk.longest_gap())}."
+}
+
+pub fn empty_pile(measure: Measure, age: Age, pile: Int) -> Text {
+  "*Pile {heaps.label(measure, age, pile)} is empty.*"
+}
 
 pub fn her_own(measure: Measure, chapter: Chapter) -> Text {
   own = chapter.told

@@ -4,8 +4,8 @@ import ./colophon { Colophon }
 import ./crowd_prose
 import ./mending
 import ./night { Age, Time }
-import ./night_prose
 import ./paragraphs { Paragraph, Paragraphs }
+import ./picker { Report }
 import ./prose
 import ./quarrels
 import ./reading
@@ -63,11 +63,11 @@ view ChapterPart(age: Age, part: Part) {
     :crowd => <CrowdCommentary age={age}/>
     :piles => {
       <Paragraphs texts={crowd_prose.piles(chapter.crowd)}/>
-      <Paragraph text={night_prose.her_own(:goodnights, chapter)}/>
+      <Report age={age} measure={:goodnights}/>
     }
     :gaps => {
       <Paragraphs texts={crowd_prose.gaps(age, chapter.crowd, reading.tale.lane.crowd)}/>
-      <Paragraph text={night_prose.her_own(:longest_gap, chapter)}/>
+      <Report age={age} measure={:longest_gap}/>
     }
   }
 }

@@ -1,12 +1,13 @@
 // A dot for each night, piled by its goodnights, and then swept into new piles by its longest gap.
-import ./chalk { Point, blend, dots, ease, freehand, line, point, wobble }
-import ./heaps { Heaps, chart_left, chart_width, floor_y, pile_for }
+import ./chalk { Point, blend, dots, ease, freehand, line, point, slate_width, wobble }
+import ./heaps { Heaps, Measure, chart_left, chart_width, floor_y, pile_at, pile_for }
 import ./night { Age }
+import ./opening
 import ./reading
 import ./writing { Writing }
 
 // `swept` runs from 0, in the first piles, to 1, in the second.
-pub view PileChart(age: Age, count: Int, swept: F64) {
+pub view PileChart(age: Age, count: Int, swept: F64, open: Int?) {
   live first = Heaps(:goodnights, age, reading.tale.chapter(age).crowd)
   live second = Heaps(:longest_gap, age, reading.tale.chapter(age).crowd)
   live chart = reading.bookmark.chart(age)
@@ -26,7 +27,7 @@ pub view PileChart(age: Age, count: Int, swept: F64) {
     <path class="met goodnight" d={dots(in_flight(@first, @second, count, swept, true))}/>
     <path class="unmet" d={dots(in_flight(@first, @second, count, swept, false))}/>
   </g>
-  if @chart is some(measure) {
+  if open is none and @chart is some(measure) {
     <OwnPile
       heaps={if measure == :goodnights { @first } else { @second }}
       pile={pile_for(measure, reading.tale.chapter(age).told)}
@@ -36,6 +37,34 @@ pub view PileChart(age: Age, count: Int, swept: F64) {
   // While the dots are in the air, no label would be true.
   if swept == 0.0 { <Labels heaps={@first} count={count}/> }
   if swept == 1.0 { <Labels heaps={@second} count={count}/> <Key/> }
+  if open is some(index) {
+    <RingedDot at={flown(@first, @second, index, swept)} has_met={@first.dots[index].has_met}/>
+  }
+}
+
+// The dots of a large pile are tiny, so this one is gone over again.
+view RingedDot(at: Point, has_met: Bool) {
+  <circle
+    class="open-ring pointer solid"
+    cx={at.x}
+    cy={at.y}
+    r="9.5"
+    fill-opacity="0.7"
+    stroke-width="3.5"
+  />
+  <path class="open-dot" class.goodnight={has_met} stroke-width="7" d={dots([at])}/>
+}
+
+// A browser sends a click for a tap, and none for a finger that scrolls.
+pub view Columns(age: Age, measure: Measure) {
+  <div
+    class="pile-columns"
+    on.click={opening.choose_pile(
+      age,
+      measure,
+      pile_at(measure, age, event.x * slate_width / event.width),
+    )}
+  ></div>
 }
 
 // Few nights have only short gaps, so there's room over the first piles.
@@ -70,13 +99,17 @@ view OwnPile(heaps: Heaps, pile: Int) {
 fn in_flight(from: Heaps, to: Heaps, count: Int, swept: F64, has_met: Bool) -> List<Point> {
   var points = List<Point>()
   for i, dot in from.dots[..count] {
-    if dot.has_met != has_met { continue }
-    share = ease(swept * 1.6 - 0.3 * (wobble(i) + 1.0))
-    hop = point(0.0, -120.0 * share * (1.0 - share))
-    points.push(dot.at + (to.dots[i].at - dot.at) * share + hop)
+    if dot.has_met == has_met { points.push(flown(from, to, i, swept)) }
   }
 
   points
+}
+
+fn flown(from: Heaps, to: Heaps, index: Int, swept: F64) -> Point {
+  (start, end) = (from.dots[index].at, to.dots[index].at)
+  share = ease(swept * 1.6 - 0.3 * (wobble(index) + 1.0))
+  hop = point(0.0, -120.0 * share * (1.0 - share))
+  start + (end - start) * share + hop
 }
 
 view Labels(heaps: Heaps, count: Int) {

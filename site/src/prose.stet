@@ -1,7 +1,7 @@
 // Polly's words about the night that she tells. Whatever they say of a walk is worked out from that
 // walk, down to the choice of sentence. Stars mark the words that are written in color.
 import ./night { Age, Face, Metal, Time, dawn }
-import ./tally { Walk }
+import ./tally { Gap, Walk }
 
 pub const opening: List<Text> = [
   "My *Uncle Ivo* and my *Uncle Otto* have never agreed on the way home from a wedding, so they leave it to chance. They say goodnight at the door, and each tosses a coin for every step.",
@@ -59,7 +59,7 @@ pub fn at_dawn(walk: Walk) -> List<Text> {
   count = walk.goodnights.size
   if count == 0 { return never_met(walk) }
   gap = walk.longest_gap()
-  length = "*{steps(gap.length())}*, from {moment(gap.from)} to {moment(gap.to)}"
+  length = span(gap)
   [
     "By dawn they’ve said *{goodnights(count)}*, not counting the one at the door.",
     if gap.length() <= dawn / 4 {
@@ -68,6 +68,10 @@ pub fn at_dawn(walk: Walk) -> List<Text> {
       "The longest gap is {length}. That’s time enough to think of a very good answer, and to wish there were someone to say it to."
     },
   ]
+}
+
+pub fn span(gap: Gap) -> Text {
+  "*{steps(gap.length())}*, from {moment(gap.from)} to {moment(gap.to)}"
 }
 
 fn moment(time: Time) -> Text {

@@ -1,7 +1,7 @@
 // What the page tests do as a reader would.
 import test_tabs { BrowserTab, css, wait }
 import ./chalk { Point }
-import ./night { Age, Coin }
+import ./night { Age, Coin, Metal, Night, Uncle }
 
 // Scrolls until a beat's drawing is this far along.
 pub fn scroll_to(tab: BrowserTab, name: Str, share: F64 = 0.5) {
@@ -18,6 +18,18 @@ pub fn previous_button(age: Age) -> Text {
 }
 
 pub fn next_button(age: Age) -> Text { css("#the-{age.name}-walk button", text: "Next goodnight") }
+
+// What Polly says of one night, beside the chart of piles that's on the slate.
+pub fn report(tab: BrowserTab) -> Text { tab.texts(css(".current .report [role=status]")).join("") }
+
+// Clicks a chart of piles at a point of the slate, which is 800 by 760.
+pub fn click_chart(tab: BrowserTab, x: F64, y: F64 = 680.0) {
+  unit = tab.bounding_box(css(".slate")).width / 800.0
+  tab.point_at(css(".slate"), x * unit, y * unit)
+  tab.pointer_down()
+  tab.pointer_up()
+  wait(50ms)
+}
 
 // What some chalk writing says.
 pub fn writing(tab: BrowserTab, selector: Str) -> Text {
@@ -51,4 +63,45 @@ pub fn charted_distances(tab: BrowserTab) -> List<Int> {
   points(tab, ".distance").map(
     at => ((at.y - zero) / (one - zero)).powi(2).round().to_int() else panic("that's off the chart")
   )
+}
+
+pub fn arrow(tab: BrowserTab, metal: Metal) -> Point {
+  shaft = points(tab, ".compass .{metal.name} .shaft")
+  shaft[1] - shaft[0]
+}
+
+// Every stroke so far is its coins' arrows added up, all to one scale. Polly's hand may be out by
+// 0.11 of a pace at each end.
+pub fn expect_true_to_strokes(tab: BrowserTab, night: Night, time: Int) {
+  metals = night.age.metals()
+  expect tab.count(css(".compass .shaft")) == metals.size
+  for metal in metals {
+    expect writing(tab, ".compass .{metal.name} g") == ["north", "east", "up"][Int(metal)]
+  }
+
+  arrows = metals.map(metal => arrow(tab, metal))
+  for uncle in Uncle.all {
+    trail = points(tab, ".trail.{uncle.name}")
+    strokes = List.filled_by(time, i => trail[i + 1] - trail[i])
+    sums = List.filled_by(time, i => {
+      var sum = Point {}
+      for metal in metals {
+        is_heads = night.face(Coin { step: i + 1, uncle, metal }) == :heads
+        sum += arrows[Int(metal)] * (if is_heads { 1.0 } else { -1.0 })
+      }
+
+      sum
+    })
+
+    // This is the scale that fits best, by least squares.
+    scale = List.filled_by(time, i => strokes[i].x * sums[i].x + strokes[i].y * sums[i].y).sum()
+      / sums.sum(sum => sum.x * sum.x + sum.y * sum.y)
+    slip = scale * 22.0
+    for i, stroke in strokes {
+      expect stroke.y.is_near(sums[i].y * scale, slip)
+
+      // In the lane, it's time that runs to the right.
+      expect night.age == :lane or stroke.x.is_near(sums[i].x * scale, slip)
+    }
+  }
 }

@@ -2,7 +2,9 @@
 import page
 import router
 import ./chalk { Point, point }
-import ./script { Beat, Bookmark, beats }
+import ./heaps { Measure }
+import ./night { Age }
+import ./script { Beat, Bookmark, beats, report_id }
 import ./story { Story }
 
 // This one was chosen by eye, for three nights that are easy to follow on the slate.
@@ -29,6 +31,12 @@ pub fn go_to(place: Bookmark) {
   @bookmark = place
   passage = box_of("#{place.beat.id()}")
   bring_to_line(passage.y + passage.height * place.progress)
+}
+
+// Scrolls no further than it takes to show a chart at rest, with Polly's report beside it.
+pub fn show_report(age: Age, measure: Measure) {
+  if find_bookmark().chart(age) != measure { go_to(Bookmark.at_chart(age, measure)) }
+  Window.scroll_into_view(report_id(age, measure))
 }
 
 // The browser only brings a control into the window. There it may be behind the slate, or beside

@@ -31,6 +31,9 @@ pub fn Beat.id(self) -> HtmlName {
   }
 }
 
+// What Polly says of the open night, or of her own, beside a chart of piles.
+pub fn report_id(age: Age, measure: Measure) -> HtmlName { "report-{age.name}-{measure.name}" }
+
 fn Beat.number(self) -> Int { beats.find(self) else panic("this beat isn't in the script") }
 
 // `progress` is the share of the beat that has been scrolled past.
@@ -73,8 +76,20 @@ pub fn Bookmark.nights(self, age: Age) -> Size {
   (share * share * F64(crowd_size)).round().to_int_clamped(0, crowd_size)
 }
 
-// How far the dots have moved to their second piles. They land before the words are centered.
-pub fn Bookmark.swept(self, age: Age) -> F64 { min(@share_of(:chapter(age, :gaps)) * 2.2, 1.0) }
+// The dots set off as soon as their second passage is reached, so that its words are never beside
+// the first piles. They land before those words are centered.
+const sweep_share = 0.28
+
+// How far the dots have moved to their second piles.
+pub fn Bookmark.swept(self, age: Age) -> F64 {
+  gaps = Beat.chapter(age, :gaps)
+  if @beat == gaps { min(@progress / sweep_share, 1.0) } else { @share_of(gaps) }
+}
+
+// Where a reader can be, for a chart of piles to be at rest.
+pub fn Bookmark.at_chart(age: Age, measure: Measure) -> Bookmark {
+  Bookmark { beat: :chapter(age, if measure == :goodnights { :piles } else { :gaps }), progress: 0.5 }
+}
 
 // The chart of piles that's on the slate, once all of its dots are there and at rest.
 pub fn Bookmark.chart(self, age: Age) -> Measure? {

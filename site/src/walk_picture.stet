@@ -9,8 +9,22 @@ import ./writing { Writing }
 // Both paths up to `time`, with a spark for each goodnight. While one path is being chalked again,
 // the other uncle is `finished`, and all of his stays on the slate.
 pub view Trails(walk: Walk, camera: Camera, time: Time, finished: Uncle? = none) {
+  <Paths night={walk.night} camera={camera} time={time} finished={finished}/>
+  <Door camera={camera}/>
+  <Meetings walk={walk} camera={camera} time={time}/>
+}
+
+// The reader hasn't watched this night being walked, so none of it is rubbed out to make room.
+pub view WholeNight(walk: Walk, camera: Camera) {
+  <Door camera={camera}/>
+  <Paths night={walk.night} camera={camera} time={dawn}/>
+  <Walkers night={walk.night} camera={camera} time={dawn} rubbing={0.4}/>
+  <Meetings walk={walk} camera={camera} time={dawn}/>
+}
+
+view Paths(night: Night, camera: Camera, time: Time, finished: Uncle? = none) {
   paths = Uncle.all.map(
-    uncle => chalked(walk.night, uncle, camera, 0, if uncle == finished { dawn } else { time })
+    uncle => chalked(night, uncle, camera, 0, if uncle == finished { dawn } else { time })
   )
 
   <path class="rubbed" stroke-width="7" d={paths.join("")}/>
@@ -22,8 +36,9 @@ pub view Trails(walk: Walk, camera: Camera, time: Time, finished: Uncle? = none)
       d={paths[i]}
     />
   }
-  <Door camera={camera}/>
+}
 
+view Meetings(walk: Walk, camera: Camera, time: Time) {
   trail = camera.trail(walk.night, :ivo)
 
   for step in walk.goodnights if step <= time {
@@ -48,8 +63,14 @@ view Door(camera: Camera) {
 }
 
 // The uncles where they are at `time`. When they're close they step aside, so that both can be
-// seen.
-pub view Walkers(night: Night, camera: Camera, time: Time, umbrella: Uncle = :ivo) {
+// seen. `rubbing` is how far the paths around them are faded.
+pub view Walkers(
+  night: Night,
+  camera: Camera,
+  time: Time,
+  umbrella: Uncle = :ivo,
+  rubbing: F64 = 0.92,
+) {
   places = Uncle.all.map(uncle => night.path(uncle)[time])
   spots = places.map(place => camera.see(place, time: time))
   are_together = places[0] == places[1]
@@ -57,7 +78,7 @@ pub view Walkers(night: Night, camera: Camera, time: Time, umbrella: Uncle = :iv
   aside = if gap.y.abs() < 55.0 { max(0.0, 20.0 - gap.x.abs() / 2.0) } else { 0.0 }
 
   <radialGradient id="rubbed-out">
-    <stop offset="0.55" stop-color="#20292b" stop-opacity="0.92"/>
+    <stop offset="0.55" stop-color="#20292b" stop-opacity={rubbing}/>
     <stop offset="1" stop-color="#20292b" stop-opacity="0"/>
   </radialGradient>
   for i, spot in spots key i {

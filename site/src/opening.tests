@@ -1,0 +1,107 @@
+import test_tabs { BrowserTab, css, open_tab }
+import ./by_hand { best_first, gap_in_words, longest_gap, meetings }
+import ./night { Night, Uncle }
+import ./reader { click_chart, expect_true_to_strokes, points, report, scroll_to, writing }
+import ./story { Story }
+
+with test_tabs
+
+// Both paths are whole and in the field, with the uncles at their ends and a star at each meeting.
+fn expect_drawn(tab: BrowserTab, night: Night) {
+  expect_true_to_strokes(tab, night, 100)
+  expect tab.count(css(".meeting")) == meetings(night).size
+  for uncle in Uncle.all {
+    trail = points(tab, ".trail.{uncle.name}")
+    expect trail.size == 101 and trail.all(at => 70.0 < at.x < 750.0 and 170.0 < at.y < 515.0)
+    miss = points(tab, ".spot.{uncle.name}")[0] - trail[100]
+    expect max(miss.x.abs(), miss.y.abs()) < 4.0
+  }
+}
+
+// The dots of each color are drawn in the order of their nights.
+fn expect_ringed(tab: BrowserTab, met: [List<Int>], index: Int) {
+  is_white = met[index].is_empty()
+  dots = points(tab, if is_white { ".unmet" } else { ".met" })
+  dot = dots[met[..index].count(steps => steps.is_empty() == is_white)]
+  expect points(tab, ".open-dot") == [dot]
+  expect tab.count(css(".open-dot.goodnight")) == Int(not is_white)
+  for (name, at) in [("cx", dot.x), ("cy", dot.y)] {
+    expect tab.attribute(css(".open-ring"), name)?.to_float()?.is_near(at, 0.06) == true
+  }
+}
+
+test "a click in any column opens its first night, which is the one that's drawn, said and ringed" {
+  set_time_limit(300s)
+  (age, by_goodnights) = each((Age.lane, 31), (Age.streets, 9), (Age.stars, 4))
+  crowd = Story(12).chapter(age).crowd
+  met = crowd.map(walk => meetings(walk.night))
+  tab = open_tab("/?seed=12")
+  for (part, count) in [("piles", by_goodnights), ("gaps", 10)] {
+    scores = met.map(steps => if part == "piles" { Int(steps.size) } else { longest_gap(steps) })
+    piles = scores.map(score => if part == "piles" {
+      min(score, count - 1)
+    } else {
+      (score + 9) / 10 - 1
+    })
+
+    scroll_to(tab, "{age.name}-{part}")
+    for pile in 0..count {
+      // Near either side of the column: over the pile, on it, or on its label.
+      x = 35.0 + 730.0 * (F64(pile) + [0.1, 0.9][pile % 2]) / F64(count)
+      click_chart(tab, x, y: [555.0, 688.0, 750.0][pile % 3])
+      numbers = best_first(scores).filter(number => piles[number - 1] == pile)
+      expect tab.count(css(".own-pile")) == Int(numbers.is_empty())
+      if numbers.is_empty() {
+        expect report(tab).contains(" is empty. My own night") and tab.count(css(".open-ring")) == 0
+        continue
+      }
+
+      index = numbers[0] - 1
+      said = report(tab).replace("no goodnight", "0 goodnights")
+      expect said.starts_with("Here’s night {numbers[0]}, 1 of {numbers.size} on pile ")
+      expect said.contains(
+        "It has {met[index].size.with_noun("goodnight", "goodnights")}, and its longest gap is {gap_in_words(met[index])}."
+      )
+      expect writing(tab, ".counter") == "night {numbers[0]}"
+      expect_drawn(tab, crowd[index].night)
+      expect_ringed(tab, met, index)
+    }
+  }
+}
+
+test "an open night shows only at its own two charts, and its ring flies with its dot" {
+  set_time_limit(120s)
+  met = Story(1864).lane.crowd.map(walk => meetings(walk.night))
+  tab = open_tab("/?seed=1864")
+  scroll_to(tab, "lane-piles")
+  click_chart(tab, 753.0)
+  for (passage, stars) in [("lane-crowd", 16), ("lane-dawn", 16), ("streets-piles", 4)] {
+    scroll_to(tab, passage, share: 1.05)
+    expect tab.count(css(".meeting")) == stars and tab.count(css(".open-ring")) == 0
+    expect tab.count(css(".pile-columns")) == Int(passage == "streets-piles")
+  }
+
+  for share in [0.5, 0.05] {
+    scroll_to(tab, "lane-gaps", share: share)
+    expect tab.count(css(".meeting")) == 44 and tab.count(css(".pile-columns")) == Int(share == 0.5)
+    expect_ringed(tab, met, 56)
+  }
+
+  expect tab.texts(css(".report [aria-live=polite]")) == [report(tab)]
+  expect report(tab).starts_with("Here’s night 57, ") and tab.address() == "/?seed=1864"
+}
+
+test "the crowd is moved so that an open night lies on its own faint path" {
+  set_time_limit(120s)
+  tab = open_tab("/?seed=1864")
+  for (passage, index) in [("lane-piles", 56), ("streets-piles", 185), ("stars-gaps", 0)] {
+    scroll_to(tab, passage)
+    click_chart(tab, 753.0)
+    bold = tab.bounding_box(css(".trail.otto"))
+    faint = tab.bounding_box(css("[data-night='{index}'] .otto"))
+
+    // A faint path is set off by up to half a pace, and a pace is at most 28 pixels here.
+    expect bold.x.is_near(faint.x, 18.0) and bold.y.is_near(faint.y, 18.0)
+    expect bold.width.is_near(faint.width, 7.0) and bold.height.is_near(faint.height, 7.0)
+  }
+}

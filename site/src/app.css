@@ -1,6 +1,8 @@
 main {
   /* How much of the top of the window the slate hides from the words. */
   --covered: 0px;
+  /* How much of its foot a chart's controls hide. */
+  --picker-height: 6.75rem;
   --reading-size: clamp(0.95rem, min(1.7vw, 3svh), 1.35rem);
   display: grid;
   grid-template-columns: minmax(17rem, 27rem) min(54vw, 105svh - 5rem);
@@ -41,6 +43,7 @@ article { grid-area: 1 / 1; min-width: 0; overflow-anchor: none }
   main {
     --slate-width: min(100vw - 1rem, 48svh);
     --covered: calc(var(--slate-width) * 0.95 + 3rem);
+    --picker-height: clamp(2rem, 25svh - 2rem, 3.5rem);
     --reading-size: clamp(1rem, min(2.8vw, 2.1svh), 1.3rem);
     display: block;
     padding: 0;

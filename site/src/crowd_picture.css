@@ -8,5 +8,5 @@
 .goodnight { stroke-width: 3.4; stroke-opacity: 0.9 }
 .crowd-lane .goodnight { stroke-width: 2; stroke-opacity: 0.55 }
 
-.sheet { transform-origin: 0 0 }
+.stretched { transform-origin: 0 0; animation: none }
 .faded { opacity: 0.3 }

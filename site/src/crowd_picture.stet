@@ -18,7 +18,7 @@ pub view Crowd(camera: Camera, count: Int, behind: Camera?) {
 
   <div class="sheet vignette crowd-{camera.age.name}" class.faded={behind is not none}>
     <div
-      class="sheet"
+      class="sheet stretched"
       style.translate="{100.0 * shift.x / slate_width}% {100.0 * shift.y / slate_height}%"
       style.scale="{across} {down}"
     >

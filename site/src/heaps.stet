@@ -44,6 +44,13 @@ spec fn belongs_on(pile: Int, last: Int, measure: Measure, walk: Walk) -> Bool {
   }
 }
 
+pub fn pile_sizes(measure: Measure, age: Age, walks: [Walk]) -> List<Int> {
+  claim result.size == pile_count(measure, age)
+  claim every pile, size in result { size == walks.count(walk => pile_for(measure, walk) == pile) }
+
+  pile_up(walks.map(walk => pile_for(measure, walk)), pile_count(measure, age)).sizes
+}
+
 pub data Dot { pile: Int, at: Point, has_met: Bool }
 pub data Column { label: Text, x: F64 }
 pub data Heaps { dots: List<Dot>, columns: List<Column>, spacing: F64 }

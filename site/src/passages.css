@@ -70,6 +70,10 @@ section:not(.current) .stops { opacity: 0; pointer-events: none }
 
 .stops button:active { scale: none; transform: none }
 
+/* A chart's controls are pinned in the same way, and its words scroll past behind them. */
+.piled { align-content: stretch; padding: 0 }
+.piled .words { grid-area: 1 / 1; align-self: center; padding: 3.5rem 0 var(--picker-height) }
+
 .words { display: grid; gap: 0.85em }
 
 h1, h2, h3 { margin: 0; font-weight: 400; font-style: italic; line-height: 1.05 }

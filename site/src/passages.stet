@@ -5,7 +5,7 @@ import ./crowd_prose
 import ./mending
 import ./night { Age, Time }
 import ./paragraphs { Paragraph, Paragraphs }
-import ./picker { Report }
+import ./picker { Picker, Report }
 import ./prose
 import ./quarrels
 import ./reading
@@ -17,6 +17,7 @@ pub view Passage(beat: Beat) {
   <section
     id={beat.id()}
     class.long={beat is :chapter(_, :walk | :crowd) | :coin}
+    class.piled={beat.chart() is not none}
     class.current={reading.beat == beat}
     tabindex={if beat == :cover { "-1" }}
     on.keyup={
@@ -41,6 +42,7 @@ pub view Passage(beat: Beat) {
       }
     </div>
     if beat is :chapter(age, :walk) and age != :stars { <StopButtons age={age}/> }
+    if beat.chart() is some((age, measure)) { <Picker age={age} measure={measure}/> }
   </section>
 }
 

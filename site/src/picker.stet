@@ -1,20 +1,26 @@
-// What a reader is told beside a chart of piles.
-import ./heaps { Measure }
+// What a reader is told beside a chart of piles, and the controls for going through its nights.
+import ./crowd_prose
+import ./heaps { Measure, pile_sizes }
 import ./night { Age }
 import ./night_prose
-import ./opening
+import ./opening { Choice }
 import ./paragraphs { Paragraph }
+import ./prose
+import ./ranking { rank }
 import ./reading
-import ./script { Bookmark, report_id }
+import ./script { report_id }
 
 pub view Report(age: Age, measure: Measure) {
-  // An age's two reports change together, and a screen reader should hear only one.
-  live is_being_read = reading.beat == Bookmark.at_chart(age, measure).beat
   live text = news(age, measure)
 
+  // An age's two reports change together, and a screen reader should hear only one.
   <div class="room-to-report">
     <div id={report_id(age, measure)} class="report">
-      <Paragraph role="status" aria-live={if @is_being_read { "polite" } else { "off" }} text={@text}/>
+      <Paragraph
+        role="status"
+        aria-live={if is_being_read(age, measure) { "polite" } else { "off" }}
+        text={@text}
+      />
     </div>
   </div>
 }
@@ -28,3 +34,67 @@ fn news(age: Age, measure: Measure) -> Text {
     else => night_prose.her_own(measure, chapter)
   }
 }
+
+pub view Picker(age: Age, measure: Measure) {
+  live sizes = pile_sizes(measure, age, reading.tale.chapter(age).crowd)
+  live here =
+    opening.open_night(age).map(index => rank(measure, reading.tale.chapter(age).crowd, index))
+  live chosen: Int? = match opening.choice(age) {
+    :empty_pile(chart, pile) if chart == measure => pile
+    else => @here?.pile
+  }
+
+  fn pick(pile: Int?) {
+    match pile {
+      some(number) => opening.choose_pile(age, measure, number)
+      none => choose(:nothing)
+    }
+  }
+
+  fn choose(choice: Choice) { opening.choose(age, measure, choice) }
+
+  <div
+    class="picker"
+    class.away={not is_being_read(age, measure)}
+    role="group"
+    aria-label={prose.title(age)}
+  >
+    <select
+      aria-label={
+        if measure == :goodnights { "Pile, by goodnights" } else { "Pile, by longest gap" }
+      }
+      value={@chosen}
+      on.change={pick(value)}
+    >
+      <option value="">"Choose a pile"</option>
+      for pile, size in @sizes key pile {
+        count = if size == 0 { "empty" } else { crowd_prose.nights(size) }
+        <option value={pile}>"{heaps.label(measure, age, pile)} ({count})"</option>
+      }
+    </select>
+    <NightButton
+      label="Previous night"
+      to={@here?.previous.map(index => Choice.night(index))}
+      on.choose={choose(value)}
+    />
+    <NightButton
+      label="Next night"
+      to={@here?.next.map(index => Choice.night(index))}
+      on.choose={choose(value)}
+    />
+    <NightButton
+      label="Close this night"
+      to={@here.map(_ => Choice.nothing)}
+      on.choose={choose(value)}
+    />
+  </div>
+}
+
+// A button that was really disabled would lose the focus.
+view NightButton(label: Str, to: Choice?, on.choose: Choice) {
+  <button aria-disabled={to is none} on.click={if to is some(choice) { on.choose(choice) }}>
+    {label}
+  </button>
+}
+
+fn is_being_read(age: Age, measure: Measure) -> Bool { reading.beat.chart() == (age, measure) }

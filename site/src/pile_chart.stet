@@ -59,6 +59,7 @@ view RingedDot(at: Point, has_met: Bool) {
 pub view Columns(age: Age, measure: Measure) {
   <div
     class="pile-columns"
+    role="presentation"
     on.click={opening.choose_pile(
       age,
       measure,

@@ -19,6 +19,11 @@ pub fn previous_button(age: Age) -> Text {
 
 pub fn next_button(age: Age) -> Text { css("#the-{age.name}-walk button", text: "Next goodnight") }
 
+// One of the controls beside the chart of piles that's on the slate.
+pub fn night_button(label: Str) -> Text { css(".current button", text: label) }
+
+pub fn pile_list() -> Text { css(".current select") }
+
 // What Polly says of one night, beside the chart of piles that's on the slate.
 pub fn report(tab: BrowserTab) -> Text { tab.texts(css(".current .report [role=status]")).join("") }
 

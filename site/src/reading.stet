@@ -47,6 +47,8 @@ pub fn show_focus(passage: Beat) {
   if passage is :chapter(age, :walk) {
     // A walk's buttons are pinned, and are in sight for as long as it's being read.
     if here.beat != passage { go_to(Bookmark.at(age, here.time(age))) }
+  } else if passage.chart() is some((age, measure)) {
+    show_report(age, measure)
   } else if control.overlaps(box_of(".easel")) or here.beat != passage {
     bring_to_line(control.y + control.height / 2.0)
   }

@@ -31,6 +31,15 @@ pub fn Beat.id(self) -> HtmlName {
   }
 }
 
+// The chart of piles whose nights can be opened from this passage.
+pub fn Beat.chart(self) -> (Age, Measure)? {
+  match self {
+    :chapter(age, :piles) => (age, :goodnights)
+    :chapter(age, :gaps) => (age, :longest_gap)
+    else => none
+  }
+}
+
 // What Polly says of the open night, or of her own, beside a chart of piles.
 pub fn report_id(age: Age, measure: Measure) -> HtmlName { "report-{age.name}-{measure.name}" }
 

@@ -2,7 +2,7 @@
 import random
 import test_tabs { BrowserTab, css, open_tab, wait }
 import ./night { Age }
-import ./reader { next_button, previous_button, scroll_to }
+import ./reader { click_chart, next_button, night_button, previous_button, scroll_to }
 import ./script { beats }
 
 with test_tabs
@@ -92,6 +92,39 @@ test "in any window, a walk's buttons stay put and in sight, from its first line
   }
 }
 
+test "in any window, a chart's controls stay put, and a choice brings Polly's words into sight" {
+  set_time_limit(400s)
+  tab = open_tab("/")
+  controls = css(".current .picker > *")
+  for i, (width, height) in windows(8) {
+    passage = "{Age.all[i / 6].name}-{["piles", "gaps"][i % 2]}"
+    tab.resize(width, height)
+    scroll_to(tab, passage)
+    (places, length) = (tab.bounding_boxes(controls), tab.bounding_box(css("main")).height)
+    expect is_in_sight(tab, ".current .picker", height)
+    expect not tab.overflows_horizontally(css(".current .picker"))
+    click_chart(tab, 750.0)
+    for (share, label) in [
+      (-0.12, "Next night"), (1.19, "Previous night"), (0.0, "Close this night"),
+    ] {
+      scroll_to(tab, passage, share: share)
+      expect tab.bounding_boxes(controls) == places
+      tab.click(night_button(label))
+      wait(50ms)
+      expect tab.bounding_boxes(controls) == places and tab.is_focused(night_button(label))
+      expect tab.count(css("#the-{passage}.current, .pile-columns")) == 2
+      expect tab.bounding_box(css("main")).height == length
+
+      // In the smallest windows, the words fill what room there is.
+      (said, easel) = (tab.bounding_box(css(".current .report")), tab.bounding_box(css(".easel")))
+      top = if easel.x < said.x { easel.height } else { 0.0 }
+      foot = tab.bounding_box(css(".current .picker")).y
+      seen = min(said.y + said.height, foot) - max(said.y, top)
+      expect seen >= min(said.height, foot - top - 8.0) - 1.0
+    }
+  }
+}
+
 test "in an upright window, Shift+Tab from the seed doesn't go behind the slate" {
   set_time_limit(120s)
   tab = open_tab("/")
@@ -113,7 +146,7 @@ test "after the story starts again, the keyboard is at its top too" {
 }
 
 test "in any window, each control that Tab reaches is in sight, beside its own picture" {
-  set_time_limit(300s)
+  set_time_limit(1200s)
   tab = open_tab("/")
   var lost = List<Text>()
   for (width, height) in windows(6) {
@@ -125,7 +158,7 @@ test "in any window, each control that Tab reaches is in sight, beside its own p
         tab.press(key)
         wait(50ms)
         if not is_in_sight(tab, ":focus", height)
-            or tab.count(css(".long:not(.current) :focus")) > 0 {
+            or tab.count(css(":is(.long, .piled):not(.current) :focus")) > 0 {
           lost.push("{tab.name_of(css(":focus"))} at {width} by {height}")
         }
       }

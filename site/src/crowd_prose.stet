@@ -1,5 +1,6 @@
 // Polly's words about the other nights. As in prose.stet, the walks choose the sentences.
 import ./night { Age, dawn }
+import ./parting { mendable }
 import ./prose { goodnights, steps }
 import ./story { Story }
 import ./tally { Walk }
@@ -24,6 +25,10 @@ pub fn piles(walks: [Walk]) -> List<Text> {
     "I make a dot for each night, and pile them up. {nights(walks.size)} come to *{goodnights(tally.total(walks))}*{rate}. The most in any one night is *{tally.most(walks)}*.",
     "On *{nights(unmet)}*, the white pile, they reach dawn without meeting at all. {verdict(unmet * 100 / walks.size)}",
   ]
+}
+
+pub fn within_reach(walks: [Walk]) -> Text {
+  "One coin, turned over, could reunite *{mendable(walks).with_commas()}* of the pairs on the white pile."
 }
 
 table verdict(percent_unmet: Int) -> Str {

@@ -1,6 +1,6 @@
 // Polly measures the way between the uncles in coins: how many would have had to land the other way
 // up, to put them in the same place. These lemmas show that `distance` is that number.
-import ./night { Coin, Metal, Night, Time, are_together, distance, lead, turning_shifts }
+import ./night { Coin, Metal, Night, Step, Time, are_together, distance, lead, turning_shifts }
 
 pub spec fn all_turned(night: Night, coins: [Coin]) -> Night {
   first = coins.first() else return night
@@ -27,6 +27,18 @@ pub proof fn that_many_will_do(night: Night, time: Time) {
     helpful_coin_helps(night, time)
     that_many_will_do(night.turned(helpful_coin(night, time)), time)
   }
+}
+
+// Whichever coins bring the uncles together after the door, they're no fewer than at the closest
+// approach. If they do it any sooner, there are more of them.
+pub proof fn closest_takes_fewest(night: Night, coins: [Coin], step: Step) {
+  require are_together(all_turned(night, coins), step)
+
+  spec closest = night.closest_from(1)
+  claim coins.size >= closest.coins_apart
+  claim if step < closest.step { coins.size > closest.coins_apart }
+
+  no_fewer_will_do(night, coins, step)
 }
 
 pub proof fn one_coin_moves_one(night: Night, coin: Coin, time: Time) {

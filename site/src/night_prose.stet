@@ -1,6 +1,7 @@
 // Polly's words about one night on a chart of piles.
 import ./heaps { Measure, pile_for }
 import ./night { Age }
+import ./parting { is_mendable }
 import ./prose { goodnights, span, steps }
 import ./ranking { outdoing, rank }
 import ./story { Chapter }
@@ -14,7 +15,12 @@ pub fn opened(measure: Measure, chapter: Chapter, index: Int) -> Text {
   place = "{here.place.with_commas()} of {here.out_of.with_commas()}"
   pile = heaps.label(measure, chapter.age(), here.pile)
   said = if walk.goodnights.is_empty() { "no goodnight" } else { goodnights(walk.goodnights.size) }
-  "Here’s *{name(index)}*, {place} on pile {pile}. It has *{said}*, and its longest gap is {span(walk.longest_gap())}."
+  facts = "Here’s *{name(index)}*, {place} on pile {pile}. It has *{said}*, and its longest gap is {span(walk.longest_gap())}."
+  is_past_mending = chapter.age() == :stars and walk.goodnights.is_empty() and not is_mendable(walk)
+  if not is_past_mending { return facts }
+
+  closest = walk.night.closest_from(1)
+  "{facts} No single coin reunites them. It would take *{closest.coins_apart} coins*, at step {closest.step}."
 }
 
 pub fn empty_pile(measure: Measure, age: Age, pile: Int) -> Text {

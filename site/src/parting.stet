@@ -4,6 +4,7 @@ import ./night {
   Coin, Face, Metal, Night, Step, Time, Uncle, all_coins, are_together, coin_count, dawn, distance,
   drift, times_met, turning_shifts,
 }
+import ./tally { Walk }
 
 // Only this file can make a Parting, so the page can't offer a night that is past mending.
 pub type Parting {
@@ -34,6 +35,42 @@ pub fn Parting.of(night: Night) -> Parting? {
   near_miss = try near_misses(night).first()
   lucky_coin = try coin_to_close(night, near_miss)
   Parting { night, lucky_coin, near_miss, is_spare: false }
+}
+
+// The same, but its hints lead to the last near miss. In a night that wasn't picked to be a puzzle,
+// the first is often at step 1.
+pub fn Parting.at_last_miss(night: Night) -> Parting? {
+  claim if result is some(parting) {
+    parting.night == night
+      and not parting.is_spare
+      and every step in parting.near_miss + 1..=dawn { distance(night, step) != 1 }
+  }
+
+  claim (result is not none) == can_be_mended(night)
+
+  if night.age != :stars or not night.goodnights().is_empty() { return none }
+  proof only_near_misses_mend(night)
+  near_miss = try near_misses(night).max()
+  lucky_coin = try coin_to_close(night, near_miss)
+  Parting { night, lucky_coin, near_miss, is_spare: false }
+}
+
+// This doesn't look for the coin, so it's quick enough to ask of a whole crowd.
+pub fn is_mendable(walk: Walk) -> Bool {
+  claim result == can_be_mended(walk.night)
+
+  if walk.night.age != :stars or not walk.goodnights.is_empty() { return false }
+  proof only_near_misses_mend(walk.night)
+  near_miss = near_misses(walk.night).first() else return false
+  proof helpful_coin_helps(walk.night, near_miss)
+  prove reunites(walk.night, helpful_coin(walk.night, near_miss))
+  true
+}
+
+pub fn mendable(walks: [Walk]) -> Int {
+  claim result == walks.count(walk => can_be_mended(walk.night))
+
+  walks.count(is_mendable)
 }
 
 proof fn only_near_misses_mend(night: Night) {

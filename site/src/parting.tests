@@ -1,4 +1,5 @@
-import ./by_hand { meetings, written }
+import ./by_hand { coins_between, meetings, tossed, written }
+import ./night { Age }
 
 test "uncles who meet anyway, or never come close, aren't a parting" {
   expect Parting.of(written(:stars, "HHH/THH THH/HHH")) is none
@@ -25,4 +26,21 @@ test "with no night to choose from, one coin still reunites them" {
   parting = choose([])
   expect meetings(parting.night) == []
   expect meetings(parting.night.turned(parting.lucky_coin)).has(parting.near_miss)
+}
+
+test "a night is offered just if the slow walk has a near miss and no meeting, and at the last" (
+  age: Age,
+  seed: Int,
+) {
+  set_time_limit(120s)
+  night = tossed(age, seed, 1)[0]
+  last =
+    List.filled_by(101, time => coins_between(night, time)).find_last_where(apart => apart == 1)
+  is_offered = age == :stars and meetings(night).is_empty() and last is not none
+  puzzle = Parting.at_last_miss(night)
+  expect is_mendable(Walk(night)) == is_offered and (puzzle is not none) == is_offered
+  if puzzle is some(parting) {
+    expect last == parting.near_miss
+    expect meetings(night.turned(parting.lucky_coin)).has(parting.near_miss)
+  }
 }

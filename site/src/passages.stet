@@ -65,6 +65,7 @@ view ChapterPart(age: Age, part: Part) {
     :crowd => <CrowdCommentary age={age}/>
     :piles => {
       <Paragraphs texts={crowd_prose.piles(chapter.crowd)}/>
+      if age == :stars { <Paragraph text={crowd_prose.within_reach(chapter.crowd)}/> }
       <Report age={age} measure={:goodnights}/>
     }
     :gaps => {

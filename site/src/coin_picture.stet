@@ -8,14 +8,13 @@ import ./distance_chart {
 }
 import ./mending
 import ./night { Coin, Step, Uncle, dawn }
-import ./reading
 import ./scenery { Scenery }
 import ./sleeve { Sleeve, Wiped }
 import ./walk_picture { Trails, Walkers, chalked }
 
 // Both follow the night as it first fell, so that turning a coin doesn't move the whole picture.
-live view_point = puzzle_shot(reading.tale.parting.night)
-live ceiling = ceiling_for(reading.tale.parting.night)
+live view_point = puzzle_shot(mending.puzzle.night)
+live ceiling = ceiling_for(mending.puzzle.night)
 
 pub view CoinPicture() {
   umbrella = if mending.walk.said_by(mending.standing) > 0 { Uncle.otto } else { Uncle.ivo }
@@ -50,7 +49,7 @@ pub view CoinPicture() {
 
 // What followed from a coin, before it was turned.
 view OldFuture(coin: Coin) {
-  night = reading.tale.parting.night
+  night = mending.puzzle.night
 
   <path
     class="old-trail {coin.uncle.name}"
@@ -72,7 +71,7 @@ view Rejoicing(step: Step) {
 }
 
 view NearMiss() {
-  x = time_x(reading.tale.parting.near_miss)
+  x = time_x(mending.puzzle.near_miss)
 
   <ellipse class="ring goodnight" cx={x} cy={distance_y(1, @ceiling)} rx="20" ry="15"/>
 }

@@ -1,14 +1,27 @@
-// Polly's words about the coin that may be turned.
+// Polly's words about the coin that may be turned. `other` is the index of the night on the tray,
+// if it's one of the thousand and not her own.
 import ./night { Coin, Step, coin_count, dawn }
+import ./night_prose
 import ./parting { Parting }
 import ./prose { direction, goodnights }
 import ./tally { Walk }
 
-pub const offer: List<Text> = [
-  "That’s the arithmetic, and I’ve checked it twice. But it’s my slate, and I have a sleeve.",
-  "Here is their last night again. You may reach into it and turn over *one coin*. Every other toss stays just as it fell.",
-  "There is a coin that will do it. I’ve looked.",
-]
+pub fn offer(other: Int?) -> List<Text> {
+  which = other.map(index => "*{night_prose.name(index)}*") else "their last night"
+  [
+    "That’s the arithmetic, and I’ve checked it twice. But it’s my slate, and I have a sleeve.",
+    "Here is {which} again. You may reach into it and turn over *one coin*. Every other toss stays just as it fell.",
+    "There is a coin that will do it. I’ve looked.",
+  ]
+}
+
+pub fn tray_name(other: Int?) -> Text {
+  "The coins of {other.map(night_prose.name) else "Polly’s night"}"
+}
+
+fn all_the_coins(other: Int?) -> Text {
+  "the {coin_count} coins in {other.map(night_prose.name) else "that night"}"
+}
 
 pub fn name(coin: Coin) -> Text {
   "*{coin.uncle.label}*’s *{coin.metal.name}* at step {coin.step}"
@@ -31,15 +44,15 @@ fn closest_after(walk: Walk, coin: Coin) -> Text {
   "From there on, the nearest they come is {apart} apart, at step {closest.step}."
 }
 
-pub fn reunited(parting: Parting, step: Step) -> List<Text> {
+pub fn reunited(parting: Parting, step: Step, other: Int? = none) -> List<Text> {
   [
     "“This is yours,” says *Ivo*, at step {step}. “It has an O on the handle.”",
     "“That’s a nought,” says *Otto*. “But there’s room under it for two.”",
-    "Of the {coin_count} coins in that night, *{parting.lucky_coins().size}* would have done it. Thank you for finding one.",
+    "Of {all_the_coins(other)}, *{parting.lucky_coins().size}* would have done it. Thank you for finding one.",
   ]
 }
 
-pub fn still_apart(parting: Parting, turned: Coin?) -> List<Text> {
+pub fn still_apart(parting: Parting, turned: Coin?, other: Int? = none) -> List<Text> {
   [
     match turned {
       some(coin) => "Turning {name(coin)} was a kind thought, but they still don’t meet."
@@ -47,6 +60,6 @@ pub fn still_apart(parting: Parting, turned: Coin?) -> List<Text> {
       none => "You’ve left the coins as they fell. That’s allowed."
     },
     "Ivo goes on carrying the umbrella, a little in front of him, ready.",
-    "Of the {coin_count} coins in that night, *{parting.lucky_coins().size}* would bring them together. I haven’t wiped the slate yet.",
+    "Of {all_the_coins(other)}, *{parting.lucky_coins().size}* would bring them together. I haven’t wiped the slate yet.",
   ]
 }

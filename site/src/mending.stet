@@ -1,12 +1,27 @@
-// The reader's attempt to mend the night among the stars.
+// The reader's attempt to mend a night among the stars.
 import ./hints { Hint }
 import ./night { Coin, Step, Time, dawn }
+import ./parting { Parting }
 import ./reading
 import ./tally { Walk }
 
 const first_step = 30
 const wipe_ms = 1400.0
 const step_ms = 40.0
+
+// One of the thousand, and its index among them.
+data Other { index: Int, parting: Parting }
+
+// With none, the tray has Polly's own night.
+var other: Other? = none
+
+pub live other_index = @other?.index
+pub live puzzle = @other?.parting else reading.tale.parting
+
+live as_it_fell = match @other_index {
+  some(index) => reading.tale.stars.crowd[index].night
+  none => reading.tale.stars.told.night
+}
 
 // The step whose coins are on the tray.
 pub var step: Step = first_step
@@ -17,13 +32,13 @@ pub var standing: Time = first_step
 // The night is always worked out afresh from the first one, so two coins can never be turned.
 pub var turned: Coin? = none
 
-pub live walk = reading.tale.last_night(@turned)
+pub live walk = @puzzle.walk(@turned)
 
-// Story.last_night is proved to change no other coin. Page tests check that after every event too,
+// Parting.walk is proved to change no other coin. Page tests check that after every event too,
 // in case `walk` ever comes from somewhere else.
 tested claim match @turned {
-  some(coin) => @walk.night.turned(coin) == reading.tale.stars.told.night
-  none => @walk.night == reading.tale.stars.told.night
+  some(coin) => @walk.night.turned(coin) == @as_it_fell
+  none => @walk.night == @as_it_fell
 }
 
 pub live reunion = @walk.goodnights.first()
@@ -44,6 +59,23 @@ pub var hint: Hint? = none
 task start_afresh {
   restart on reading.seed, reading.retellings
 
+  begin(none)
+}
+
+pub fn try_night(index: Int) {
+  parting = Parting.at_last_miss(reading.tale.stars.crowd[index].night)
+    else panic("only a night that can be mended is offered")
+  begin(Other { index, parting })
+  reading.lead_to(:coin)
+}
+
+pub fn back_to_her_own() {
+  begin(none)
+  reading.lead_to(:coin)
+}
+
+fn begin(take chosen: Other?) {
+  @other = chosen
   @turned = none
   @hint = none
   go_to(first_step)
@@ -52,7 +84,7 @@ task start_afresh {
 pub fn ask_for_hint() {
   next = hints.after(@hint) else return
   @hint = next
-  if next == :answer { go_to(reading.tale.parting.lucky_coin.step) }
+  if next == :answer { go_to(@puzzle.lucky_coin.step) }
 }
 
 pub fn go_to(chosen: Step) {

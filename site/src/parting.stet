@@ -1,4 +1,4 @@
-// The night among the stars that the reader may mend.
+// A night among the stars that the reader may mend.
 import ./fewest_coins { helpful_coin, helpful_coin_helps, one_coin_moves_one }
 import ./night {
   Coin, Face, Metal, Night, Step, Time, Uncle, all_coins, are_together, coin_count, dawn, distance,
@@ -166,6 +166,23 @@ fn spare() -> Parting {
   prove every step in 1..=dawn { not are_together(night, step) }
 
   Parting { night, lucky_coin: first_coin, near_miss: 1, is_spare: true }
+}
+
+// The night on the slate, while the reader has this coin turned, or none.
+pub fn Parting.walk(self, turned: Coin?) -> Walk {
+  claim result.night.age == :stars
+  claim every coin: Coin {
+    (result.night.face(coin) != @night.face(coin)) == (turned == coin)
+  }
+
+  // A reader can't win by doing nothing, or lose by turning the coin that Polly names.
+  claim if turned is none { result.goodnights.is_empty() }
+  claim if turned == @lucky_coin { result.goodnights.has(@near_miss) }
+
+  match turned {
+    some(coin) => Walk(@night.turned(coin))
+    none => Walk(@night)
+  }
 }
 
 // Every coin that would reunite them, found by turning each and walking the night again.

@@ -14,13 +14,14 @@ section {
 
 section.current, section:focus-within { opacity: 1 }
 
-/* It takes the focus when the story starts again, but isn't a control. */
-#the-cover { outline: none }
+/* These take the focus when the story or the puzzle starts again, but aren't controls. */
+#the-cover, #the-coin { outline: none }
 
 /* Scrolling through one of these works the chalk, so its words stay put. */
 .long { display: block; align-content: start; height: 380svh }
 #the-stars-walk { --words-height: 20em }
 #the-coin { --words-height: 21em; height: auto; min-height: 170svh }
+#the-coin.numbered { --words-height: 25em }
 
 .long .words {
   --room-above: max(0.5rem, (var(--room-to-read) - var(--words-height, 15em)) / 2);
@@ -99,4 +100,10 @@ blockquote p { display: grid; grid-template-columns: 3.2em 1fr; align-items: bas
 @media (max-height: 46rem) and (max-aspect-ratio: 1/1), (max-height: 32rem) and (max-width: 40rem), (max-height: 24rem) {
   #the-coin { min-height: var(--room-to-read); padding-bottom: 30svh }
   #the-coin .words { position: static }
+}
+
+/* It's taller still with another night's number, and the button that goes back. */
+@media (max-height: 66rem) and (max-aspect-ratio: 1/1), (max-height: 38rem) and (max-width: 40rem), (max-height: 32rem) {
+  #the-coin.numbered { min-height: var(--room-to-read); padding-bottom: 30svh }
+  #the-coin.numbered .words { position: static }
 }

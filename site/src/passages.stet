@@ -18,8 +18,10 @@ pub view Passage(beat: Beat) {
     id={beat.id()}
     class.long={beat is :chapter(_, :walk | :crowd) | :coin}
     class.piled={beat.chart() is not none}
+    class.numbered={beat == :coin and mending.other_index is not none}
     class.current={reading.beat == beat}
-    tabindex={if beat == :cover { "-1" }}
+    tabindex={if beat is :cover | :coin { "-1" }}
+    aria-label={if beat == :coin { coin_prose.tray_name(mending.other_index) }}
     on.keyup={
       if event.key == "Tab" and not event.ctrl and not event.alt { reading.show_focus(beat) }
     }
@@ -31,7 +33,7 @@ pub view Passage(beat: Beat) {
         :ages => <Paragraphs texts={crowd_prose.ages(reading.tale)}/>
         :offer => {
           <hgroup><p>"And yet"</p><h2>"One coin"</h2></hgroup>
-          <Paragraphs texts={coin_prose.offer}/>
+          <Paragraphs texts={coin_prose.offer(mending.other_index)}/>
         }
         :coin => <Tray/>
         :ending => <LastWords/>
@@ -65,7 +67,9 @@ view ChapterPart(age: Age, part: Part) {
     :crowd => <CrowdCommentary age={age}/>
     :piles => {
       <Paragraphs texts={crowd_prose.piles(chapter.crowd)}/>
-      if age == :stars { <Paragraph text={crowd_prose.within_reach(chapter.crowd)}/> }
+      if age == :stars {
+        <Paragraph text={crowd_prose.within_reach(chapter.crowd)}/>
+      }
       <Report age={age} measure={:goodnights}/>
     }
     :gaps => {
@@ -130,9 +134,11 @@ view CrowdCommentary(age: Age) {
 
 view LastWords() {
   if mending.reunion is some(step) {
-    <Paragraphs texts={coin_prose.reunited(reading.tale.parting, step)}/>
+    <Paragraphs texts={coin_prose.reunited(mending.puzzle, step, other: mending.other_index)}/>
   } else {
-    <Paragraphs texts={coin_prose.still_apart(reading.tale.parting, mending.turned)}/>
+    <Paragraphs
+      texts={coin_prose.still_apart(mending.puzzle, mending.turned, other: mending.other_index)}
+    />
     <p><a href="#the-coin">"Back to the coins"</a></p>
   }
 }

@@ -1,7 +1,10 @@
 /* Its height is fixed, so that opening a night moves no passage. A long report runs on into the padding. */
-.room-to-report { height: 9em }
+.room-to-report { height: 7.5em }
+.roomier { height: 10.5em }
 
-.report { scroll-margin: calc(var(--covered) + 0.5rem) 0 var(--picker-height) }
+.report { display: grid; justify-items: start; gap: 0.5em }
+.report button { min-height: 2.75rem; font-size: 1rem }
+.report, .report button { scroll-margin: calc(var(--covered) + 0.5rem) 0 var(--picker-height) }
 
 .picker {
   grid-area: 1 / 1;

@@ -1,26 +1,37 @@
 // What a reader is told beside a chart of piles, and the controls for going through its nights.
 import ./crowd_prose
 import ./heaps { Measure, pile_sizes }
+import ./mending
 import ./night { Age }
 import ./night_prose
 import ./opening { Choice }
 import ./paragraphs { Paragraph }
+import ./parting { is_mendable }
 import ./prose
 import ./ranking { rank }
 import ./reading
-import ./script { report_id }
+import ./script { offer_id, report_id }
 
 pub view Report(age: Age, measure: Measure) {
   live text = news(age, measure)
+  live offered = match opening.open_night(age) {
+    some(index) if is_mendable(reading.tale.chapter(age).crowd[index]) => some(index)
+    else => none
+  }
 
   // An age's two reports change together, and a screen reader should hear only one.
-  <div class="room-to-report">
+  <div class="room-to-report" class.roomier={age == :stars}>
     <div id={report_id(age, measure)} class="report">
       <Paragraph
         role="status"
         aria-live={if is_being_read(age, measure) { "polite" } else { "off" }}
         text={@text}
       />
+      if @offered is some(index) {
+        <button id={offer_id(measure)} class="primary" on.click={mending.try_night(index)}>
+          "Try a coin on this night"
+        </button>
+      }
     </div>
   </div>
 }

@@ -36,6 +36,18 @@ pub fn click_chart(tab: BrowserTab, x: F64, y: F64 = 680.0) {
   wait(50ms)
 }
 
+// Opens the night that has this place on the white pile among the stars.
+pub fn open_parted(tab: BrowserTab, place: Int) {
+  scroll_to(tab, "stars-piles")
+  click_chart(tab, 120.0)
+  for _ in 1..place { tab.click(night_button("Next night")) }
+}
+
+pub fn try_a_coin(tab: BrowserTab) {
+  tab.click(night_button("Try a coin on this night"))
+  wait(100ms)
+}
+
 // What some chalk writing says.
 pub fn writing(tab: BrowserTab, selector: Str) -> Text {
   tab.attribute(css(selector), "data-writing") else panic("that isn't writing")

@@ -4,7 +4,7 @@ import router
 import ./chalk { Point, point }
 import ./heaps { Measure }
 import ./night { Age }
-import ./script { Beat, Bookmark, beats, report_id }
+import ./script { Beat, Bookmark, beats, offer_id, report_id }
 import ./story { Story }
 
 // This one was chosen by eye, for three nights that are easy to follow on the slate.
@@ -22,8 +22,13 @@ pub live beat = @bookmark.beat
 pub fn retell(new_seed: Int) {
   @retellings += 1
   router.push("?seed={new_seed}")
-  Window.focus(Beat.cover.id())
-  Window.scroll_to(Beat.cover.id())
+  lead_to(:cover)
+}
+
+// Takes the reader and the focus to the start of a passage.
+pub fn lead_to(passage: Beat) {
+  Window.focus(passage.id())
+  Window.scroll_to(passage.id())
 }
 
 // This doesn't wait to hear of the scroll, so that a second press goes on from the first.
@@ -49,6 +54,9 @@ pub fn show_focus(passage: Beat) {
     if here.beat != passage { go_to(Bookmark.at(age, here.time(age))) }
   } else if passage.chart() is some((age, measure)) {
     show_report(age, measure)
+    if page.rect("#{offer_id(measure)}:focus") is not none {
+      Window.scroll_into_view(offer_id(measure))
+    }
   } else if control.overlaps(box_of(".easel")) or here.beat != passage {
     bring_to_line(control.y + control.height / 2.0)
   }

@@ -43,6 +43,9 @@ pub fn Beat.chart(self) -> (Age, Measure)? {
 // What Polly says of the open night, or of her own, beside a chart of piles.
 pub fn report_id(age: Age, measure: Measure) -> HtmlName { "report-{age.name}-{measure.name}" }
 
+// The button under a report among the stars, which offers that night as a puzzle.
+pub fn offer_id(measure: Measure) -> HtmlName { "offer-{measure.name}" }
+
 fn Beat.number(self) -> Int { beats.find(self) else panic("this beat isn't in the script") }
 
 // `progress` is the share of the beat that has been scrolled past.
@@ -97,7 +100,10 @@ pub fn Bookmark.swept(self, age: Age) -> F64 {
 
 // Where a reader can be, for a chart of piles to be at rest.
 pub fn Bookmark.at_chart(age: Age, measure: Measure) -> Bookmark {
-  Bookmark { beat: :chapter(age, if measure == :goodnights { :piles } else { :gaps }), progress: 0.5 }
+  Bookmark {
+    beat: :chapter(age, if measure == :goodnights { :piles } else { :gaps }),
+    progress: 0.5,
+  }
 }
 
 // The chart of piles that's on the slate, once all of its dots are there and at rest.

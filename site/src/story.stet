@@ -62,24 +62,6 @@ pub fn Story.chapter(self, age: Age) -> read Chapter {
   }
 }
 
-// The night on the slate, while the reader has this coin turned, or none.
-pub fn Story.last_night(self, turned: Coin?) -> Walk {
-  spec first = @stars.told.night
-  claim result.night.age == :stars
-  claim every coin: Coin {
-    (result.night.face(coin) != first.face(coin)) == (turned == coin)
-  }
-
-  // A reader can't win by doing nothing, or lose by turning the coin that Polly names.
-  claim if turned is none { result.goodnights.is_empty() }
-  claim if turned == @parting.lucky_coin { result.goodnights.has(@parting.near_miss) }
-
-  match turned {
-    some(coin) => Walk(@parting.night.turned(coin))
-    none => @stars.told
-  }
-}
-
 fn toss_night(edit rng: random.Rng, age: Age) -> Night {
   bits = rng.bytes(coin_count / 8)
   faces = List.filled_by(coin_count, i => {

@@ -1,3 +1,5 @@
+.whose { display: flex; flex-wrap: wrap; justify-content: space-between; align-items: center; gap: 0.25rem 0.5rem }
+
 .when {
   display: grid;
   grid-template-columns: 4.2em 1fr;
@@ -54,7 +56,7 @@
 .verdict { min-height: 4.5em }
 .hint { font-size: 0.9em; font-style: italic }
 
-.row button { font-size: 1rem }
+.row button, .whose button { font-size: 1rem }
 
 @keyframes turn {
   from { transform: rotateX(540deg) }

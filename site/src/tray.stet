@@ -2,13 +2,19 @@
 import ./coin_prose
 import ./mending
 import ./night { Coin, Metal, Step, Uncle, dawn }
+import ./night_prose
 import ./paragraphs { Paragraph }
 import ./prose
-import ./reading
 
 pub view Tray() {
   live is_won = mending.is_decided and mending.reunion is not none
 
+  if mending.other_index is some(index) {
+    <div class="whose">
+      <Paragraph text="This is *{night_prose.name(index)}*."/>
+      <button on.click={mending.back_to_her_own()}>"Back to Polly’s night"</button>
+    </div>
+  }
   <div class="when">
     <span>"Step {mending.step}"</span>
     <Slider/>
@@ -33,7 +39,7 @@ pub view Tray() {
   if @is_won {
     <p><a href="#the-ending">"Hear what they say ↓"</a></p>
   } else {
-    <Paragraph class="hint" role="status" text={mending.hint?.words(reading.tale.parting) else ""}/>
+    <Paragraph class="hint" role="status" text={mending.hint?.words(mending.puzzle) else ""}/>
   }
 }
 
@@ -83,7 +89,7 @@ view CoinButton(coin: Coin) {
 
   <button
     class="coin plain {coin.metal.name}"
-    class.pointed-at={mending.hint == :answer and coin == reading.tale.parting.lucky_coin}
+    class.pointed-at={mending.hint == :answer and coin == mending.puzzle.lucky_coin}
     data-owner={coin.uncle.name}
     aria-label="{coin.uncle.label}’s {coin.metal.name}: {face.name}, {prose.direction(coin.metal, face)}"
     aria-pressed={mending.turned == coin}

@@ -5,7 +5,7 @@ main {
   --picker-height: 6.75rem;
   --reading-size: clamp(0.95rem, min(1.7vw, 3svh), 1.35rem);
   display: grid;
-  grid-template-columns: minmax(17rem, 27rem) min(54vw, 105svh - 5rem);
+  grid-template-columns: minmax(17rem, 27rem) min(54vw, 105svh - 5rem, 96vw - 18.5rem);
   justify-content: center;
   gap: clamp(1.25rem, 4vw, 5rem);
   padding: 0 1.5rem;

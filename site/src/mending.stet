@@ -85,6 +85,9 @@ pub fn ask_for_hint() {
   next = hints.after(@hint) else return
   @hint = next
   if next == :answer { go_to(@puzzle.lucky_coin.step) }
+
+  // Another night's tray is taller, and on a phone that puts the hint below the window.
+  if @other is not none { Window.scroll_into_view("hint") }
 }
 
 pub fn go_to(chosen: Step) {

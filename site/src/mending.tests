@@ -146,3 +146,17 @@ test "every telling closes all nights, and puts Polly's back on the tray" {
   expect_afresh(tab, Story(retold else 1864).parting.night)
   expect words(tab, "coin").starts_with("Step 30")
 }
+
+test "on a phone, another night's hints come into sight, with its coins" {
+  set_time_limit(120s)
+  tab = open_story()
+  tab.resize(390, 760)
+  open_parted(tab, 5)
+  try_a_coin(tab)
+  for _ in 0..4 {
+    tab.click("Ask for a hint")
+    box = tab.bounding_box(css(".current .hint"))
+    expect box.y + box.height <= 761.0
+    expect not tab.bounding_box(css(".hands")).overlaps(tab.bounding_box(css(".easel")))
+  }
+}

@@ -39,7 +39,12 @@ pub view Tray() {
   if @is_won {
     <p><a href="#the-ending">"Hear what they say ↓"</a></p>
   } else {
-    <Paragraph class="hint" role="status" text={mending.hint?.words(mending.puzzle) else ""}/>
+    <Paragraph
+      id="hint"
+      class="hint"
+      role="status"
+      text={mending.hint?.words(mending.puzzle) else ""}
+    />
   }
 }
 

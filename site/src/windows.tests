@@ -1,8 +1,11 @@
 // The page in windows of all shapes.
 import random
 import test_tabs { BrowserTab, css, open_tab, wait }
-import ./night { Age }
-import ./reader { click_chart, next_button, night_button, previous_button, scroll_to }
+import ./night { Age, Coin }
+import ./reader {
+  click_chart, next_button, night_button, open_parted, pile_list, previous_button, scroll_to,
+  turn_coin,
+}
 import ./script { beats }
 
 with test_tabs
@@ -123,6 +126,46 @@ test "in any window, a chart's controls stay put, and a choice brings Polly's wo
       expect seen >= min(said.height, foot - top - 8.0) - 1.0
     }
   }
+}
+
+test "in any window, a night's offer can be reached, and its tray can be read to the end" {
+  set_time_limit(600s)
+  tab = open_tab("/?seed=1864")
+  tab.set_reduced_motion(true)
+  open_parted(tab, 5)
+  var cut_off = List<Text>()
+
+  // The last few are just tall enough for this tray to stay put.
+  for (width, height) in windows(4)
+      + [(320, 1060), (1000, 1060), (612, 610), (642, 514), (1400, 514)] {
+    tab.resize(width, height)
+    scroll_to(tab, "stars-piles")
+    tab.press_in(pile_list(), "shift+tab")
+    wait(50ms)
+    offer = tab.bounding_box(css(":focus"))
+    expect tab.is_focused(night_button("Try a coin on this night"))
+      and is_in_sight(tab, ":focus", height)
+    expect offer.y + offer.height <= tab.bounding_box(css(".current .picker")).y + 1.0
+    tab.press("enter")
+    wait(50ms)
+    expect tab.count(css("#the-coin.current:focus")) == 1 and is_in_sight(tab, ".whose", height)
+    expect not tab.overflows_horizontally(css("html"))
+
+    // A miss and the second hint make the tray its tallest.
+    turn_coin(tab, Coin { step: 100, uncle: :otto, metal: :copper })
+    for _ in 0..2 { tab.press_in("Ask for a hint", "enter") }
+    scroll_to(tab, "coin", share: 0.3)
+    top = tab.bounding_box(css(".whose")).y
+    tab.scroll_by(css(".slate"), 0.0, 10.0)
+    stays_put = (tab.bounding_box(css(".whose")).y - top).abs() <= 5.0
+    if stays_put and not is_in_sight(tab, ".hint", height) { cut_off.push("{width} by {height}") }
+
+    tab.press_in("Back to Polly’s night", "enter")
+    wait(50ms)
+    expect tab.count(css("#the-coin.current:focus")) == 1 and is_in_sight(tab, ".when", height)
+  }
+
+  expect cut_off == []
 }
 
 test "in an upright window, Shift+Tab from the seed doesn't go behind the slate" {

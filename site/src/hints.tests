@@ -25,7 +25,12 @@ fn last_number(words: Str) -> Step {
 
 test "whatever the coins, each hint's words are true of the slow walk" (seed: Int) {
   set_time_limit(120s)
-  parting = choose(tossed(:stars, seed, 30))
+  nights = tossed(:stars, seed, 30)
+  expect_true_hints(choose(nights))
+  if Parting.at_last_miss(nights[0]) is some(other) { expect_true_hints(other) }
+}
+
+fn expect_true_hints(parting: Parting) {
   night = parting.night
   said = Hint.all.map(hint => hint.words(parting).replace("*", ""))
   near_miss = last_number(said[0])

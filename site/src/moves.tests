@@ -3,7 +3,7 @@ import test_tabs { BrowserTab, css, open_tab, wait }
 import ./by_hand { coins_between, meetings }
 import ./night { Coin, Face, Metal, Night, Step, Uncle }
 import ./parting { Parting }
-import ./reader { charted_distances, scroll_to, words }
+import ./reader { charted_distances, open_parted, scroll_to, try_a_coin, words }
 import ./story { Story }
 
 type Move =
@@ -15,13 +15,16 @@ type Move =
   | put_back
   | pause
   | reread
+  | open_night
+  | try_night
+  | her_own
   | new_seed
   | same_seed
   | back
   | reload
 
 // What a reader would expect to see, from what they've done in this telling.
-data Expected { step: Step = 30, turned: Coin? = none, hints: Int = 0 }
+data Expected { step: Step = 30, turned: Coin? = none, hints: Int = 0, is_hers: Bool = true }
 
 fn Expected.night(self, parting: Parting) -> Night {
   var faces = parting.night.faces
@@ -88,17 +91,30 @@ fn expect_shown(tab: BrowserTab, expected: Expected, parting: Parting) {
   expect words(tab, "ending").starts_with("“This is yours,”") == (meetings(night).size > 0)
 }
 
+// The first night of the white pile that has a near miss, with its place there.
+fn first_offered(story: Story) -> (Int, Parting) {
+  parted =
+    story.stars.crowd[..20].map(walk => walk.night).filter(night => meetings(night).is_empty())
+  at = parted.find_where(night => List.filled_by(101, time => coins_between(night, time)).has(1))
+    else panic("none of those can be mended")
+  (at + 1, Parting.at_last_miss(parted[at]) else panic("that one can be"))
+}
+
 test "after any run of moves, the night shown is the seed's, but for the one coin shown"
     with test_tabs {
   set_time_limit(300s)
   var rng = random.new(each(1, 2, 3))
   seeds = [1931, 3882]
   partings = seeds.map(seed => Story(seed).parting)
+  offered = seeds.map(seed => first_offered(Story(seed)))
 
   // Every run has every kind of move, and most moves follow a press.
   var moves = List<Move>()
   for move in Move.all { moves.extend([:press, move, :hint]) }
-  moves.extend([:pause, :pause, :pause, :slide, :drag, :press_again, :new_seed])
+  moves.extend([
+    :pause, :pause, :pause, :slide, :drag, :press_again, :new_seed, :try_night, :try_night,
+    :her_own,
+  ])
   rng.shuffle(edit moves)
 
   var which = 0, history = 0, expected = Expected {}
@@ -117,11 +133,22 @@ test "after any run of moves, the night shown is the seed's, but for the one coi
       :hint => if tab.is_enabled("Ask for a hint") {
         tab.click("Ask for a hint")
         expected.hints += 1
-        if expected.hints == 4 { expected.step = partings[which].lucky_coin.step }
+        puzzle = if expected.is_hers { partings[which] } else { offered[which].1 }
+        if expected.hints == 4 { expected.step = puzzle.lucky_coin.step }
       }
       :put_back => if expected.turned.take() is not none { tab.click("Put it back") }
       :pause => wait(3s)
       :reread => scroll_to(tab, "lane-walk")
+      :open_night => open_parted(tab, rng.between(1, 4))
+      :try_night => {
+        open_parted(tab, offered[which].0)
+        try_a_coin(tab)
+        expected = Expected { is_hers: false }
+      }
+      :her_own => if not expected.is_hers {
+        tab.click("Back to Polly’s night")
+        expected = Expected {}
+      }
       :new_seed | :same_seed => {
         if move == :new_seed {
           which = 1 - which
@@ -140,12 +167,13 @@ test "after any run of moves, the night shown is the seed's, but for the one coi
       :reload => tab.reload()
     }
 
-    if move is :reread | :new_seed | :same_seed | :back | :reload {
-      if move != :reread { expected = Expected {} }
+    if move is :reread | :open_night | :new_seed | :same_seed | :back | :reload {
+      if move != :reread and move != :open_night { expected = Expected {} }
       wait(100ms)
       scroll_to(tab, "coin", share: 0.4)
     }
 
-    expect_shown(tab, expected, partings[which])
+    expect tab.count(css(".whose")) == Int(not expected.is_hers)
+    expect_shown(tab, expected, if expected.is_hers { partings[which] } else { offered[which].1 })
   }
 }

@@ -4,7 +4,9 @@
 
 .report { display: grid; justify-items: start; gap: 0.5em }
 .report button { min-height: 2.75rem; font-size: 1rem }
-.report, .report button { scroll-margin: calc(var(--covered) + 0.5rem) 0 var(--picker-height) }
+.report, .report button {
+  scroll-margin: calc(var(--covered) + 0.5rem) 0 calc(var(--picker-height) + 100dvh - 100svh);
+}
 
 .picker {
   grid-area: 1 / 1;

@@ -4,9 +4,10 @@ A scrolling chalk story about random walks. Uncle Ivo and Uncle Otto toss coins 
 from a wedding, and must say goodnight whenever they meet. Their niece Polly chalks one night in a
 lane, one in a grid of streets and one among the stars, with a thousand other nights behind each.
 
-Scroll to read it, or press a walk's buttons to go from one goodnight to the next. At the end, pick a
-step with the slider or on the chart, and press a coin to turn it over. Polly has four hints. The form
-at the bottom, or `?seed=12` in the address, tells the story with other coins.
+Scroll to read it, or press a walk's buttons to go from one goodnight to the next. Choose a pile to
+open any of the thousand nights. At the end, pick a step with the slider or on the chart, and press a
+coin to turn it over. Polly has four hints. The form at the bottom, or `?seed=12` in the address, tells
+the story with other coins.
 
     stet run --watch    # serves it at http://127.0.0.1:8080
     stet prove
@@ -45,9 +46,10 @@ It's written in Stet, whose pages are experimental. It has been tried only in Ch
   night". Those keep the focus, and look unavailable when they'd do nothing.
 - A pile runs from most goodnights to fewest, or from longest gap to shortest. Ties go to the lower
   number. Choosing an empty pile closes any open night, and Polly says that it's empty.
-- The open night is drawn whole in place of Polly's, and its dot is ringed. She gives its number, its
-  place in the pile, its goodnights and its longest gap, and a screen reader hears that once. If her
-  words are out of sight, or the dots haven't landed, a choice scrolls far enough to mend that.
+- The open night is drawn whole in place of Polly's. The view moves to fit it, the thousand fade behind
+  it, and its dot is ringed. Goodnights that are said in the same place have their stars in the same place.
+- She gives its number, its place in the pile, its goodnights and its longest gap, and a screen reader
+  hears that once. A choice scrolls the page if her words are out of sight, or the dots haven't landed.
 - Each age remembers its own open night, and shows it only at its two charts. The ring, the place and
   the buttons follow its dot from one chart to the other.
 - With no night open, the pile where Polly's would fall is boxed, and gets no dot. She says how many of
@@ -91,12 +93,13 @@ Proved:
 
 - The coin changes face and no other does. Its owner moves two paces along one axis from that step
   on, and nothing else moves.
-- For any story, with any coin turned or none, the night that's worked out for the slate differs from
-  the story's in just that coin. The page stores only the coin, so earlier moves can leave no trace.
+- For any night on the tray, with any coin turned or none, the night that's worked out for the slate
+  differs from it in just that coin. No turned night is stored, so earlier moves can leave no trace.
 
 Only tested: that the slate uses that night, which page tests check after every event; that a button
 turns the coin that it shows; and that every telling puts the coin back. `moves.tests` reads the page
-after each move in three shuffled runs of presses, hints, drags, rereadings, retellings and reloads.
+after each move in three shuffled runs of presses, hints, drags, other nights, rereadings, retellings
+and reloads.
 
 ### At least one coin always reunites them
 
@@ -104,6 +107,7 @@ Proved:
 
 - Every seed has a story. In its night among the stars the uncles never meet, and they do at their
   near miss once its lucky coin is turned.
+- The same holds of any night that can be put on the tray.
 - The facts behind the hints. At the near miss they're one coin apart. The lucky coin's owner is two
   paces from the other, the way that its face points, and level on the other axes. Any coin of the
   same owner, metal and face, up to that step, closes that gap, and no later coin or other metal does.
@@ -114,6 +118,32 @@ Only tested: that the 1,500 candidates are tossed from the seed, that the hints'
 facts, and that the closing passage owns up to a spare night, which isn't tossed. No known seed needs
 the spare, so that sentence and its endings are tested by themselves and not on the page. Nearly half
 of all nights can be mended, so none is expected to.
+
+### Any of the thousand can be opened
+
+Proved, for any crowd:
+
+- On each chart, every night is listed for exactly one pile, which is the one that its dot is on. Each
+  pile's list is in order, and has no night twice.
+- A night's place is its place in that list, and the nights that are worked out for Previous and Next
+  are its neighbors there, or none at the ends.
+- The count of nights with more goodnights than a given one, or a longer gap.
+
+Only tested: that a click, the list or a button opens the night that was worked out; that the paths, the
+ring and the words are that night's; which pile is boxed; and that a telling closes every night. What a
+screen reader hears is tested only by the page's markup.
+
+### Just the pairs that one coin reunites are offered
+
+Proved, for any night:
+
+- It's found to be mendable, and counted as such, exactly if it's among the stars, they never meet, and
+  some one coin reunites them. Each such night makes a puzzle, whose near miss is its last.
+- No fewer coins bring the uncles together after the door than at their closest approach, and any
+  earlier step would take more.
+
+Only tested: that the offer and Polly's words follow those answers, that the tray gets the night that was
+open, and that it begins afresh.
 
 ### The whole quarrel can be heard
 
@@ -170,8 +200,9 @@ night suits and a busy one is told, 3882, where the uncles get 45 coins apart, a
 ### The page can be read in any window
 
 Only tested, in windows from 320 by 256 up (`windows.tests`): words that stay put can be read to their
-end, a walk's buttons stay put and in sight, each control that Tab reaches in the text is in sight, and
-a change of window keeps the reader's place.
+end, a walk's buttons and a chart's controls stay put and in sight, each control that Tab reaches in the
+text is in sight, and a change of window keeps the reader's place. A chart's controls are 44 pixels high,
+unless they're under the slate in a window less than 320 high.
 
 A type keeps all chalk writing to a size that's 12px or more at 390 by 760. Only tested: that labels
 there don't touch, for four seeds; that the compass matches the strokes and keeps clear of the uncles;
@@ -187,12 +218,13 @@ it's only tested that the page doesn't panic.
 
 | | |
 |-|-|
-| The rules | `night`, `parting`, `tally`, `story`, `stops`, and `fewest_coins`, which is all proofs |
-| The words | `prose`, `crowd_prose`, `coin_prose`, `quarrels`, `hints` |
-| The state | `reading` follows the seed and the scrolling through `script`, and `mending` has the coin |
-| The text column | `passages`, `tray`, `colophon` |
+| The rules | `night`, `parting`, `tally`, `story`, `stops`, `ranking`, and `fewest_coins`, which is all proofs |
+| The words | `prose`, `crowd_prose`, `night_prose`, `coin_prose`, `quarrels`, `hints` |
+| The state | `reading` follows the seed and the scrolling through `script`, `opening` has the open nights, and `mending` has the puzzle |
+| The text column | `passages`, `picker`, `tray`, `colophon` |
 | The slate | `slate` chooses a picture. `camera`, `heaps` and `chalk` do the geometry, and `alphabet` is Polly's handwriting |
 
-The page uses Stet's look and the browser's own slider. Of Stet's other parts, extra/zoomable was left
-out because a drag on the slate has to scroll the story, and tabs because the chapter links move
-through one page and don't switch panels. There's no table, dialog or menu.
+The page uses Stet's look and the browser's own slider and select. Of Stet's other parts, extra/zoomable
+was left out because a drag on the slate has to scroll the story, and tabs because the chapter links move
+through one page and don't switch panels. The piles are a short list of plain words, so they need
+neither combobox's typing nor menus' markup. There's no table or dialog.

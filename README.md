@@ -6,8 +6,8 @@ lane, one in a grid of streets and one among the stars, with a thousand other ni
 
 Scroll to read it, or press a walk's buttons to go from one goodnight to the next. Choose a pile to
 open any of the thousand nights. At the end, pick a step with the slider or on the chart, and press a
-coin to turn it over. Polly has four hints. The form at the bottom, or `?seed=12` in the address, tells
-the story with other coins.
+coin to turn it over. Polly has four hints. Copy the address to send a friend your coin. The form at the
+bottom, or `?seed=12` in the address, tells the story with other coins.
 
     stet run --watch    # serves it at http://127.0.0.1:8080
     stet prove
@@ -25,8 +25,8 @@ It's written in Stet, whose pages are experimental. It has been tried only in Ch
 - No goodnight in the lane or the streets has the same exchange as the door, or as any of the three
   before it. Once the quarrel is over, weary lines come round again.
 - Every telling begins afresh, even of the same seed: no night open, and Polly's own on the tray, at step
-  30, with no coin turned and no hints. So does a reload, and none of this goes in the address. Scrolling
-  back and the chapter links leave it all alone.
+  30, with no coin turned and no hints. So does a reload, except for the puzzle that's in the address.
+  Scrolling back and the chapter links leave it all alone.
 - On the last chart or the slider, a tap or a sideways drag picks a step, and a finger that scrolls only
   scrolls. The mouse picks a step as soon as it's pressed.
 - Both endings are true of any night, even the spare one, which isn't tossed.
@@ -50,6 +50,8 @@ It's written in Stet, whose pages are experimental. It has been tried only in Ch
   it, and its dot is ringed. Goodnights that are said in the same place have their stars in the same place.
 - She gives its number, its place in the pile, its goodnights and its longest gap, and a screen reader
   hears that once. A choice scrolls the page if her words are out of sight, or the dots haven't landed.
+- If some of its goodnights share a star, she says how many places they were said in. In the lane none
+  do, since time runs across the slate there.
 - Each age remembers its own open night, and shows it only at its two charts. The ring, the place and
   the buttons follow its dot from one chart to the other.
 - With no night open, the pile where Polly's would fall is boxed, and gets no dot. She says how many of
@@ -66,6 +68,27 @@ It's written in Stet, whose pages are experimental. It has been tried only in Ch
 - For any other parted pair there, she gives the fewest coins that it would take, and the earliest step
   after the door at which that many would do.
 - Opening or closing a night leaves the puzzle alone.
+- When another night is won, the verdict and "Hear what they say" are in sight together at 390 by 760.
+
+### Sending a friend your coin
+
+    ?seed=1864&night=6&coin=4-ivo-silver
+
+- `night` is the number of the night on the tray, and is left out for Polly's own. `coin` is the turned
+  coin's step, owner and metal, and is left out when none is turned. The seed is always written with them.
+- The address follows the tray at once, without moving the page or the focus, or adding to the history.
+  Hints, the slider and open nights stay out of it. Writing it drops a chapter's `#` and anything else.
+- Opening or reloading an address with either part starts at the tray, whatever its `#`, with that night
+  and no hints. The tray is at the coin's step, or else at step 30. The path is already redrawn, the uncles
+  stand where they met or at dawn, and Polly gives her verdict.
+- Back and Forward bring the puzzle that their address names, in the same way, but the browser chooses
+  where to scroll. If that puzzle is already on the tray, its hints and slider are left alone.
+- Polly can't follow a part that's empty or misspelled, a step or a night that there isn't, or a night
+  that she wouldn't offer, because they meet in it or no one coin reunites them. She says so at the tray,
+  which has her own night with no coin turned, and the address keeps just its seed. Her remark goes when a
+  coin is turned, or another puzzle or telling begins.
+- A friend who opens a copied address sees the same night, turned coin, verdict and ending. An address
+  with only a seed starts at the cover, or at its `#`.
 
 ## How the walk works
 

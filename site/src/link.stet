@@ -22,6 +22,15 @@ pub fn Link.coin_part(self) -> Text? {
   "{coin.step}-{coin.uncle.name}-{coin.metal.name}"
 }
 
+pub fn Link.address(self, seed: Int) -> Href {
+  match (@night_part(), @coin_part()) {
+    (some(number), some(coin)) => "?seed={seed}&night={number}&coin={coin}"
+    (some(number), none) => "?seed={seed}&night={number}"
+    (none, some(coin)) => "?seed={seed}&coin={coin}"
+    (none, none) => "?seed={seed}"
+  }
+}
+
 // The nights that a reader can put on the tray.
 spec fn is_offered(story: Story, other: Int?) -> Bool {
   match other {

@@ -1,5 +1,7 @@
 // The reader's attempt to mend a night among the stars.
+import router
 import ./hints { Hint }
+import ./link { Link }
 import ./night { Coin, Step, Time, dawn }
 import ./parting { Parting }
 import ./reading
@@ -31,6 +33,8 @@ pub var standing: Time = first_step
 
 // The night is always worked out afresh from the first one, so two coins can never be turned.
 pub var turned: Coin? = none
+
+live on_tray = Link { other: @other_index, turned: @turned }
 
 pub live walk = @puzzle.walk(@turned)
 
@@ -66,11 +70,13 @@ pub fn try_night(index: Int) {
   parting = Parting.at_last_miss(reading.tale.stars.crowd[index].night)
     else panic("only a night that can be mended is offered")
   begin(Other { index, parting })
+  write_address()
   reading.lead_to(:coin)
 }
 
 pub fn back_to_her_own() {
   begin(none)
+  write_address()
   reading.lead_to(:coin)
 }
 
@@ -80,6 +86,8 @@ fn begin(take chosen: Other?) {
   @hint = none
   go_to(first_step)
 }
+
+fn write_address() { router.replace(@on_tray.address(reading.seed)) }
 
 pub fn ask_for_hint() {
   next = hints.after(@hint) else return
@@ -103,6 +111,7 @@ pub fn turn(coin: Coin) {
   }
 
   @turned = coin
+  write_address()
   if Window.matches_media("(prefers-reduced-motion: reduce)") {
     skip_to_end()
   } else {
@@ -112,6 +121,7 @@ pub fn turn(coin: Coin) {
 
 pub fn put_back() {
   @turned = none
+  write_address()
   go_to(@step)
 }
 

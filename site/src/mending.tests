@@ -45,7 +45,8 @@ test "only a night that one coin mends is offered, even if that's at step 1" {
   // It's offered at the other chart too.
   scroll_to(tab, "stars-gaps", share: 0.7)
   try_a_coin(tab)
-  expect tab.name_of(css(":focus")) == "The coins of night 4" and tab.address() == "/?seed=1864"
+  expect tab.name_of(css(":focus")) == "The coins of night 4"
+  expect tab.address() == "/?seed=1864&night=4"
   expect words(tab, "coin").starts_with("This is night 4.")
     and words(tab, "offer").contains("Here is night 4 again.")
   for _ in 0..4 {

@@ -162,7 +162,7 @@ test "after any run of moves, the night shown is the seed's, but for the one coi
         if history == 0 { continue }
         which = 1 - which
         history -= 1
-        while tab.address() != "/?seed={seeds[which]}" { tab.back() }
+        while not tab.address().starts_with("/?seed={seeds[which]}") { tab.back() }
       }
       :reload => tab.reload()
     }

@@ -1,7 +1,7 @@
 // The reader's attempt to mend a night among the stars.
 import router
 import ./hints { Hint }
-import ./link { Link }
+import ./link { Link, follow }
 import ./night { Coin, Step, Time, dawn }
 import ./parting { Parting }
 import ./reading
@@ -34,8 +34,6 @@ pub var standing: Time = first_step
 // The night is always worked out afresh from the first one, so two coins can never be turned.
 pub var turned: Coin? = none
 
-live on_tray = Link { other: @other_index, turned: @turned }
-
 pub live walk = @puzzle.walk(@turned)
 
 // Parting.walk is proved to change no other coin. Page tests check that after every event too,
@@ -60,31 +58,71 @@ pub live is_decided = @redrawn >= (@reunion else dawn)
 
 pub var hint: Hint? = none
 
+live on_tray = Link { other: @other_index, turned: @turned }
+
+// It's none if Polly can't follow the address.
+live in_address = follow(reading.tale, router.query("night"), router.query("coin"))
+
+// Whenever the reader copies the address, it names what's on the tray.
+tested claim @in_address == @on_tray
+
+// Polly couldn't follow the address that began this puzzle, and no coin has been turned since.
+pub var was_lost = false
+
 task start_afresh {
   restart on reading.seed, reading.retellings
 
-  begin(none)
+  follow_address()
+}
+
+// This is for Back and Forward. The tray's own writing and a chapter link leave the two alike.
+task follow_history {
+  restart on @in_address
+
+  if @in_address != @on_tray { follow_address() }
+}
+
+task start_at_tray {
+  // As the page is first drawn, the router scrolls to a `#`, or to where a reload left off.
+  _ = await Window.next_frame()
+  if @was_lost or @on_tray != Link {} { go_to_tray() }
+}
+
+fn follow_address() {
+  begin(@in_address else Link {})
+  @was_lost = @in_address is none
+  if @was_lost { write_address() }
 }
 
 pub fn try_night(index: Int) {
-  parting = Parting.at_last_miss(reading.tale.stars.crowd[index].night)
-    else panic("only a night that can be mended is offered")
-  begin(Other { index, parting })
-  write_address()
-  reading.lead_to(:coin)
+  begin(Link { other: index })
+  go_to_tray()
 }
 
 pub fn back_to_her_own() {
-  begin(none)
-  write_address()
-  reading.lead_to(:coin)
+  begin(Link {})
+  go_to_tray()
 }
 
-fn begin(take chosen: Other?) {
-  @other = chosen
-  @turned = none
+fn begin(chosen: Link) {
+  @other = chosen.other.map(index => {
+    parting = Parting.at_last_miss(reading.tale.stars.crowd[index].night)
+      else panic("only a night that can be mended is offered or followed")
+    Other { index, parting }
+  })
+
+  @turned = chosen.turned
   @hint = none
-  go_to(first_step)
+  @was_lost = false
+  go_to(chosen.turned?.step else first_step)
+
+  // A friend finds the uncles where the chalk left them for the sender.
+  if @turned is not none { skip_to_end() }
+}
+
+fn go_to_tray() {
+  write_address()
+  reading.lead_to(:coin)
 }
 
 fn write_address() { router.replace(@on_tray.address(reading.seed)) }
@@ -111,6 +149,7 @@ pub fn turn(coin: Coin) {
   }
 
   @turned = coin
+  @was_lost = false
   write_address()
   if Window.matches_media("(prefers-reduced-motion: reduce)") {
     skip_to_end()

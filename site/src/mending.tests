@@ -122,7 +122,7 @@ test "opening a night leaves the puzzle alone, and trying one or going back begi
 
 test "every telling closes all nights, and puts Polly's back on the tray" {
   set_time_limit(180s)
-  retold: Int? = each(some(1864), some(12), none)
+  retold = each(1864, 12)
   tab = open_story()
   for passage in ["lane-piles", "streets-gaps"] {
     scroll_to(tab, passage)
@@ -133,19 +133,36 @@ test "every telling closes all nights, and puts Polly's back on the tray" {
   open_parted(tab, 5)
   try_a_coin(tab)
   turn_coin(tab, mends_night_6)
-  match retold {
-    some(seed) => {
-      tab.type("Seed", "{seed}")
-      tab.click("Tell this one")
-    }
-    none => tab.reload()
-  }
-
+  tab.type("Seed", "{retold}")
+  tab.click("Tell this one")
   wait(100ms)
   expect tab.texts(css(".report")).count(said => said.starts_with("My own night")) == 6
   scroll_to(tab, "coin", share: 0.4)
-  expect_afresh(tab, Story(retold else 1864).parting.night)
+  expect_afresh(tab, Story(retold).parting.night)
   expect words(tab, "coin").starts_with("Step 30")
+}
+
+test "a reload closes all nights and forgets the hints, but keeps the night on the tray" {
+  set_time_limit(180s)
+  tab = open_story()
+  for passage in ["lane-piles", "streets-gaps"] {
+    scroll_to(tab, passage)
+    click_chart(tab, 400.0)
+    expect report(tab).starts_with("Here’s night ")
+  }
+
+  open_parted(tab, 3)
+  try_a_coin(tab)
+  tab.click("Ask for a hint")
+  tab.type("Go back to step", "77")
+  expect tab.address() == "/?seed=1864&night=4"
+  tab.reload()
+  wait(100ms)
+  expect tab.texts(css(".report")).count(said => said.starts_with("My own night")) == 6
+  expect_afresh(tab, Story(1864).stars.crowd[3].night)
+  expect words(tab, "coin").starts_with("This is night 4.")
+  tab.click("Ask for a hint")
+  expect tab.has_text(css(".hint"), "one coin apart at step 1.")
 }
 
 test "on a phone, another night's hints come into sight, with its coins" {

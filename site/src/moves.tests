@@ -36,6 +36,11 @@ fn Expected.night(self, parting: Parting) -> Night {
   Night { age: :stars, faces }
 }
 
+// What's left of it when its address is opened again.
+fn Expected.reopened(self) -> Expected {
+  Expected { ..self, step: @turned?.step else 30, hints: 0 }
+}
+
 fn Expected.press(edit self, tab: BrowserTab, uncle: Uncle, metal: Metal) {
   tab.click(css(".coin.{metal.name}[data-owner={uncle.name}]"))
   coin = Coin { step: @step, uncle, metal }
@@ -91,13 +96,14 @@ fn expect_shown(tab: BrowserTab, expected: Expected, parting: Parting) {
   expect words(tab, "ending").starts_with("“This is yours,”") == (meetings(night).size > 0)
 }
 
-// The first night of the white pile that has a near miss, with its place there.
-fn first_offered(story: Story) -> (Int, Parting) {
-  parted =
-    story.stars.crowd[..20].map(walk => walk.night).filter(night => meetings(night).is_empty())
+// The first night of the white pile that has a near miss, with its place there and its number.
+fn first_offered(story: Story) -> (Int, Parting, Int) {
+  nights = story.stars.crowd[..20].map(walk => walk.night)
+  parted = nights.filter(night => meetings(night).is_empty())
   at = parted.find_where(night => List.filled_by(101, time => coins_between(night, time)).has(1))
     else panic("none of those can be mended")
-  (at + 1, Parting.at_last_miss(parted[at]) else panic("that one can be"))
+  index = nights.find(parted[at]) else panic("that's where it came from")
+  (at + 1, Parting.at_last_miss(parted[at]) else panic("that one can be"), index + 1)
 }
 
 test "after any run of moves, the night shown is the seed's, but for the one coin shown"
@@ -117,7 +123,8 @@ test "after any run of moves, the night shown is the seed's, but for the one coi
   ])
   rng.shuffle(edit moves)
 
-  var which = 0, history = 0, expected = Expected {}
+  // `history` has what was on the tray when each earlier seed was left.
+  var which = 0, history = List<Expected>(), expected = Expected {}
   tab = open_tab("/?seed={seeds[which]}")
   tab.set_frame_rate(2)
   scroll_to(tab, "coin", share: 0.4)
@@ -152,27 +159,33 @@ test "after any run of moves, the night shown is the seed's, but for the one coi
       :new_seed | :same_seed => {
         if move == :new_seed {
           which = 1 - which
-          history += 1
+          history.push(expected)
         }
 
         tab.type("Seed", "{seeds[which]}")
         tab.press("enter")
+        expected = Expected {}
       }
       :back => {
-        if history == 0 { continue }
+        earlier = history.pop() else continue
         which = 1 - which
-        history -= 1
+        expected = earlier.reopened()
         while not tab.address().starts_with("/?seed={seeds[which]}") { tab.back() }
       }
-      :reload => tab.reload()
+      :reload => {
+        tab.reload()
+        expected = expected.reopened()
+      }
     }
 
     if move is :reread | :open_night | :new_seed | :same_seed | :back | :reload {
-      if move != :reread and move != :open_night { expected = Expected {} }
       wait(100ms)
       scroll_to(tab, "coin", share: 0.4)
     }
 
+    night_part = if expected.is_hers { "" } else { "&night={offered[which].2}" }
+    coin_part = expected.turned.map(coin => "&coin={coin.step}-{coin.uncle.name}-{coin.metal.name}")
+    expect tab.address() == "/?seed={seeds[which]}{night_part}{coin_part else ""}"
     expect tab.count(css(".whose")) == Int(not expected.is_hers)
     expect_shown(tab, expected, if expected.is_hers { partings[which] } else { offered[which].1 })
   }

@@ -1,7 +1,11 @@
 // The puzzle in the address.
 import test_tabs { BrowserTab, css, open_tab, wait }
+import ./by_hand { coins_between }
 import ./night { Coin }
-import ./reader { open_parted, scroll_to, try_a_coin, turn_coin, words }
+import ./reader {
+  charted_distances, open_parted, points, scroll_to, try_a_coin, turn_coin, words, writing,
+}
+import ./story { Story }
 
 with test_tabs
 
@@ -15,6 +19,14 @@ fn open_at(address: Str) -> BrowserTab {
 }
 
 fn scrolled(tab: BrowserTab) -> F64 { -tab.bounding_box(css("main")).y }
+
+fn verdict(tab: BrowserTab) -> Text { tab.texts(css(".verdict")).join("") }
+
+fn is_at_tray(tab: BrowserTab, night: Str, step: Int) -> Bool {
+  tab.count(css("#the-coin.current:focus")) == 1
+    and tab.name_of(css("#the-coin")) == "The coins of {night}"
+    and tab.value("Go back to step") == "{step}"
+}
 
 test "the address follows the coin at once, and leaves the page, the focus and the history alone" {
   set_time_limit(180s)
@@ -68,4 +80,146 @@ test "turning a coin after a chapter link doesn't go back to that chapter" {
   wait(300ms)
   expect tab.address() == "/?seed=-7&coin=4-ivo-silver" and scrolled(tab) == place
   expect tab.is_focused(css(".coin.silver[data-owner=ivo]"))
+}
+
+test "an address with a night and a coin opens at the tray, with the path redrawn" {
+  set_time_limit(180s)
+  tab = open_at("/?seed=1864&night=6&coin=4-ivo-silver")
+  expect is_at_tray(tab, "night 6", 4) and tab.count(css(".sleeve, .ring")) == 0
+  expect tab.name_of(css("[aria-pressed=true]")) == "Ivo’s silver: tails, west"
+  expect verdict(tab).ends_with("says west. And at step 6, bump! You’ve bought them 2 goodnights.")
+  expect writing(tab, ".counter") == "step 6" and writing(tab, ".greeting") == "goodnight again!"
+  night = Story(1864).stars.crowd[5].night.turned(mends_night_6)
+  expect charted_distances(tab) == List.filled_by(101, time => coins_between(night, time))
+  expect words(tab, "ending").contains("Of the 600 coins in night 6, 50 would have done it.")
+
+  scroll_to(tab, "stars-piles")
+  expect tab.texts(css(".report")).count(said => said.starts_with("My own night")) == 6
+  expect points(tab, ".unmet").size == 736
+  tab.click("Back to Polly’s night")
+  expect tab.address() == "/?seed=1864"
+}
+
+test "an address with just a coin turns it in Polly's night, and the next coin puts it back" {
+  set_time_limit(120s)
+  tab = open_at("/?coin=60-ivo-gold")
+  expect is_at_tray(tab, "Polly’s night", 60) and tab.address() == "/?seed=1864&coin=60-ivo-gold"
+  expect verdict(tab)
+    == "Ivo’s gold at step 60 now says up. No goodnight. From there on, the nearest they come is 5 coins apart, at step 60."
+  turn_coin(tab, Coin { step: 27, uncle: :ivo, metal: :copper })
+  wait(4s)
+  expect verdict(tab).contains("And at step 53, bump!")
+  tab.type("Go back to step", "60")
+  expect tab.name_of(css(".coin.gold[data-owner=ivo]")) == "Ivo’s gold: tails, down"
+}
+
+test "a chapter link keeps the puzzle, a telling drops it, and Back and Forward follow" {
+  set_time_limit(180s)
+  sent = "/?seed=25&night=1000&coin=41-otto-copper"
+  tab = open_at(sent)
+  tray = words(tab, "coin")
+  expect is_at_tray(tab, "night 1,000", 41) and tray.contains("says north. And at step 41, bump!")
+  expect words(tab, "ending").contains("Of the 600 coins in night 1,000, 76 would have done it.")
+  tab.click(css("nav a", text: "The lane"))
+  wait(100ms)
+  expect tab.count(css("#the-lane-setting.current")) == 1 and words(tab, "coin") == tray
+  expect tab.address() == "{sent}#the-lane-setting"
+
+  expect tab.value("Seed") == "25"
+  tab.click("Tell this one")
+  wait(100ms)
+  expect tab.count(css("#the-cover.current")) == 1 and tab.address() == "/?seed=25"
+  afresh = words(tab, "coin")
+  expect afresh.starts_with("Step 30") and verdict(tab).starts_with("Slide to a step")
+  tab.back()
+  expect words(tab, "coin") == tray and tab.address() == "{sent}#the-lane-setting"
+  tab.forward()
+  expect words(tab, "coin") == afresh and tab.address() == "/?seed=25"
+}
+
+test "Back to another seed brings its puzzle, even in the middle of a wipe" {
+  set_time_limit(180s)
+  tab = open_at("/?seed=1864&night=6&coin=4-ivo-silver")
+  (tray, ending) = (words(tab, "coin"), words(tab, "ending"))
+  tab.type("Seed", "25")
+  tab.click("Tell this one")
+  tab.click("Ask for a hint")
+  turn_coin(tab, mends_night_6)
+  expect verdict(tab).ends_with("Mind my sleeve…")
+  tab.back()
+  expect words(tab, "coin") == tray and words(tab, "ending") == ending
+  tab.forward()
+  expect tab.address() == "/?seed=25&coin=4-ivo-silver" and verdict(tab).contains(" now says ")
+  expect tab.count(css(".whose")) == 0 and tab.texts(css(".hint")).join("") == ""
+}
+
+test "Back from the ending leaves the hints and the slider alone" {
+  set_time_limit(120s)
+  tab = open_at("/?seed=1864&coin=60-ivo-gold")
+  tab.click("Ask for a hint")
+  tab.type("Go back to step", "12")
+  tray = words(tab, "coin")
+  tab.click("Back to the coins")
+  tab.back()
+  expect words(tab, "coin") == tray and tray.starts_with("Step 12") and tray.contains("ringed")
+}
+
+test "a friend, or a reload, gets what the reader had, from wherever it's copied" {
+  set_time_limit(240s)
+  (address, coin) = each(
+    ("/?seed=1864&night=6", mends_night_6),
+    ("/?seed=-999999999999999999", Coin { step: 100, uncle: :otto, metal: :gold }),
+  )
+  tab = open_at(address)
+  tab.set_reduced_motion(true)
+  turn_coin(tab, coin)
+  seen = ["offer", "coin", "ending"].map(name => words(tab, name))
+  tab.click(css("nav a", text: "The stars"))
+  scroll_to(tab, "stars-dawn")
+  friend = open_tab(tab.address(), browser: "friend")
+  tab.reload()
+  wait(500ms)
+  for reader in [friend, tab] {
+    expect ["offer", "coin", "ending"].map(name => words(reader, name)) == seen
+    expect reader.count(css("#the-coin.current")) == 1
+  }
+}
+
+// The uncles meet in night 2, and no one coin reunites them in night 1.
+test "Polly says when she can't follow an address, until a coin is turned" {
+  set_time_limit(240s)
+  parts = each(
+    "night=0",
+    "night=1001",
+    "night=six",
+    "coin=101-ivo-gold",
+    "coin=4-polly-silver",
+    "night=6&coin=4-ivo-tin",
+    "night=1001&coin=5-otto-copper",
+    "night=1",
+    "night=2",
+    "coin=",
+    "night",
+    "coin=%FF%",
+  )
+  tab = open_at("/?seed=1864&{parts}")
+  expect is_at_tray(tab, "Polly’s night", 30) and tab.count(css("[aria-pressed=true]")) == 0
+  expect tab.address() == "/?seed=1864"
+  expect verdict(tab).starts_with("I couldn’t follow that address")
+  turn_coin(tab, mends_night_6)
+  expect verdict(tab).starts_with("Over goes")
+  tab.click("Put it back")
+  expect verdict(tab).starts_with("Slide to a step")
+}
+
+test "her remark outlasts a hint and a chapter link, but not another puzzle or telling" {
+  set_time_limit(180s)
+  tab = open_at("/?night=0#the-lane-setting")
+  expect is_at_tray(tab, "Polly’s night", 30) and tab.address() == "/?seed=1864"
+  tab.click("Ask for a hint")
+  tab.click(css("nav a", text: "The stars"))
+  open_parted(tab, 5)
+  expect verdict(tab).starts_with("I couldn’t follow that address")
+  if each(true, false) { try_a_coin(tab) } else { tab.click("Tell this one") }
+  expect verdict(tab).starts_with("Slide to a step")
 }

@@ -83,6 +83,10 @@ view Slider() {
 }
 
 fn news() -> Text {
+  if mending.was_lost {
+    return "I *couldn’t follow that address*, so here’s my own night. Slide to a step, and press a coin to turn it over."
+  }
+
   coin = mending.turned
     else return "Slide to a step, and press a coin to turn it over. If you try another, I’ll put the first one back."
   if not mending.is_decided { return "Over goes {coin_prose.name(coin)}. Mind my sleeve…" }

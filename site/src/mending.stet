@@ -56,6 +56,8 @@ tested claim if @turned is none { @redrawn == dawn and @wiped == 1.0 }
 // Polly doesn't say how it came out until the slate shows it.
 pub live is_decided = @redrawn >= (@reunion else dawn)
 
+pub live is_won = @is_decided and @reunion is not none
+
 pub var hint: Hint? = none
 
 live on_tray = Link { other: @other_index, turned: @turned }
@@ -85,7 +87,24 @@ task follow_history {
 task start_at_tray {
   // As the page is first drawn, the router scrolls to a `#`, or to where a reload left off.
   _ = await Window.next_frame()
-  if @was_lost or @on_tray != Link {} { go_to_tray() }
+  if @on_tray == Link {} and not @was_lost { return }
+  go_to_tray()
+  if @turned is not none or @was_lost { show_verdict() }
+}
+
+// Another night's tray may scroll, so its foot may be below the window. A reader who has left the
+// tray while the chalk was moving isn't fetched back.
+task show_win {
+  run while @other is not none and @is_won
+  restart on @turned
+
+  if reading.beat == :coin { show_verdict() }
+}
+
+// Where there isn't room for both, the verdict matters more.
+fn show_verdict() {
+  if @is_won { Window.scroll_into_view("to-the-ending") }
+  Window.scroll_into_view("verdict")
 }
 
 fn follow_address() {

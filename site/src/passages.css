@@ -105,5 +105,5 @@ blockquote p { display: grid; grid-template-columns: 3.2em 1fr; align-items: bas
 /* It's taller still with another night's number, and the button that goes back. */
 @media (max-height: 66rem) and (max-aspect-ratio: 1/1), (max-height: 38rem) and (max-width: 40rem), (max-height: 32rem) {
   #the-coin.numbered { min-height: var(--room-to-read); padding-bottom: 30svh }
-  #the-coin.numbered .words { position: static }
+  #the-coin.numbered .words { position: static; gap: 0.5em }
 }

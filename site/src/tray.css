@@ -53,7 +53,7 @@
   animation: turn 600ms ease-out;
 }
 
-.verdict { min-height: 4.5em }
+.verdict { min-height: 4.5em; scroll-margin-top: var(--covered) }
 .hint { font-size: 0.9em; font-style: italic }
 
 .row button, .whose button { font-size: 1rem }

@@ -7,8 +7,6 @@ import ./paragraphs { Paragraph }
 import ./prose
 
 pub view Tray() {
-  live is_won = mending.is_decided and mending.reunion is not none
-
   if mending.other_index is some(index) {
     <div class="whose">
       <Paragraph text="This is *{night_prose.name(index)}*."/>
@@ -29,15 +27,15 @@ pub view Tray() {
       </div>
     }
   </div>
-  <Paragraph class="verdict" role="status" text={news()}/>
+  <Paragraph id="verdict" class="verdict" role="status" text={news()}/>
   <div class="row">
-    <button disabled={@is_won or mending.hint == :answer} on.click={mending.ask_for_hint()}>
+    <button disabled={mending.is_won or mending.hint == :answer} on.click={mending.ask_for_hint()}>
       "Ask for a hint"
     </button>
     <button disabled={mending.turned is none} on.click={mending.put_back()}>"Put it back"</button>
   </div>
-  if @is_won {
-    <p><a href="#the-ending">"Hear what they say ↓"</a></p>
+  if mending.is_won {
+    <p id="to-the-ending"><a href="#the-ending">"Hear what they say ↓"</a></p>
   } else {
     <Paragraph
       id="hint"

@@ -4,7 +4,7 @@ import test_tabs { BrowserTab, css, open_tab, wait }
 import ./night { Age, Coin }
 import ./reader {
   click_chart, next_button, night_button, open_parted, pile_list, previous_button, scroll_to,
-  turn_coin,
+  try_a_coin, turn_coin,
 }
 import ./script { beats }
 
@@ -163,6 +163,68 @@ test "in any window, a night's offer can be reached, and its tray can be read to
     tab.press_in("Back to Polly’s night", "enter")
     wait(50ms)
     expect tab.count(css("#the-coin.current:focus")) == 1 and is_in_sight(tab, ".when", height)
+  }
+
+  expect cut_off == []
+}
+
+const mends_night_6 = Coin { step: 4, uncle: :ivo, metal: :silver }
+
+test "on a phone, winning another night shows the verdict and the way on, and so does its address" {
+  set_time_limit(180s)
+  tab = open_tab("/?seed=1864")
+  tab.set_frame_rate(10)
+  tab.resize(390, 760)
+  open_parted(tab, 5)
+  try_a_coin(tab)
+  place = tab.bounding_box(css("main")).y
+  turn_coin(tab, mends_night_6)
+  wait(2s)
+  expect tab.bounding_box(css("main")).y == place
+  for _ in 0..2 {
+    expect tab.has_text(css(".verdict"), "bump!")
+    for part in [".whose", ".verdict", "[href='#the-ending']"] {
+      expect is_in_sight(tab, part, 760)
+    }
+
+    tab.visit("/?seed=1864&night=6&coin=4-ivo-silver")
+    wait(200ms)
+  }
+}
+
+test "a win scrolls the foot of another night's tray into sight, unless the reader has left" {
+  set_time_limit(180s)
+  tab = open_tab("/?seed=1864&night=6")
+  tab.set_frame_rate(10)
+  tab.resize(390, 760)
+  wait(200ms)
+  scroll_to(tab, "coin", share: 0.15)
+  turn_coin(tab, mends_night_6)
+  expect not is_in_sight(tab, "#the-coin .row", 760)
+  wait(2s)
+  expect is_in_sight(tab, ".verdict", 760) and is_in_sight(tab, "[href='#the-ending']", 760)
+  expect tab.is_focused(css("[aria-pressed=true]"))
+
+  tab.click("Put it back")
+  turn_coin(tab, mends_night_6)
+  tab.click(css("nav a", text: "The lane"))
+  wait(2s)
+  expect tab.has_text(css(".verdict"), "bump!") and tab.count(css("#the-lane-setting.current")) == 1
+}
+
+test "in any window, an address opens with Polly's verdict or her remark in sight" {
+  set_time_limit(400s)
+  tab = open_tab("/")
+  var cut_off = List<Text>()
+  for (width, height) in windows(0) {
+    tab.resize(width, height)
+    for parts in ["night=6&coin=4-ivo-silver", "night=0"] {
+      tab.visit("/?seed=1864&{parts}")
+      wait(100ms)
+      if not is_in_sight(tab, ".verdict", height) or tab.count(css("#the-coin.current")) == 0 {
+        cut_off.push("{parts} at {width} by {height}")
+      }
+    }
   }
 
   expect cut_off == []

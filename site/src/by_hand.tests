@@ -45,6 +45,14 @@ pub fn coins_between(night: Night, time: Int) -> Int {
   )
 }
 
+// How many places they meet in. A place is Ivo's heads less his tails, for each metal.
+pub fn meeting_places(night: Night) -> Int {
+  metals = Metal.all[..Int(night.age) + 1]
+  Set.of(
+    meetings(night).map(time => metals.map(metal => 2 * heads(night, :ivo, metal, time) - time))
+  ).size
+}
+
 pub fn every_coin() -> List<Coin> {
   List.filled_by(600, i => Coin {
     step: i % 100 + 1,

@@ -5,6 +5,7 @@ import ./parting { is_mendable }
 import ./prose { goodnights, span, steps }
 import ./ranking { outdoing, rank }
 import ./story { Chapter }
+import ./tally { Walk }
 
 // Readers count the nights from 1.
 pub fn name(index: Int) -> Text { "night {(index + 1).with_commas()}" }
@@ -15,12 +16,19 @@ pub fn opened(measure: Measure, chapter: Chapter, index: Int) -> Text {
   place = "{here.place.with_commas()} of {here.out_of.with_commas()}"
   pile = heaps.label(measure, chapter.age(), here.pile)
   said = if walk.goodnights.is_empty() { "no goodnight" } else { goodnights(walk.goodnights.size) }
-  facts = "Here’s *{name(index)}*, {place} on pile {pile}. It has *{said}*, and its longest gap is {span(walk.longest_gap())}."
+  facts = "Here’s *{name(index)}*, {place} on pile {pile}. It has *{said}*{in_places(walk)}, and its longest gap is {span(walk.longest_gap())}."
   is_past_mending = chapter.age() == :stars and walk.goodnights.is_empty() and not is_mendable(walk)
   if not is_past_mending { return facts }
 
   closest = walk.night.closest_from(1)
   "{facts} No single coin reunites them. It would take *{closest.coins_apart} coins*, at step {closest.step}."
+}
+
+// Goodnights in one place share a star, except in the lane, where time runs across the slate.
+fn in_places(walk: Walk) -> Text {
+  places = walk.places()
+  if walk.night.age == :lane or places == walk.goodnights.size { return "" }
+  " in *{places.with_noun("place", "places")}*"
 }
 
 pub fn empty_pile(measure: Measure, age: Age, pile: Int) -> Text {

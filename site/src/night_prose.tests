@@ -1,4 +1,4 @@
-import ./by_hand { coins_between, written }
+import ./by_hand { coins_between, meeting_places, meetings, written }
 import ./crowd_prose { within_reach }
 import ./story { Story }
 import ./tally { Walk }
@@ -20,6 +20,21 @@ test "Polly counts the parted pairs that one coin reunites, and says what the ot
   }
 
   expect near == 459 and within_reach(stars.crowd).contains(" *459* of the pairs")
+}
+
+test "she gives the places of just those nights whose goodnights share a star" {
+  set_time_limit(180s)
+  story = Story(1864)
+  for age in Age.all {
+    chapter = story.chapter(age)
+    for index, walk in chapter.crowd {
+      places = meeting_places(walk.night)
+      is_shared = age != :lane and places < meetings(walk.night).size
+      said = opened(:longest_gap, chapter, index)
+      expect said.contains(" place") == is_shared
+      expect said.contains(" in *{places.with_noun("place", "places")}*, ") == is_shared
+    }
+  }
 }
 
 test "she speaks of coins only among the stars" {

@@ -1,7 +1,9 @@
 import test_tabs { BrowserTab, css, open_tab }
-import ./by_hand { best_first, gap_in_words, longest_gap, meetings }
+import ./by_hand { best_first, gap_in_words, longest_gap, meeting_places, meetings }
 import ./night { Night, Uncle }
-import ./reader { click_chart, expect_true_to_strokes, points, report, scroll_to, writing }
+import ./reader {
+  click_chart, expect_true_to_strokes, night_button, points, report, scroll_to, writing,
+}
 import ./story { Story }
 
 with test_tabs
@@ -59,14 +61,40 @@ test "a click in any column opens its first night, which is the one that's drawn
       index = numbers[0] - 1
       said = report(tab).replace("no goodnight", "0 goodnights")
       expect said.starts_with("Here’s night {numbers[0]}, 1 of {numbers.size} on pile ")
+      places = meeting_places(crowd[index].night)
+      is_shared = age != :lane and places < met[index].size
+      in_places = if is_shared { " in {places.with_noun("place", "places")}" } else { "" }
       expect said.contains(
-        "It has {met[index].size.with_noun("goodnight", "goodnights")}, and its longest gap is {gap_in_words(met[index])}."
+        "It has {met[index].size.with_noun("goodnight", "goodnights")}{in_places}, and its longest gap is {gap_in_words(met[index])}."
       )
       expect writing(tab, ".counter") == "night {numbers[0]}"
       expect_drawn(tab, crowd[index].night)
       expect_ringed(tab, met, index)
     }
   }
+}
+
+// Stars that are drawn in the same place look like one.
+fn stars_seen(tab: BrowserTab) -> Int {
+  Set.of(tab.bounding_boxes(css(".meeting")).map(box => "{box.x} {box.y}")).size
+}
+
+test "when goodnights share a star, Polly says as many places as there are stars to see" {
+  set_time_limit(180s)
+  tab = open_tab("/?seed=1864")
+  scroll_to(tab, "streets-gaps")
+  click_chart(tab, 217.0)
+  for (number, count, places) in [(358, 7, 5), (822, 7, 6), (43, 8, 7)] {
+    expect report(tab).starts_with("Here’s night {number}, ")
+      and report(tab).contains("pile 21-30.")
+    expect report(tab).contains("It has {count} goodnights in {places} places, and its longest")
+    expect stars_seen(tab) == places
+    tab.click(night_button("Next night"))
+  }
+
+  scroll_to(tab, "lane-piles")
+  click_chart(tab, 753.0)
+  expect report(tab).contains("It has 44 goodnights, and its longest") and stars_seen(tab) == 44
 }
 
 test "an open night shows only at its own two charts, and its ring flies with its dot" {

@@ -1,5 +1,5 @@
 // Counting goodnights. Each chart, and each sentence about one, gets its numbers from here.
-import ./night { Night, Step, Time, are_together, dawn, times_met }
+import ./night { Metal, Night, Step, Time, are_together, dawn, drift, times_met }
 
 // A night that has been walked, so that its goodnights needn't be worked out again.
 pub type Walk { pub readonly night: Night, pub readonly goodnights: List<Step> }
@@ -22,6 +22,24 @@ pub fn Walk.last_met(self, time: Time) -> Step? {
   claim every step in 1..=time { step <= (result else 0) or not are_together(@night, step) }
 
   @goodnights.last_where(step => step <= time)
+}
+
+spec fn is_same_place(night: Night, step: Step, other: Step) -> Bool {
+  every metal: Metal {
+    drift(night, :ivo, metal, step) == drift(night, :ivo, metal, other)
+  }
+}
+
+// How many different places the goodnights were said in. Each is counted at its first.
+pub fn Walk.places(self) -> Int {
+  claim result == @goodnights.count(step => {
+    every earlier in @goodnights { earlier >= step or not is_same_place(@night, earlier, step) }
+  })
+
+  path = @night.path(:ivo)
+  @goodnights.count(
+    step => @goodnights.all(earlier => earlier >= step or path[earlier] != path[step])
+  )
 }
 
 // A stretch from the door or a goodnight, to the next goodnight or dawn.

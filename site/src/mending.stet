@@ -85,9 +85,10 @@ task follow_history {
 }
 
 task start_at_tray {
+  if @in_address == Link {} and not @was_lost { return }
+
   // As the page is first drawn, the router scrolls to a `#`, or to where a reload left off.
   _ = await Window.next_frame()
-  if @on_tray == Link {} and not @was_lost { return }
   go_to_tray()
   if @turned is not none or @was_lost { show_verdict() }
 }

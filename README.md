@@ -69,6 +69,8 @@ It's written in Stet, whose pages are experimental. It has been tried only in Ch
   after the door at which that many would do.
 - Opening or closing a night leaves the puzzle alone.
 - When another night is won, the verdict and "Hear what they say" are in sight together at 390 by 760.
+  If they aren't, the page scrolls to them, unless the reader has left the tray. The verdict comes first
+  in a window too small for both.
 
 ### Sending a friend your coin
 
@@ -80,7 +82,7 @@ It's written in Stet, whose pages are experimental. It has been tried only in Ch
   Hints, the slider and open nights stay out of it. Writing it drops a chapter's `#` and anything else.
 - Opening or reloading an address with either part starts at the tray, whatever its `#`, with that night
   and no hints. The tray is at the coin's step, or else at step 30. The path is already redrawn, the uncles
-  stand where they met or at dawn, and Polly gives her verdict.
+  stand where they met or at dawn, and Polly gives her verdict, which is scrolled into sight.
 - Back and Forward bring the puzzle that their address names, in the same way, but the browser chooses
   where to scroll. If that puzzle is already on the tray, its hints and slider are left alone.
 - Polly can't follow a part that's empty or misspelled, a step or a night that there isn't, or a night
@@ -168,6 +170,19 @@ Proved, for any night:
 Only tested: that the offer and Polly's words follow those answers, that the tray gets the night that was
 open, and that it begins afresh.
 
+### A friend sees what you saw
+
+Proved, for any story:
+
+- The `night` and `coin` that are spelled for Polly's night or any that's offered, with any coin turned or
+  none, are read back as that same night and coin.
+- Reading them never panics, never gives a night that is past mending, and never follows one part while
+  dropping the other.
+
+Only tested: that those parts and the seed get into the browser's address and out again; that the address
+names what's on the tray, which page tests check after every event; that the verdict and ending are then
+the same; which misspellings are refused; and the scrolling, the focus, the history and Polly's remark.
+
 ### The whole quarrel can be heard
 
 Proved:
@@ -196,8 +211,8 @@ Proved, for any coins:
 
 - Each path follows its coins, and a night's goodnights are exactly the steps at which the uncles are
   together, in order.
-- For one night: the goodnights so far, the last meeting, and the longest gap, which is the earliest
-  if there's a tie.
+- For one night: the goodnights so far, how many places they're said in, the last meeting, and the
+  longest gap, which is the earliest if there's a tie.
 - For a crowd: the total of goodnights, the most in one night, and the pairs still waiting at each
   step. The average longest gap and the steps for each goodnight are rounded to the nearest step.
 - "Coins apart" is the fewest coins that would have to be turned to bring the uncles together at that
@@ -241,9 +256,9 @@ it's only tested that the page doesn't panic.
 
 | | |
 |-|-|
-| The rules | `night`, `parting`, `tally`, `story`, `stops`, `ranking`, and `fewest_coins`, which is all proofs |
+| The rules | `night`, `parting`, `tally`, `story`, `stops`, `ranking`, `link`, and `fewest_coins`, which is all proofs |
 | The words | `prose`, `crowd_prose`, `night_prose`, `coin_prose`, `quarrels`, `hints` |
-| The state | `reading` follows the seed and the scrolling through `script`, `opening` has the open nights, and `mending` has the puzzle |
+| The state | `reading` follows the seed and the scrolling through `script`, `opening` has the open nights, and `mending` has the puzzle and keeps it in the address |
 | The text column | `passages`, `picker`, `tray`, `colophon` |
 | The slate | `slate` chooses a picture. `camera`, `heaps` and `chalk` do the geometry, and `alphabet` is Polly's handwriting |
 

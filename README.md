@@ -108,9 +108,10 @@ It's written in Stet, whose pages are experimental. It has been tried only in Ch
 
 ## The rules, and what holds them
 
-The proofs are about numbers and nights. They stop where those become words and chalk: which number
-goes in which sentence, and all of the drawing, are only tested. The tests compare the page with a
-slow walk that counts heads (`by_hand.tests`).
+The proofs are about the functions that work out nights and numbers, and none is about the page itself.
+So for every rule below, it's only tested that the page asks about the right night, puts each answer in
+the right sentence, and draws it rightly. The tests compare the page with a slow walk that counts heads
+(`by_hand.tests`).
 
 ### Turning a coin leaves all other tosses alone
 
@@ -119,9 +120,9 @@ Proved:
 - The coin changes face and no other does. Its owner moves two paces along one axis from that step
   on, and nothing else moves.
 - For any night on the tray, with any coin turned or none, the night that's worked out for the slate
-  differs from it in just that coin. No turned night is stored, so earlier moves can leave no trace.
+  differs from it in just that coin.
 
-Only tested: that the slate uses that night, which page tests check after every event; that a button
+Only tested: that earlier moves leave no trace, which page tests check after every event; that a button
 turns the coin that it shows; and that every telling puts the coin back. `moves.tests` reads the page
 after each move in three shuffled runs of presses, hints, drags, other nights, rereadings, retellings
 and reloads.
@@ -130,19 +131,18 @@ and reloads.
 
 Proved:
 
-- Every seed has a story. In its night among the stars the uncles never meet, and they do at their
-  near miss once its lucky coin is turned.
+- Every seed has a story, and in Polly's night among the stars the uncles never meet. That night has a
+  lucky coin. Turning it makes them meet, at a step that's called the near miss.
 - The same holds of any night that can be put on the tray.
 - The facts behind the hints. At the near miss they're one coin apart. The lucky coin's owner is two
   paces from the other, the way that its face points, and level on the other axes. Any coin of the
   same owner, metal and face, up to that step, closes that gap, and no later coin or other metal does.
-- The night is chosen from the candidates unless none of them can be mended. Only then is a fixed
-  spare night told, and it's marked as the spare.
+- Given some nights to choose from, Polly takes one of them, unless no one coin would mend any. Only then
+  does she take a spare night that's laid out by hand, and it's marked as the spare.
 
-Only tested: that the 1,500 candidates are tossed from the seed, that the hints' words match those
-facts, and that the closing passage owns up to a spare night, which isn't tossed. No known seed needs
-the spare, so that sentence and its endings are tested by themselves and not on the page. Nearly half
-of all nights can be mended, so none is expected to.
+Only tested: that she chooses from nights that the seed tossed, and that the closing passage owns up to
+a spare night. She has 1,500 to choose from, and nearly half of all nights can be mended, so no seed is
+known or expected to need the spare. Its sentence and endings are tested by themselves, not on the page.
 
 ### Any of the thousand can be opened
 
@@ -152,34 +152,37 @@ Proved, for any crowd:
   pile's list is in order, and has no night twice.
 - A night's place is its place in that list, and the nights that are worked out for Previous and Next
   are its neighbors there, or none at the ends.
-- The count of nights with more goodnights than a given one, or a longer gap.
+- The nights with more goodnights than a given one, or a longer gap, are counted rightly.
 
-Only tested: that a click, the list or a button opens the night that was worked out; that the paths, the
-ring and the words are that night's; which pile is boxed; and that a telling closes every night. What a
-screen reader hears is tested only by the page's markup.
+Only tested: that a click, the list or a button opens the night that was worked out; which pile is boxed;
+and that a telling closes every night. What a screen reader hears is tested only by the page's markup.
 
 ### Just the pairs that one coin reunites are offered
 
 Proved, for any night:
 
-- It's found to be mendable, and counted as such, exactly if it's among the stars, they never meet, and
-  some one coin reunites them. Each such night makes a puzzle, whose near miss is its last.
-- No fewer coins bring the uncles together after the door than at their closest approach, and any
-  earlier step would take more.
+- It counts as mendable if it's among the stars, the uncles never meet, and turning one coin would reunite
+  them. No other night does.
+- A mendable night always makes a puzzle. Its near miss is the last step at which they're one coin apart.
+- The fewest coins that would reunite them is found rightly, and so is the earliest step at which that
+  many would do.
 
-Only tested: that the offer and Polly's words follow those answers, that the tray gets the night that was
-open, and that it begins afresh.
+Only tested: that just the mendable nights get the offer, that the tray gets the night that was open, and
+that it begins afresh.
 
 ### A friend sees what you saw
 
 Proved, for any story:
 
-- The `night` and `coin` that are spelled for Polly's night or any that's offered, with any coin turned or
-  none, are read back as that same night and coin.
-- Reading them never panics, never gives a night that is past mending, and never follows one part while
-  dropping the other.
+- For Polly's night or any that's offered, with any coin turned or none, the `night` and `coin` that are
+  written for it read back as that same night and coin.
+- Whatever an address has for `night` and `coin`, reading them never panics, never gives a night that
+  can't be mended, and never follows one while dropping the other.
 
-Only tested: that those parts and the seed get into the browser's address and out again; that the address
+Nothing is proved about the address's `seed`. One that's spoiled on the way is taken as 1864 with no
+remark, so the friend may get another story and another verdict.
+
+Only tested: that the seed, night and coin get into the browser's address and out again; that the address
 names what's on the tray, which page tests check after every event; that the verdict and ending are then
 the same; which misspellings are refused; and the scrolling, the focus, the history and Polly's remark.
 
@@ -193,17 +196,18 @@ Proved:
 - In the lane and the streets, the exchange for a goodnight of any number differs from the door's, and
   from those of the three numbers before it.
 
-Only tested: that a press scrolls to just that stop, however quick it is, that the step reads as it does
-after scrolling, and that the page shows the exchange for the latest goodnight.
+Only tested: that a press scrolls to just that stop, however quick it is, and that the page then reads as
+if the reader had scrolled there, with the exchange for the latest goodnight.
 
 ### They're inseparable in youth, and the gaps grow long in middle age
 
 A night is true to its age if no gap is over 25 steps in the lane, or one is 45 or more in the streets.
 
-Proved: if a pool has any such night, the one that's picked from it is such a night.
+Proved: if any of the 200 nights that Polly picks from is true to its age, so is the one that she picks.
 
-Only tested: those two numbers, which the claim shares with the code. That a pool has such a night is
-left to chance. If it has none, the busiest is told, and the words follow it.
+Only tested: that the story tells the night that she picked, and the check for "true to its age" itself,
+which the claim shares with the code. It's left to chance that one of the 200 is. If none is, the busiest
+is told, and the words follow it.
 
 ### Every figure and sentence agrees with the walks
 
@@ -211,17 +215,16 @@ Proved, for any coins:
 
 - Each path follows its coins, and a night's goodnights are exactly the steps at which the uncles are
   together, in order.
-- For one night: the goodnights so far, how many places they're said in, the last meeting, and the
-  longest gap, which is the earliest if there's a tie.
-- For a crowd: the total of goodnights, the most in one night, and the pairs still waiting at each
-  step. The average longest gap and the steps for each goodnight are rounded to the nearest step.
+- These are right for one night: the goodnights so far, the last meeting, how many places they meet in,
+  and the longest gap, which is the earliest if there's a tie.
+- These are right for a crowd: the total of goodnights, the most in one night, and the pairs still waiting
+  at each step. So are the average longest gap and the steps for each goodnight, to the nearest step.
 - "Coins apart" is the fewest coins that would have to be turned to bring the uncles together at that
   step: that many will do, and no fewer. It's 0 exactly when they meet. The nearest that they come
   after a turned coin is found rightly.
 - The coins that the ending counts are exactly those of the 600 that would reunite them, each once.
 - Each chapter has a thousand other nights, all of its own age. Each gets one dot, on the pile for its
-  goodnights or its longest gap. Piles are counted rightly and have no holes, and no two nights get the
-  same level in one.
+  goodnights or its longest gap. The piles are counted rightly.
 
 Only tested, besides the words and drawing:
 
@@ -229,7 +232,8 @@ Only tested, besides the words and drawing:
   code.
 - That a seed always tosses the same coins, and that they're fair. No claim says that a crowd's nights
   differ, or that they weren't picked.
-- Where each dot is drawn, the piles' labels, the numbers written over them, and the charts' scales.
+- That the dots are drawn in their piles with no holes and none hidden.
+- The piles' labels, the numbers written over them, and the charts' scales.
 - The choice of sentence, such as "most pairs never meet again", which follows the counts.
 
 Page tests read a few ordinary seeds, and some odd ones (`odd_seeds.tests`): 1498 and 5803, where no
@@ -242,15 +246,15 @@ end, a walk's buttons and a chart's controls stay put and in sight, each control
 text is in sight, and a change of window keeps the reader's place. A chart's controls are 44 pixels high,
 unless they're under the slate in a window less than 320 high.
 
-A type keeps all chalk writing to a size that's 12px or more at 390 by 760. Only tested: that labels
-there don't touch, for four seeds; that the compass matches the strokes and keeps clear of the uncles;
-and what a finger does, on an emulated touch screen.
+A type sets a smallest size for chalk writing on the slate. Only tested: that this comes to 12px at 390 by
+760, for one label; that labels there don't touch, for four seeds; that the compass matches the strokes
+and keeps clear of the uncles; and what a finger does, on an emulated touch screen.
 
 ### Panics
 
-Tossing a seed's story is proved to end, and never to panic. Most other claims are about calls that
-return. Elsewhere, an index or a range that the compiler can't prove safe is checked at run time, and
-it's only tested that the page doesn't panic.
+A panic is an error that stops part of the page. Tossing a seed's story is proved to end, and never to
+panic. Most other proofs say that an answer is right if there is one, and not that there will be one.
+So it's only tested that the rest of the page doesn't panic.
 
 ## The code, in site/src
 

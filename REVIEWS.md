@@ -24,3 +24,36 @@
    follow that address". Should a spoiled seed that comes with one of them get that too?
 2. **The address isn't always "at once".** After Enter had been held on a coin for ten seconds, the address
    was up to half a second behind each further press. It always caught up, and the tray stayed right.
+
+## 2027-01-08, at 0fab1a5
+
+**No bug found.** This review looked where the last one didn't, and used the release build, in Chromium only.
+
+- **The slate, at 390 by 760.** No label touched another or left the slate: on the charts of seeds 1 to 239,
+  at every step of the walks of 12 seeds, or with any of seed 1864's 3,000 nights open. Each of those nights
+  drew as many goodnights and places as Polly said, and her report was in sight.
+- **The puzzle.** The last hint's coin won all 459 of seed 1864's offered nights, with the verdict and the way
+  on in sight. All 600 coins were turned in three puzzles. Each changed no other on the tray, every coin that
+  the third hint promised won, and the wins came to the endings' 54, 50 and 76. At a script's pace the
+  address lagged, as in point 2 above.
+- **Hands and keys.** Double presses in nine windows, a drag released off the chart, reading by the space
+  bar alone, Tab after a button is disabled, and odd text in the seed box.
+- **The browser.** Back with its page cache off, larger text, high contrast, square and 4K windows, and 31
+  tellings in a row, which didn't grow slower or use much more memory.
+
+### For the owner to decide
+
+1. **A key that should scroll throws the reader back a chapter.** At 1280 by 800, open a night at the lane's
+   piles, click "Next night", and scroll on to the streets with the wheel. Press Space to read on: the page
+   jumps back 9,000 pixels, and opens another night. It jumps back too on Space after "Previous goodnight",
+   and on Down or Page Down after the list of piles. After "Next goodnight", Space does nothing. README.md
+   says that these controls keep the focus. Should they still keep it once they're out of sight?
+2. **Ivo keeps the umbrella in open nights where they meet.** Among the stars, Polly says that he'll give it
+   back "the next time they bump into each other", and on the tray he does. But open night 225 or 953 of seed
+   1864, on pile 2: after two goodnights, he still holds it at dawn. Is her promise only for the tray?
+3. **Two goodnights can still look like one star.** Those same two nights say "2 goodnights", and each shows
+   one slightly thick star. The places differ, but lie almost one behind the other, so she gives no count of
+   places. It looks like the miscount that TICKET.md raised for night 358 in the streets.
+4. **The slate is hard to read in a light high-contrast theme.** With forced colors, it turns a speckled
+   white. The yellow piles, "met again" and the compass's "east" nearly vanish, and "the white pile" is drawn
+   in black. Nothing promises this mode, and Polly's words can still be read.

@@ -1,8 +1,10 @@
 // Keys, once the reader has scrolled away from the control that they last used.
+import random
 import test_tabs { BrowserTab, css, open_tab, wait }
-import ./night { Coin }
+import ./night { Age, Coin, Metal, Uncle }
 import ./reader {
-  next_button, night_button, pile_list, previous_button, report, scroll_to, turn_coin, words,
+  click_chart, next_button, night_button, open_parted, pile_list, previous_button, report,
+  scroll_to, turn_coin, words,
 }
 
 with test_tabs
@@ -98,4 +100,86 @@ test "at the ending, keys leave the coin, the slider and the hint alone" {
   expect scrolled_by(tab, "space") > 100.0
   expect words(tab, "ending") == ending and ending.contains("step 53")
   expect tab.address() == "/?seed=1864&coin=5-otto-copper"
+}
+
+// With a night open among the stars that's offered, and another on the tray that's still unmended.
+fn every_control() -> List<Text> {
+  var controls = List<Text>()
+  for age in [Age.lane, Age.streets] { controls.extend([previous_button(age), next_button(age)]) }
+  for age in Age.all {
+    for part in ["piles", "gaps"] {
+      for place in 1..=4 {
+        controls.push(css("#the-{age.name}-{part} .picker > :nth-child({place})"))
+      }
+    }
+  }
+
+  for uncle in Uncle.all {
+    for metal in Metal.all {
+      controls.push(css(".coin.{metal.name}[data-owner={uncle.name}]"))
+    }
+  }
+
+  controls + [
+    css("#offer-goodnights"), css("#offer-longest_gap"), "Back to Polly’s night", "Go back to step",
+    "Ask for a hint", "Put it back", "Back to the coins", "Seed", "Tell this one", "Toss new coins",
+  ]
+}
+
+// How many pixels of a control's height can be seen. Those in a pinned bar fade with their passage.
+fn height_seen(tab: BrowserTab, control: Str, pinned_in: Str?, height: Int) -> F64 {
+  if pinned_in is some(id) {
+    return if tab.count(css("#{id}.current")) == 1 { 44.0 } else { 0.0 }
+  }
+
+  (box, easel) = (tab.bounding_box(control), tab.bounding_box(css(".easel")))
+  top = if easel.x < box.x { easel.height } else { 0.0 }
+  has_bar = tab.count(css(".current .picker")) == 1
+  foot = if has_bar { tab.bounding_box(css(".current .picker")).y } else { F64(height) }
+  min(box.y + box.height, foot) - max(box.y, top)
+}
+
+// All that a control can change, except for a walk's step, which follows the scrolling.
+fn choices(tab: BrowserTab) -> List<Text> {
+  [tab.address(), words(tab, "coin"), tab.value("Seed")] + tab.texts(css(".report"))
+}
+
+test "however far any control is scrolled, it has the focus while it's seen, and no key once it's not" {
+  set_time_limit(900s)
+  (width, height) = each((1280, 800), (390, 760))
+  var rng = random.new(width)
+  tab = open_story(width: width, height: height)
+  tab.visit("/?seed=1864&night=6&coin=100-otto-copper")
+  wait(100ms)
+  for passage in ["lane-piles", "streets-piles"] {
+    scroll_to(tab, passage)
+    click_chart(tab, 300.0)
+  }
+
+  open_parted(tab, 2)
+  (controls, chosen) = (every_control(), choices(tab))
+  expect controls.size == tab.count(css("article :is(a, button, input, select)"))
+  for control in controls {
+    tab.focus(control)
+    for key in ["shift+tab", "tab"] { tab.press(key) }
+    wait(100ms)
+    is_pinned = tab.count(css(":is(.stops, .picker) :focus")) == 1
+    pinned_in = if is_pinned { tab.attribute(css("section:has(:focus)"), "id") } else { none }
+
+    // The last passages are too near the end to be scrolled off the top.
+    is_near_end = tab.count(css(":is(#the-ending, #the-colophon) :focus")) == 1
+    way = if is_near_end or rng.below(2) == 0 { -1.0 } else { 1.0 }
+    var stride = F64(rng.between(20, 120))
+    while height_seen(tab, control, pinned_in, height) > 0.0 {
+      expect height_seen(tab, control, pinned_in, height) < 8.0 or tab.is_focused(control)
+      tab.scroll_by(css(".slate"), 0.0, way * stride)
+      wait(50ms)
+      stride *= 1.5
+    }
+
+    expect scrolled_by(tab, "enter") == 0.0
+    (key, way_on) = [("space", 1.0), ("down", 1.0), ("up", -1.0), ("pageup", -1.0)][rng.below(4)]
+    expect 0.0 < scrolled_by(tab, key) * way_on <= F64(height)
+    expect choices(tab) == chosen
+  }
 }

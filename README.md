@@ -22,6 +22,9 @@ It's written in Stet, whose pages are experimental. It has been tried only in Ch
   the nearest goodnight before or after the step that's shown, or else to the door or dawn. Previous
   at the door and Next at dawn do nothing, and look unavailable. They stay at the foot of the window
   while their walk is being read, and keep the focus.
+- A control keeps the focus only while it's in sight. Once it has been scrolled out of the window, behind
+  the slate or a chart's controls, or has faded with its passage, no key works it: the keys that scroll go
+  on from where the reader is, and Enter does nothing. It takes a click or Tab to get the focus back.
 - No goodnight in the lane or the streets has the same exchange as the door, or as any of the three
   before it. Once the quarrel is over, weary lines come round again.
 - Every telling begins afresh, even of the same seed: no night open, and Polly's own on the tray, at step
@@ -250,6 +253,11 @@ A type sets a smallest size for chalk writing on the slate. Only tested: that th
 760, for one label; that labels there don't touch, for four seeds; that the compass matches the strokes
 and keeps clear of the uncles; and what a finger does, on an emulated touch screen.
 
+### No key works a control that's out of sight
+
+Only tested (`reading.tests`): every control in the text is scrolled away, at 1280 by 800 and 390 by 760.
+It has the focus while it's seen, and after that, keys only scroll.
+
 ### Panics
 
 A panic is an error that stops part of the page. Tossing a seed's story is proved to end, and never to
@@ -262,7 +270,7 @@ So it's only tested that the rest of the page doesn't panic.
 |-|-|
 | The rules | `night`, `parting`, `tally`, `story`, `stops`, `ranking`, `link`, and `fewest_coins`, which is all proofs |
 | The words | `prose`, `crowd_prose`, `night_prose`, `coin_prose`, `quarrels`, `hints` |
-| The state | `reading` follows the seed and the scrolling through `script`, `opening` has the open nights, and `mending` has the puzzle and keeps it in the address |
+| The state | `reading` follows the seed and the scrolling through `script`, `focus` takes the keys from a hidden control, `opening` has the open nights, and `mending` has the puzzle and keeps it in the address |
 | The text column | `passages`, `picker`, `tray`, `colophon` |
 | The slate | `slate` chooses a picture. `camera`, `heaps` and `chalk` do the geometry, and `alphabet` is Polly's handwriting |
 

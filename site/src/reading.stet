@@ -2,6 +2,7 @@
 import page
 import router
 import ./chalk { Point, point }
+import ./focus
 import ./heaps { Measure }
 import ./night { Age }
 import ./script { Beat, Bookmark, beats, offer_id, report_id }
@@ -68,6 +69,7 @@ task follow_scrolling {
   await next_draw()
   loop {
     @bookmark = find_bookmark()
+    focus.drop_if_out_of_sight()
     (before, has_scrolled) = (passage_size(), box_of("html").y < 0.0)
     await Window.wait_for(["scroll", "resize"])
 

@@ -76,6 +76,20 @@ test "with no scrolling by hand, Space goes on working Next goodnight" {
   }
 }
 
+test "a control keeps the focus while the Tab that reached it is still held, though it's hidden" {
+  set_time_limit(120s)
+  tab = open_story(width: 390, height: 760)
+  scroll_to(tab, "colophon")
+  tab.focus("Seed")
+  tab.key_down("shift")
+  tab.key_down("tab")
+  wait(300ms)
+  expect height_seen(tab, "Back to the coins", none, 760) <= 0.0
+  tab.key_up("tab")
+  wait(100ms)
+  expect tab.is_focused("Back to the coins") and height_seen(tab, css(":focus"), none, 760) > 8.0
+}
+
 test "at the ending, keys leave the coin, the slider and the hint alone" {
   set_time_limit(180s)
   (width, height) = each((1280, 800), (390, 760))

@@ -223,3 +223,34 @@ test "her remark outlasts a hint and a chapter link, but not another puzzle or t
   if each(true, false) { try_a_coin(tab) } else { tab.click("Tell this one") }
   expect verdict(tab).starts_with("Slide to a step")
 }
+
+test "Polly can't follow a puzzle whose seed is spoiled, and says so until a coin is turned" {
+  set_time_limit(240s)
+  tab = open_at(
+    each(
+      "/?seed=25x&coin=27-ivo-copper",
+      "/?seed=&night=6",
+      "/?coin=27-ivo-copper&seed=25.",
+      "/?seed=99999999999999999999&coin=27-ivo-copper",
+      "/?seed&night=6&coin=4-ivo-silver#the-lane-setting",
+    )
+  )
+  expect verdict(tab).starts_with("I couldn’t follow that address")
+  expect is_at_tray(tab, "Polly’s night", 30) and tab.count(css("[aria-pressed=true]")) == 0
+  expect tab.address() == "/?seed=1864" and tab.value("Seed") == "1864"
+  turn_coin(tab, mends_night_6)
+  expect verdict(tab).starts_with("Over goes")
+}
+
+test "a coin is followed with a whole seed or with none, and a bad seed by itself is ignored" {
+  set_time_limit(180s)
+  tab = open_at("/?seed=25&coin=27-ivo-copper")
+  expect verdict(tab)
+    .ends_with("No goodnight. From there on, the nearest they come is 2 coins apart, at step 49.")
+  tab.visit("/?coin=27-ivo-copper")
+  expect verdict(tab).contains("And at step 53, bump!")
+  tab.visit("/?seed=25x")
+  wait(100ms)
+  expect tab.count(css("#the-cover.current")) == 1 and tab.value("Seed") == "1864"
+  expect verdict(tab).starts_with("Slide to a step") and tab.address() == "/?seed=25x"
+}

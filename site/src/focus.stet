@@ -8,9 +8,7 @@ const sliver = 4.0
 // Tab is let go, but the reader hasn't left it.
 var has_just_moved = false
 
-task notice_moves {
-  window.on_focusin(_ => settle())
-}
+task notice_moves { window.on_focusin(_ => settle()) }
 
 action settle() {
   restart if running
@@ -42,6 +40,7 @@ fn is_in_window(control: Element) -> Bool {
 // window, behind the slate or a pinned bar, or faded away.
 fn is_in_sight(control: Element) -> Bool {
   box = control.get_bounding_client_rect()
-  [box.top + sliver, box.top + box.height / 2.0, box.bottom - sliver]
-    .any(y => control.contains(document.element_from_point(box.left + box.width / 2.0, y)))
+  [box.top + sliver, box.top + box.height / 2.0, box.bottom - sliver].any(
+    y => control.contains(document.element_from_point(box.left + box.width / 2.0, y))
+  )
 }

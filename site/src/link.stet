@@ -3,6 +3,16 @@ import ./night { Coin, Metal, Step, Uncle }
 import ./parting { can_be_mended, is_mendable }
 import ./story { Story, crowd_size }
 
+// This one was chosen by eye, for three nights that are easy to follow on the slate.
+const first_seed = 1864
+
+// There's a story to tell, whatever the address has for `seed`.
+pub fn seed_to_tell(seed_part: Text?) -> Int {
+  claim if seed_part is none { result == 1864 }
+
+  seed_part?.to_int() else first_seed
+}
+
 // `other` is the index of one of the thousand nights among the stars, or none for Polly's own.
 pub data Link { other: Int? = none, turned: Coin? = none }
 
@@ -39,8 +49,8 @@ spec fn is_offered(story: Story, other: Int?) -> Bool {
   }
 }
 
-// Gives none if Polly can't follow either part.
-pub fn follow(story: Story, night_part: Text?, coin_part: Text?) -> Link? {
+// `story` is the one that's told for `seed_part`. Gives none if Polly can't follow some part.
+pub fn follow(story: Story, seed_part: Text?, night_part: Text?, coin_part: Text?) -> Link? {
   claim never panics
 
   // No address puts a night on the tray that is past mending.
@@ -50,6 +60,14 @@ pub fn follow(story: Story, night_part: Text?, coin_part: Text?) -> Link? {
   claim if result is some(link) {
     (link.other is none) == (night_part is none) and (link.turned is none) == (coin_part is none)
   }
+
+  // No night or coin is shown in the story of a seed other than the one that it came with.
+  claim if result is some(link) and link != Link {} and seed_part is some(sent) {
+    sent.to_int() == some(seed_to_tell(seed_part))
+  }
+
+  // An address that names no puzzle is never complained of.
+  claim if night_part is none and coin_part is none { result == some(Link {}) }
 
   var link = Link {}
   if night_part is some(text) { link.other = try read_night(story, text) }
@@ -73,9 +91,10 @@ fn read_coin(text: Str) -> Coin? {
   }
 }
 
-// Whatever is on the tray, a friend who follows its address gets the same night and the same coin.
-pub proof fn a_friend_gets_the_same(story: Story, link: Link) {
+// Whatever is on the tray, a friend who follows its address gets the same seed, night and coin.
+pub proof fn a_friend_gets_the_same(story: Story, seed: Int, link: Link) {
   require is_offered(story, link.other)
 
-  claim follow(story, link.night_part(), link.coin_part()) == some(link)
+  claim seed_to_tell("{seed}") == seed
+  claim follow(story, "{seed}", link.night_part(), link.coin_part()) == some(link)
 }

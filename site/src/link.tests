@@ -17,7 +17,7 @@ test "just the nights that one coin mends can be followed" {
   story = Story(1864)
   for index, walk in story.stars.crowd {
     fewest = List.filled_by(100, i => coins_between(walk.night, i + 1)).min()
-    expect follow(story, "{index + 1}", none)
+    expect follow(story, "1864", "{index + 1}", none)
       == (if fewest == 1 { some(Link { other: index }) } else { none })
   }
 }
@@ -25,15 +25,16 @@ test "just the nights that one coin mends can be followed" {
 test "one part that's wrong spoils the address" {
   set_time_limit(120s)
   story = Story(1864)
-  expect follow(story, "6", "4-ivo-silver") is not none
+  expect follow(story, "1864", "6", "4-ivo-silver") is not none
   for number in ["", "0", "-6", "1001", "six", "6.0", "6 ", "1,000", "-9223372036854775808"] {
-    expect follow(story, number, none) is none and follow(story, number, "4-ivo-silver") is none
+    expect follow(story, "1864", number, none) is none
+      and follow(story, "1864", number, "4-ivo-silver") is none
   }
 
   for coin in [
     "", "4", "4-ivo", "4-ivo-", "0-ivo-gold", "101-ivo-gold", "-4-ivo-gold", "4-polly-silver",
     "4-ivo-tin", "4-silver-ivo", "4-ivo-silver-5", "4-Ivo-silver",
   ] {
-    expect follow(story, none, coin) is none and follow(story, "6", coin) is none
+    expect follow(story, "1864", none, coin) is none and follow(story, "1864", "6", coin) is none
   }
 }

@@ -63,7 +63,8 @@ pub var hint: Hint? = none
 live on_tray = Link { other: @other_index, turned: @turned }
 
 // It's none if Polly can't follow the address.
-live in_address = follow(reading.tale, router.query("night"), router.query("coin"))
+live in_address =
+  follow(reading.tale, router.query("seed"), router.query("night"), router.query("coin"))
 
 // Whenever the reader copies the address, it names what's on the tray.
 tested claim @in_address == @on_tray

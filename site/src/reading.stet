@@ -4,14 +4,12 @@ import router
 import ./chalk { Point, point }
 import ./focus
 import ./heaps { Measure }
+import ./link { seed_to_tell }
 import ./night { Age }
 import ./script { Beat, Bookmark, beats, offer_id, report_id }
 import ./story { Story }
 
-// This one was chosen by eye, for three nights that are easy to follow on the slate.
-const first_seed = 1864
-
-pub live seed = router.query("seed")?.to_int() else first_seed
+pub live seed = seed_to_tell(router.query("seed"))
 pub live tale = Story(@seed)
 
 // The same seed can be told again, so the seed alone doesn't say when a telling begins.

@@ -82,6 +82,7 @@ It's written in Stet, whose pages are experimental. It has been tried only in Ch
 - `night` is the number of the night on the tray, and is left out for Polly's own. `coin` is the turned
   coin's step, owner and metal, and is left out when none is turned. The seed is always written with them.
 - The address follows the tray at once, without moving the page or the focus, or adding to the history.
+  After Enter has been held down on a coin, it may lag a little before it catches up.
   Hints, the slider and open nights stay out of it. Writing it drops a chapter's `#` and anything else.
 - Opening or reloading an address with either part starts at the tray, whatever its `#`, with that night
   and no hints. The tray is at the coin's step, or else at step 30. The path is already redrawn, the uncles
@@ -92,6 +93,10 @@ It's written in Stet, whose pages are experimental. It has been tried only in Ch
   that she wouldn't offer, because they meet in it or no one coin reunites them. She says so at the tray,
   which has her own night with no coin turned, and the address keeps just its seed. Her remark goes when a
   coin is turned, or another puzzle or telling begins.
+- Nor can she follow a `night` or `coin` whose `seed` is empty, too large or not a whole number. She says so
+  in the same way, in the story of seed 1864, and the address becomes `?seed=1864`. No `seed` at all means 1864.
+- A seed that's spoiled into another whole number, or lost altogether, can't be noticed. The friend then gets
+  that seed's story, or 1864's, with no remark. The same goes for a night or coin that's spoiled into another.
 - A friend who opens a copied address sees the same night, turned coin, verdict and ending. An address
   with only a seed starts at the cover, or at its `#`.
 
@@ -105,7 +110,7 @@ It's written in Stet, whose pages are experimental. It has been tried only in Ch
   thousands behind them are tossed separately and aren't picked. The page says so. If no night in the
   lane's pool or the streets' suits, the busiest of those that are true to their age is told.
 - One coin is turned at a time, and the reader may try as often as they like.
-- A seed in the address that isn't a whole number is ignored.
+- A seed in the address that isn't a whole number is ignored, unless a night or a coin comes with it.
 - The remark about Pólya is his theorem, and doesn't come from the simulation. The cover, the chapter
   openings and the ending are illustrations.
 
@@ -177,16 +182,15 @@ that it begins afresh.
 
 Proved, for any story:
 
-- For Polly's night or any that's offered, with any coin turned or none, the `night` and `coin` that are
-  written for it read back as that same night and coin.
-- Whatever an address has for `night` and `coin`, reading them never panics, never gives a night that
-  can't be mended, and never follows one while dropping the other.
+- For Polly's night or any that's offered, with any coin turned or none, the `seed`, `night` and `coin`
+  that are written for it read back as that same seed, night and coin.
+- Whatever an address has for those three, reading them never panics, never gives a night that can't be
+  mended, and never follows one of `night` and `coin` while dropping the other.
+- A night or coin is followed only if the seed to be told is the very number that the address has, or is
+  1864 because it has none. An address with neither is never refused.
 
-Nothing is proved about the address's `seed`. One that's spoiled on the way is taken as 1864 with no
-remark, so the friend may get another story and another verdict.
-
-Only tested: that the seed, night and coin get into the browser's address and out again; that the address
-names what's on the tray, which page tests check after every event; that the verdict and ending are then
+Only tested: that the seed, night and coin get into the browser's address and out again; that the story
+on the page is that seed's; that the address names what's on the tray, which page tests check after every event; that the verdict and ending are then
 the same; which misspellings are refused; and the scrolling, the focus, the history and Polly's remark.
 
 ### The whole quarrel can be heard

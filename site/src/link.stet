@@ -69,6 +69,9 @@ pub fn follow(story: Story, seed_part: Text?, night_part: Text?, coin_part: Text
   // An address that names no puzzle is never complained of.
   claim if night_part is none and coin_part is none { result == some(Link {}) }
 
+  if night_part is none and coin_part is none { return Link {} }
+  if seed_part is some(text) and text.to_int() is none { return none }
+
   var link = Link {}
   if night_part is some(text) { link.other = try read_night(story, text) }
   if coin_part is some(text) { link.turned = try read_coin(text) }

@@ -26,6 +26,12 @@ test "one part that's wrong spoils the address" {
   set_time_limit(120s)
   story = Story(1864)
   expect follow(story, "1864", "6", "4-ivo-silver") is not none
+  for seed in ["", "25x", "25.", " 25", "-", "1e3", "9223372036854775808"] {
+    expect follow(story, seed, "6", none) is none
+      and follow(story, seed, none, "4-ivo-gold") is none
+    expect follow(story, seed, none, none) == Link {} and seed_to_tell(seed) == 1864
+  }
+
   for number in ["", "0", "-6", "1001", "six", "6.0", "6 ", "1,000", "-9223372036854775808"] {
     expect follow(story, "1864", number, none) is none
       and follow(story, "1864", number, "4-ivo-silver") is none

@@ -133,3 +133,42 @@ test "the crowd is moved so that an open night lies on its own faint path" {
     expect bold.width.is_near(faint.width, 7.0) and bold.height.is_near(faint.height, 7.0)
   }
 }
+
+const may_hide = "From here, one star may hide another."
+
+// Opens the night that has this place on a pile among the stars.
+fn open_among_stars(tab: BrowserTab, pile: Int, place: Int) {
+  click_chart(tab, 120.0 + 185.0 * F64(pile))
+  for _ in 1..place { tab.press_in(night_button("Next night"), "enter") }
+}
+
+test "among the stars, Polly warns that one may hide another, if they met in more than one place" {
+  set_time_limit(180s)
+  tab = open_tab("/?seed=1864")
+  scroll_to(tab, "stars-piles")
+  for (pile, place, said, warns) in [
+    (2, 11, "night 225, 11 of 56 on pile 2. It has 2 goodnights, and", true),
+    (3, 1, " on pile 3+. It has 6 goodnights in 4 places, and", true),
+    (2, 49, "night 852, 49 of 56 on pile 2. It has 2 goodnights in 1 place, and", false),
+    (1, 1, "night 2, 1 of ", false),
+  ] {
+    open_among_stars(tab, pile, place)
+    expect report(tab).contains(said) and report(tab).ends_with(may_hide) == warns
+  }
+
+  scroll_to(tab, "streets-gaps")
+  click_chart(tab, 217.0)
+  expect report(tab).starts_with("Here’s night 358, ") and not report(tab).contains(may_hide)
+}
+
+test "on a phone, all of her words for the busiest night among the stars are in sight" {
+  set_time_limit(120s)
+  tab = open_tab("/?seed=1864")
+  tab.resize(390, 760)
+  scroll_to(tab, "stars-piles", share: each(0.0, 0.5, 1.1))
+  open_among_stars(tab, 3, 1)
+  expect report(tab).starts_with("Here’s night 650, ") and report(tab).ends_with(may_hide)
+  said = tab.bounding_box(css(".current .report"))
+  expect not said.overlaps(tab.bounding_box(css(".easel"))) and said.y > 0.0
+  expect said.y + said.height <= tab.bounding_box(css(".current .picker")).y + 1.0
+}

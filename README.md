@@ -54,7 +54,8 @@ It's written in Stet, whose pages are experimental. It has been tried only in Ch
 - She gives its number, its place in the pile, its goodnights and its longest gap, and a screen reader
   hears that once. A choice scrolls the page if her words are out of sight, or the dots haven't landed.
 - If some of its goodnights share a star, she says how many places they were said in. In the lane none
-  do, since time runs across the slate there.
+  do, since time runs across the slate there. Among the stars, if they were said in two places or more,
+  she adds that from here one star may hide another.
 - Each age remembers its own open night, and shows it only at its two charts. The ring, the place and
   the buttons follow its dot from one chart to the other.
 - With no night open, the pile where Polly's would fall is boxed, and gets no dot. She says how many of

@@ -17,6 +17,12 @@ pub fn opened(measure: Measure, chapter: Chapter, index: Int) -> Text {
   pile = heaps.label(measure, chapter.age(), here.pile)
   said = if walk.goodnights.is_empty() { "no goodnight" } else { goodnights(walk.goodnights.size) }
   facts = "Here’s *{name(index)}*, {place} on pile {pile}. It has *{said}*{in_places(walk)}, and its longest gap is {span(walk.longest_gap())}."
+
+  // The slate is flat, so of two places among the stars, one may lie behind the other.
+  if chapter.age() == :stars and walk.places() >= 2 {
+    return "{facts} From here, one star may hide another."
+  }
+
   is_past_mending = chapter.age() == :stars and walk.goodnights.is_empty() and not is_mendable(walk)
   if not is_past_mending { return facts }
 

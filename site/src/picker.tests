@@ -114,7 +114,8 @@ test "a finger that scrolls from a pile opens nothing, and a tap leads to a nigh
   }
 
   expect report(tab).starts_with("Here’s night 953, 55 of 56 on pile 2. It has 2 goodnights,")
-  expect report(tab).ends_with("from step 2 to dawn.") and tab.count(css(".report button")) == 0
+  expect report(tab).ends_with("from step 2 to dawn. From here, one star may hide another.")
+    and tab.count(css(".report button")) == 0
   for uncle in Uncle.all {
     trail = points(tab, ".trail.{uncle.name}")
     expect trail.size == 101 and trail.all(at => 70.0 < at.x < 750.0 and 170.0 < at.y < 515.0)

@@ -20,6 +20,10 @@ fn expect_drawn(tab: BrowserTab, night: Night) {
   }
 }
 
+fn umbrella_holders(tab: BrowserTab) -> List<Uncle> {
+  Uncle.all.filter(uncle => tab.count(css(".{uncle.name} .umbrella")) == 1)
+}
+
 // The dots of each color are drawn in the order of their nights.
 fn expect_ringed(tab: BrowserTab, met: [List<Int>], index: Int) {
   is_white = met[index].is_empty()
@@ -171,4 +175,29 @@ test "on a phone, all of her words for the busiest night among the stars are in 
   said = tab.bounding_box(css(".current .report"))
   expect not said.overlaps(tab.bounding_box(css(".easel"))) and said.y > 0.0
   expect said.y + said.height <= tab.bounding_box(css(".current .picker")).y + 1.0
+}
+
+test "Otto has his umbrella back in an open night among the stars, if they met in it" {
+  set_time_limit(180s)
+  tab = open_tab("/?seed=1864")
+  scroll_to(tab, "stars-piles")
+  for (pile, place, number, holder) in [
+    (2, 11, 225, Uncle.otto),
+    (0, 1, 1, :ivo),
+    (1, 1, 2, :otto),
+  ] {
+    open_among_stars(tab, pile, place)
+    expect report(tab).starts_with("Here’s night {number}, ") and umbrella_holders(tab) == [holder]
+  }
+
+  tab.click(night_button("Close this night"))
+  expect report(tab).starts_with("My own night") and umbrella_holders(tab) == [:ivo]
+
+  scroll_to(tab, "lane-piles")
+  click_chart(tab, 165.0)
+  tab.click(night_button("Next night"))
+  expect report(tab).starts_with("Here’s night 34, ") and umbrella_holders(tab) == [:ivo]
+  scroll_to(tab, "streets-gaps")
+  click_chart(tab, 217.0)
+  expect report(tab).starts_with("Here’s night 358, ") and umbrella_holders(tab) == [:ivo]
 }

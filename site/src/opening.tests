@@ -12,6 +12,8 @@ with test_tabs
 fn expect_drawn(tab: BrowserTab, night: Night) {
   expect_true_to_strokes(tab, night, 100)
   expect tab.count(css(".meeting")) == meetings(night).size
+  is_promise_due = night.age == :stars and not meetings(night).is_empty()
+  expect umbrella_holders(tab) == [if is_promise_due { Uncle.otto } else { Uncle.ivo }]
   for uncle in Uncle.all {
     trail = points(tab, ".trail.{uncle.name}")
     expect trail.size == 101 and trail.all(at => 70.0 < at.x < 750.0 and 170.0 < at.y < 515.0)

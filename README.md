@@ -51,6 +51,7 @@ It's written in Stet, whose pages are experimental. It has been tried only in Ch
   number. Choosing an empty pile closes any open night, and Polly says that it's empty.
 - The open night is drawn whole in place of Polly's. The view moves to fit it, the thousand fade behind
   it, and its dot is ringed. Goodnights that are said in the same place have their stars in the same place.
+- Otto has the umbrella in an open night among the stars that has a goodnight. In any other, Ivo has it.
 - She gives its number, its place in the pile, its goodnights and its longest gap, and a screen reader
   hears that once. A choice scrolls the page if her words are out of sight, or the dots haven't landed.
 - If some of its goodnights share a star, she says how many places they were said in. In the lane none

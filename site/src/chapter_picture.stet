@@ -56,7 +56,7 @@ pub view ChapterPicture(age: Age, part: Part) {
     <Heading title={prose.title(age).lower_ascii()} count={@count}/>
     if @open is none {
       <Trails walk={@told} camera={@camera} time={@time}/>
-      <Walkers night={@told.night} camera={@camera} time={@time}/>
+      <Walkers walk={@told} camera={@camera} time={@time}/>
     } else {
       <WholeNight walk={@shown} camera={@camera}/>
     }

@@ -7,7 +7,7 @@ import ./distance_chart {
   DistanceChart, ceiling_for, chart_bottom, chart_top, distance_curve, distance_y,
 }
 import ./mending
-import ./night { Coin, Step, Uncle, dawn }
+import ./night { Coin, Step, dawn }
 import ./scenery { Scenery }
 import ./sleeve { Sleeve, Wiped }
 import ./walk_picture { Trails, Walkers, chalked }
@@ -17,8 +17,6 @@ live view_point = puzzle_shot(mending.puzzle.night)
 live ceiling = ceiling_for(mending.puzzle.night)
 
 pub view CoinPicture() {
-  umbrella = if mending.walk.said_by(mending.standing) > 0 { Uncle.otto } else { Uncle.ivo }
-
   <svg class="sheet vignette" viewBox={slate_box}><Scenery camera={@view_point}/></svg>
   if mending.turned is some(coin) {
     <Wiped wiped={mending.wiped}><OldFuture coin={coin}/></Wiped>
@@ -34,12 +32,7 @@ pub view CoinPicture() {
     <DistanceChart walk={mending.walk} ceiling={@ceiling} time={mending.redrawn}/>
     <Cursor/>
     if mending.hint is not none { <NearMiss/> }
-    <Walkers
-      night={mending.walk.night}
-      camera={@view_point}
-      time={mending.standing}
-      umbrella={umbrella}
-    />
+    <Walkers walk={mending.walk} camera={@view_point} time={mending.standing}/>
     if mending.reunion is some(step) and step == mending.standing { <Rejoicing step={step}/> }
     <Compass camera={@view_point}/>
   </svg>

@@ -18,7 +18,7 @@ pub view Trails(walk: Walk, camera: Camera, time: Time, finished: Uncle? = none)
 pub view WholeNight(walk: Walk, camera: Camera) {
   <Door camera={camera}/>
   <Paths night={walk.night} camera={camera} time={dawn}/>
-  <Walkers night={walk.night} camera={camera} time={dawn} rubbing={0.4}/>
+  <Walkers walk={walk} camera={camera} time={dawn} rubbing={0.4}/>
   <Meetings walk={walk} camera={camera} time={dawn}/>
 }
 
@@ -64,18 +64,16 @@ view Door(camera: Camera) {
 
 // The uncles where they are at `time`. When they're close they step aside, so that both can be
 // seen. `rubbing` is how far the paths around them are faded.
-pub view Walkers(
-  night: Night,
-  camera: Camera,
-  time: Time,
-  umbrella: Uncle = :ivo,
-  rubbing: F64 = 0.92,
-) {
+pub view Walkers(walk: Walk, camera: Camera, time: Time, rubbing: F64 = 0.92) {
+  night = walk.night
   places = Uncle.all.map(uncle => night.path(uncle)[time])
   spots = places.map(place => camera.see(place, time: time))
   are_together = places[0] == places[1]
   gap = spots[1] - spots[0]
   aside = if gap.y.abs() < 55.0 { max(0.0, 20.0 - gap.x.abs() / 2.0) } else { 0.0 }
+
+  // Among the stars, Ivo has promised to give it back when they next meet.
+  umbrella = if night.age == :stars and walk.said_by(time) > 0 { Uncle.otto } else { Uncle.ivo }
 
   <radialGradient id="rubbed-out">
     <stop offset="0.55" stop-color="#20292b" stop-opacity={rubbing}/>

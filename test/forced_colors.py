@@ -9,6 +9,7 @@ import http.server
 import json
 import os
 import shutil
+import signal
 import subprocess
 import sys
 import tempfile
@@ -22,10 +23,11 @@ class Chromium:
     def __init__(self, profile):
         program = os.environ.get("CHROME_PATH") or os.environ.get("CHROME") or shutil.which("chromium")
 
-        # Chromium listens on descriptor 3, and answers on 4.
+        # Chromium listens on descriptor 3, and answers on 4. If it may repaint just part of a layer,
+        # two pictures of the same drawing can differ at a line's edge.
         self.process = subprocess.Popen(
             ["sh", "-c", 'exec "$@" 3<&0 4>&1 </dev/null >/dev/null 2>&1', "sh", program, "--headless",
-             "--no-sandbox", "--remote-debugging-pipe", f"--user-data-dir={profile}"],
+             "--no-sandbox", "--disable-partial-raster", "--remote-debugging-pipe", f"--user-data-dir={profile}"],
             stdin=subprocess.PIPE, stdout=subprocess.PIPE)
         self.calls, self.unread, self.session = 0, b"", {}
         target = self.call("Target.createTarget", url="about:blank")
@@ -84,6 +86,9 @@ def open_page(tab, address):
     while not tab.run("document.querySelector('.current') != null && document.readyState == 'complete'"):
         time.sleep(0.1)
 
+    # The page does some scrolling of its own as it starts.
+    tab.run("(async () => { for (let i = 0; i < 5; i++) await new Promise(requestAnimationFrame) })()")
+
 
 def picture_of_slate(tab, passage):
     clip = tab.run("""(async () => {
@@ -98,30 +103,35 @@ def picture_of_slate(tab, passage):
     return base64.b64decode(tab.call("Page.captureScreenshot", clip=clip)["data"])
 
 
-def faults(tab, address, passages):
+def faults(tab, address, selector):
+    """Compares the slate beside each passage that the selector matches."""
     pictures = {}
     for theme in [None, "light", "dark"]:
         set_theme(tab, theme)
         open_page(tab, address)
-        for passage in passages:
+        for passage in tab.run(f"[...document.querySelectorAll('{selector}')].map(passage => passage.id)"):
             pictures[passage, theme] = picture_of_slate(tab, passage)
 
-    return [f"{passage} in the {theme} theme" for (passage, theme), picture in pictures.items()
+    return [f"{passage} of {address}, in the {theme} theme" for (passage, theme), picture in pictures.items()
             if picture != pictures[passage, None]]
 
 
 def main():
+    signal.alarm(900)
     site = serve()
     with tempfile.TemporaryDirectory(ignore_cleanup_errors=True) as profile:
         tab = Chromium(profile)
         try:
             tab.call("Emulation.setDeviceMetricsOverride", width=1280, height=800, deviceScaleFactor=1, mobile=False)
-            found = faults(tab, f"{site}/?seed=1864", ["the-stars-piles", "the-stars-gaps", "the-coin"])
+            found = faults(tab, f"{site}/?seed=1864", "section")
+
+            # A winning coin adds the smear, the rays and the other ending.
+            found += faults(tab, f"{site}/?seed=1864&coin=5-otto-copper", "#the-coin, #the-ending")
         finally:
             tab.close()
 
     if found:
-        sys.exit("Forced colors change the slate at " + ", ".join(found))
+        sys.exit("Forced colors change the slate at:\n" + "\n".join(found))
 
 
 main()

@@ -12,6 +12,7 @@ bottom, or `?seed=12` in the address, tells the story with other coins.
     stet run --watch    # serves it at http://127.0.0.1:8080
     stet prove
     stet test           # the page tests need Chromium
+    stet test --scripts # also checks the slate in forced colors, which needs Python
     stet release        # writes the site to site/dist
 
 It's written in Stet, whose pages are experimental. It has been tried only in Chromium.
@@ -37,6 +38,8 @@ It's written in Stet, whose pages are experimental. It has been tried only in Ch
   each, all enlarged alike. Among the stars it circles with the view, and Polly says why paths can cross
   without a meeting.
 - The charts' labels are easy to read at 390 by 760, and none overlaps another.
+- The slate keeps its dark ground and all its chalks in a high-contrast theme, light or dark. The words and
+  controls beside it follow the theme.
 - Polly says "Most pairs never meet again", though she has counted only to dawn.
 
 ### Opening a night
@@ -244,6 +247,8 @@ Only tested, besides the words and drawing:
 - That the dots are drawn in their piles with no holes and none hidden.
 - The piles' labels, the numbers written over them, and the charts' scales.
 - The choice of sentence, such as "most pairs never meet again", which follows the counts.
+- That a reader who counts an open night's stars gets Polly's number, unless she says that one may be
+  hidden, and that the right uncle has the umbrella.
 
 Page tests read a few ordinary seeds, and some odd ones (`odd_seeds.tests`): 1498 and 5803, where no
 night suits and a busy one is told, 3882, where the uncles get 45 coins apart, and two of 18 digits.
@@ -257,7 +262,8 @@ unless they're under the slate in a window less than 320 high.
 
 A type sets a smallest size for chalk writing on the slate. Only tested: that this comes to 12px at 390 by
 760, for one label; that labels there don't touch, for four seeds; that the compass matches the strokes
-and keeps clear of the uncles; and what a finger does, on an emulated touch screen.
+and keeps clear of the uncles; what a finger does, on an emulated touch screen; and that forced colors
+change no pixel of the slate beside any passage (`test/forced_colors.py`), in Chromium's emulation of them.
 
 ### No key works a control that's out of sight
 

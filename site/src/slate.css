@@ -1,4 +1,8 @@
 .frame {
+  /* It's a picture, and Polly names its colors, so a high-contrast theme mustn't change them. */
+  forced-color-adjust: none;
+  color-scheme: dark;
+  color: var(--foreground);
   padding: clamp(6px, 1.3vw, 18px);
   border-radius: 16px;
   background:

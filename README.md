@@ -25,7 +25,8 @@ It's written in Stet, whose pages are experimental. It has been tried only in Ch
   while their walk is being read, and keep the focus.
 - A control keeps the focus only while it's in sight. Once it has been scrolled out of the window, behind
   the slate or a chart's controls, or has faded with its passage, no key works it: the keys that scroll go
-  on from where the reader is, and Enter does nothing. It takes a click or Tab to get the focus back.
+  on from where the reader is, and Enter does nothing. It takes a click or Tab to get the focus back. That's
+  so even if it was the page that scrolled, to show a hint or a verdict in a very small window.
 - No goodnight in the lane or the streets has the same exchange as the door, or as any of the three
   before it. Once the quarrel is over, weary lines come round again.
 - Every telling begins afresh, even of the same seed: no night open, and Polly's own on the tray, at step
@@ -54,12 +55,12 @@ It's written in Stet, whose pages are experimental. It has been tried only in Ch
   number. Choosing an empty pile closes any open night, and Polly says that it's empty.
 - The open night is drawn whole in place of Polly's. The view moves to fit it, the thousand fade behind
   it, and its dot is ringed. Goodnights that are said in the same place have their stars in the same place.
-- Otto has the umbrella in an open night among the stars that has a goodnight. In any other, Ivo has it.
 - She gives its number, its place in the pile, its goodnights and its longest gap, and a screen reader
   hears that once. A choice scrolls the page if her words are out of sight, or the dots haven't landed.
 - If some of its goodnights share a star, she says how many places they were said in. In the lane none
   do, since time runs across the slate there. Among the stars, if they were said in two places or more,
   she adds that from here one star may hide another.
+- Otto has the umbrella in an open night among the stars that has a goodnight. In any other, Ivo has it.
 - Each age remembers its own open night, and shows it only at its two charts. The ring, the place and
   the buttons follow its dot from one chart to the other.
 - With no night open, the pile where Polly's would fall is boxed, and gets no dot. She says how many of
@@ -195,8 +196,9 @@ Proved, for any story:
   1864 because it has none. An address with neither is never refused.
 
 Only tested: that the seed, night and coin get into the browser's address and out again; that the story
-on the page is that seed's; that the address names what's on the tray, which page tests check after every event; that the verdict and ending are then
-the same; which misspellings are refused; and the scrolling, the focus, the history and Polly's remark.
+on the page is that seed's; that the address names what's on the tray, which page tests check after every
+event; that the verdict and ending are then the same; which misspellings are refused; and the scrolling,
+the focus, the history and Polly's remark.
 
 ### The whole quarrel can be heard
 

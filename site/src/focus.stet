@@ -26,6 +26,8 @@ pub action drop_if_out_of_sight() {
   // A pinned control is put away when its passage is drawn as no longer current.
   await next_draw()
   control = document.active_element else return
+
+  // The page and its passages can have the focus too, but no key works them.
   if control.matches("body, section") { return }
   if is_in_sight(control) or (is_arriving and is_in_window(control)) { return }
   control.blur()

@@ -87,6 +87,8 @@ It's written in Stet, whose pages are experimental. It has been tried only in Ch
 
 - `night` is the number of the night on the tray, and is left out for Polly's own. `coin` is the turned
   coin's step, owner and metal, and is left out when none is turned. The seed is always written with them.
+- A seed is a whole number from -9223372036854775808 to 9223372036854775807. Any other is too large.
+- If an address repeats `seed`, `night` or `coin`, the first one counts.
 - The address follows the tray at once, without moving the page or the focus, or adding to the history.
   After Enter has been held down on a coin, it may lag a little before it catches up.
   Hints, the slider and open nights stay out of it. Writing it drops a chapter's `#` and anything else.

@@ -1,6 +1,7 @@
 import test_tabs { open_tab }
 import ./by_hand { meetings }
-import ./reader { points, scroll_to, words, writing, writing_start }
+import ./page_helpers { scroll_to, words }
+import ./slate_helpers { points, writing, writing_start }
 import ./story { Story }
 
 test "each curve falls as its pairs first meet, and ends where the words say" with test_tabs {

@@ -1,5 +1,5 @@
 import test_tabs { css, open_tab, wait }
-import ./reader { scroll_to, words }
+import ./page_helpers { scroll_to, words }
 
 with test_tabs
 

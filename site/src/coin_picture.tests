@@ -1,19 +1,9 @@
 // A finger on the last chart, and on the tray beside it.
 import random
-import test_tabs { BrowserTab, css, open_blank_tab, wait }
-import ./reader { scroll_to, turn_coin, words }
+import test_tabs { BrowserTab, css, wait }
+import ./page_helpers { coin_button, open_story, scroll_to, scrolled, turn_coin, verdict, words }
 
 with test_tabs
-
-fn open_on_phone() -> BrowserTab {
-  tab = open_blank_tab()
-  tab.add_touch_screen()
-  tab.resize(390, 760)
-  tab.visit("/?seed=1864")
-  tab.set_frame_rate(10)
-  scroll_to(tab, "coin", share: 0.3)
-  tab
-}
 
 // How far across the chart a step is, in pixels.
 fn across(tab: BrowserTab, step: Int) -> F64 {
@@ -22,22 +12,23 @@ fn across(tab: BrowserTab, step: Int) -> F64 {
 
 test "a finger that scrolls from the chart leaves the tray and the wipe alone, and a tap doesn't" {
   set_time_limit(120s)
-  (tab, chart) = (open_on_phone(), css(".scrubber"))
+  (tab, chart) = (open_story(window: (390, 760), has_touch: true), css(".scrubber"))
+  scroll_to(tab, "coin", share: 0.3)
   turn_coin(tab, Coin { step: 27, uncle: :ivo, metal: :copper })
   wait(300ms)
-  top = tab.bounding_box(css("main")).y
+  top = scrolled(tab)
   tab.finger_down(chart, across(tab, 75), 60.0)
   tab.finger_move(chart, across(tab, 75), 10.0)
   tab.finger_up()
-  expect tab.bounding_box(css("main")).y < top
+  expect scrolled(tab) > top
   expect tab.value("Go back to step") == "27" and tab.count(css(".sleeve")) == 1
   wait(5s)
-  expect tab.has_text(css(".verdict"), "And at step 53, bump!")
+  expect verdict(tab).contains("And at step 53, bump!")
 
   tab.finger_down(chart, across(tab, 75), 60.0)
   tab.finger_up()
   expect tab.value("Go back to step") == "75"
-  expect tab.has_text(css(".verdict"), "Ivo’s copper at step 27 now says")
+  expect verdict(tab).contains("Ivo’s copper at step 27 now says")
 }
 
 type Gesture = scroll | interrupted | tap | drag
@@ -45,7 +36,7 @@ type Gesture = scroll | interrupted | tap | drag
 test "wherever it lands and however it wavers, a finger picks a step only by a tap or a drag" {
   set_time_limit(180s)
   var rng = random.new(1), step = 30
-  (tab, chart) = (open_on_phone(), css(".scrubber"))
+  (tab, chart) = (open_story(window: (390, 760), has_touch: true), css(".scrubber"))
   for turn in 0..32 {
     scroll_to(tab, "coin", share: 0.3)
     from = rng.between(1, 100)
@@ -56,10 +47,10 @@ test "wherever it lands and however it wavers, a finger picks a step only by a t
 
     match Gesture.all[turn % 4] {
       :scroll => {
-        top = tab.bounding_box(css("main")).y
+        top = scrolled(tab)
         tab.finger_move(chart, x + F64(rng.between(-15, 15)), y + [-70.0, 70.0][rng.below(2)])
         tab.finger_up()
-        expect tab.bounding_box(css("main")).y != top
+        expect scrolled(tab) != top
       }
       :interrupted => tab.cancel_touch()
       :tap => {
@@ -80,20 +71,22 @@ test "wherever it lands and however it wavers, a finger picks a step only by a t
 
 test "a finger that scrolls from one of the tray's controls only scrolls" {
   set_time_limit(120s)
-  tab = open_on_phone()
-  for control in ["Go back to step", css(".coin.gold[data-owner=ivo]"), "Ask for a hint"] {
-    (top, tray) = (tab.bounding_box(css("main")).y, words(tab, "coin"))
+  tab = open_story(window: (390, 760), has_touch: true)
+  scroll_to(tab, "coin", share: 0.3)
+  for control in ["Go back to step", coin_button(:ivo, :gold), "Ask for a hint"] {
+    (top, tray) = (scrolled(tab), words(tab, "coin"))
     tab.finger_down(control, 20.0, 15.0)
     tab.finger_move(control, 20.0, -35.0)
     tab.finger_up()
-    expect tab.bounding_box(css("main")).y < top and words(tab, "coin") == tray
+    expect scrolled(tab) > top and words(tab, "coin") == tray
     expect tab.value("Go back to step") == "30"
   }
 }
 
 test "a tap or a drag on the slider still picks a step" {
   set_time_limit(120s)
-  (tab, slider) = (open_on_phone(), "Go back to step")
+  (tab, slider) = (open_story(window: (390, 760), has_touch: true), "Go back to step")
+  scroll_to(tab, "coin", share: 0.3)
   end = tab.bounding_box(slider).width - 2.0
   tab.finger_down(slider, end, 15.0)
   tab.finger_up()
@@ -107,7 +100,8 @@ test "a tap or a drag on the slider still picks a step" {
 
 test "two fingers that move up the chart together pick no step" {
   set_time_limit(120s)
-  (tab, chart) = (open_on_phone(), css(".scrubber"))
+  (tab, chart) = (open_story(window: (390, 760), has_touch: true), css(".scrubber"))
+  scroll_to(tab, "coin", share: 0.3)
   for finger in 1..=2 {
     tab.finger_down(chart, across(tab, 40 * finger), 60.0, finger: finger)
   }

@@ -1,6 +1,6 @@
 import test_tabs { css, open_tab, wait }
 import ./night { Coin }
-import ./reader { scroll_to, turn_coin, words }
+import ./page_helpers { scroll_to, turn_coin, verdict, words }
 
 with test_tabs
 
@@ -32,12 +32,12 @@ test "the chapter links keep the coin and the hint, and telling the same seed ag
   tab.click(css("nav a", text: "The lane"))
   wait(100ms)
   scroll_to(tab, "coin", share: 0.4)
-  expect tab.has_text(css(".verdict"), "And at step 53, bump!") and tab.count(css(".ring")) == 1
+  expect verdict(tab).contains("And at step 53, bump!") and tab.count(css(".ring")) == 1
 
   tab.click("Tell this one")
   wait(100ms)
   scroll_to(tab, "coin", share: 0.4)
-  expect tab.value("Go back to step") == "30" and tab.has_text(css(".verdict"), "Slide to a step")
+  expect tab.value("Go back to step") == "30" and verdict(tab).contains("Slide to a step")
   expect tab.texts(css(".hint")).join("") == "" and tab.count(css(".ring")) == 0
   expect words(tab, "ending").starts_with("You’ve left the coins as they fell.")
 }

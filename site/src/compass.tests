@@ -1,6 +1,7 @@
-import test_tabs { BrowserTab, css, open_tab }
+import test_tabs { css, open_tab }
 import ./night { Age }
-import ./reader { arrow, expect_true_to_strokes, points, scroll_to }
+import ./page_helpers { scroll_to }
+import ./slate_helpers { arrow, expect_true_to_strokes, points }
 import ./story { Story }
 
 with test_tabs

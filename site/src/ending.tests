@@ -1,7 +1,8 @@
 import test_tabs { css, open_tab, wait }
 import ./by_hand { heads }
 import ./night { Coin }
-import ./reader { scroll_to, turn_coin, words, writing }
+import ./page_helpers { scroll_to, turn_coin, words }
+import ./slate_helpers { writing }
 import ./story { Story }
 
 test "the ending follows the coin that's turned now, and not one that was tried before"

@@ -1,8 +1,9 @@
 import test_tabs { css, open_tab, wait }
 import ./by_hand { coins_between, heads, meetings, tossed, written }
 import ./night { Coin, Step, Uncle }
+import ./page_helpers { scroll_to, verdict }
 import ./parting { choose }
-import ./reader { points, scroll_to }
+import ./slate_helpers { points }
 
 fn hint_for(steps: Str, hint: Hint) -> Text {
   parting = Parting.of(written(:stars, steps)) else panic("this night can't be mended")
@@ -71,7 +72,7 @@ test "doing what the last hint says reunites them" with test_tabs {
   expect tab.name_of(css(".pointed-at")).starts_with("{owner} {metal}:")
   tab.click(css(".pointed-at"))
   wait(7s)
-  expect tab.has_text(css(".verdict"), "bump!")
+  expect verdict(tab).contains("bump!")
 }
 
 test "the first hint rings the near miss" with test_tabs {

@@ -1,6 +1,6 @@
 import ./by_hand { coins_between, every_coin }
 
-test "the parts are spelled as the ticket has them" {
+test "the parts are spelled as README.md has them" {
   link = Link { other: 5, turned: Coin { step: 4, uncle: :ivo, metal: :silver } }
   expect link.night_part() == "6" and link.coin_part() == "4-ivo-silver"
   expect Link {}.night_part() is none and Link {}.coin_part() is none

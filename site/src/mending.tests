@@ -1,27 +1,20 @@
 // Other nights on the tray. With seed 1864, the white pile begins with nights 1, 3, 4, 5, 6 and 7.
-import test_tabs { BrowserTab, css, open_tab, wait }
+import test_tabs { BrowserTab, css, wait }
 import ./by_hand { coins_between }
 import ./night { Night }
-import ./reader {
-  charted_distances, click_chart, expect_true_to_strokes, night_button, open_parted, points, report,
-  scroll_to, try_a_coin, turn_coin, words, writing,
+import ./page_helpers {
+  click_chart, mends_night_6, night_button, open_parted, open_story, report, scroll_to, try_a_coin,
+  turn_coin, verdict, words,
 }
+import ./slate_helpers { charted_distances, expect_true_to_strokes, points, writing }
 import ./story { Story }
 
 with test_tabs
 
-const mends_night_6 = Coin { step: 4, uncle: :ivo, metal: :silver }
-
-fn open_story() -> BrowserTab {
-  tab = open_tab("/?seed=1864")
-  tab.set_frame_rate(10)
-  tab
-}
-
 // The reader is at the tray, and this night is whole on the slate, with nothing done to it.
 fn expect_afresh(tab: BrowserTab, night: Night) {
   expect tab.count(css("#the-coin.current")) == 1 and tab.value("Go back to step") == "30"
-  expect writing(tab, ".counter") == "step 30" and tab.has_text(css(".verdict"), "Slide to a step")
+  expect writing(tab, ".counter") == "step 30" and verdict(tab).contains("Slide to a step")
   expect tab.count(css(".smear, .sleeve, .ring, .meeting")) == 0
   expect tab.texts(css(".hint")).join("") == ""
   expect charted_distances(tab) == List.filled_by(101, time => coins_between(night, time))
@@ -57,7 +50,7 @@ test "only a night that one coin mends is offered, even if that's at step 1" {
   expect words(tab, "ending").contains("Of the 600 coins in night 4, 2 would bring")
   turn_coin(tab, Coin { step: 1, uncle: :ivo, metal: :copper })
   wait(2s)
-  expect tab.has_text(css(".verdict"), "now says south. And at step 1, bump!")
+  expect verdict(tab).contains("now says south. And at step 1, bump!")
 }
 
 test "another night takes over the whole puzzle, and its coin changes nothing on the piles" {
@@ -79,10 +72,8 @@ test "another night takes over the whole puzzle, and its coin changes nothing on
   expect tab.attribute(css(".ring"), "cx")?.to_float()?.round() == 351.0
   turn_coin(tab, mends_night_6)
   wait(2s)
-  expect tab.has_text(
-    css(".verdict"),
-    "now says west. And at step 6, bump! You’ve bought them 2 goodnights.",
-  )
+  expect verdict(tab)
+    .contains("now says west. And at step 6, bump! You’ve bought them 2 goodnights.")
   expect words(tab, "ending").contains("Of the 600 coins in night 6, 50 would have done it.")
 
   scroll_to(tab, "stars-piles")
@@ -167,8 +158,7 @@ test "a reload closes all nights and forgets the hints, but keeps the night on t
 
 test "on a phone, another night's hints come into sight, with its coins" {
   set_time_limit(120s)
-  tab = open_story()
-  tab.resize(390, 760)
+  tab = open_story(window: (390, 760))
   open_parted(tab, 5)
   try_a_coin(tab)
   for _ in 0..4 {

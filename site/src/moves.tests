@@ -2,8 +2,9 @@ import random
 import test_tabs { BrowserTab, css, open_tab, wait }
 import ./by_hand { coins_between, meetings }
 import ./night { Coin, Face, Metal, Night, Step, Uncle }
+import ./page_helpers { coin_button, open_parted, scroll_to, try_a_coin, verdict, words }
 import ./parting { Parting }
-import ./reader { charted_distances, open_parted, scroll_to, try_a_coin, words }
+import ./slate_helpers { charted_distances }
 import ./story { Story }
 
 type Move =
@@ -42,7 +43,7 @@ fn Expected.reopened(self) -> Expected {
 }
 
 fn Expected.press(edit self, tab: BrowserTab, uncle: Uncle, metal: Metal) {
-  tab.click(css(".coin.{metal.name}[data-owner={uncle.name}]"))
+  tab.click(coin_button(uncle, metal))
   coin = Coin { step: @step, uncle, metal }
   @turned = if @turned == coin { none } else { coin }
 }
@@ -83,8 +84,8 @@ fn expect_shown(tab: BrowserTab, expected: Expected, parting: Parting) {
     }
   }
 
-  verdict = tab.texts(css(".verdict"))[0].replace(".", " ")
-  expect verdict.contains(match expected.turned {
+  said = verdict(tab).replace(".", " ")
+  expect said.contains(match expected.turned {
     some(coin) => "{coin.uncle.label}’s {coin.metal.name} at step {coin.step} "
     none => "Slide to a step"
   })
@@ -92,7 +93,7 @@ fn expect_shown(tab: BrowserTab, expected: Expected, parting: Parting) {
   // Part of the night may still be under the sleeve.
   drawn = charted_distances(tab)
   expect drawn == List.filled_by(drawn.size, time => coins_between(night, time))
-  expect verdict.contains("Mind my sleeve") or drawn.size > (meetings(night).first() else 100)
+  expect said.contains("Mind my sleeve") or drawn.size > (meetings(night).first() else 100)
   expect words(tab, "ending").starts_with("“This is yours,”") == (meetings(night).size > 0)
 }
 

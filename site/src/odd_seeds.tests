@@ -2,7 +2,8 @@
 import test_tabs { BrowserTab, css, open_tab }
 import ./by_hand { coins_between, every_coin, longest_gap, meetings }
 import ./night { Age, Coin, Night }
-import ./reader { charted_distances, points, scroll_to, turn_coin, words, writing }
+import ./page_helpers { scroll_to, turn_coin, verdict, words }
+import ./slate_helpers { charted_distances, points, writing }
 import ./story { Story }
 
 with test_tabs
@@ -95,10 +96,7 @@ test "the chart has room for uncles who get 45 coins apart, and for a coin that 
 
   nearest = worse[coin.step..].min() else 0
   step = coin.step + (worse[coin.step..].find(nearest) else 0)
-  expect tab.has_text(
-    css(".verdict"),
-    "the nearest they come is {nearest} coins apart, at step {step}.",
-  )
+  expect verdict(tab).contains("the nearest they come is {nearest} coins apart, at step {step}.")
 }
 
 test "the last hint's coin reunites them, and the ending counts the others that would" {
@@ -112,7 +110,7 @@ test "the last hint's coin reunites them, and the ending counts the others that 
   scroll_to(tab, "coin", share: 0.4)
   for _ in 0..4 { tab.click("Ask for a hint") }
   tab.click(css(".pointed-at"))
-  expect tab.has_text(css(".verdict"), "And at step {reunion}, bump!")
+  expect verdict(tab).contains("And at step {reunion}, bump!")
   expect words(tab, "ending").starts_with("“This is yours,” says Ivo, at step {reunion}.")
   expect words(tab, "ending").contains("that night, {lucky} would have done it.")
 }

@@ -1,9 +1,8 @@
 import test_tabs { BrowserTab, css, open_tab }
 import ./by_hand { best_first, gap_in_words, longest_gap, meeting_places, meetings }
 import ./night { Night, Uncle }
-import ./reader {
-  click_chart, expect_true_to_strokes, night_button, points, report, scroll_to, writing,
-}
+import ./page_helpers { click_chart, night_button, report, scroll_to }
+import ./slate_helpers { expect_true_to_strokes, points, writing }
 import ./story { Story }
 
 with test_tabs

@@ -1,7 +1,8 @@
 // The buttons that lead from one goodnight to the next.
 import test_tabs { BrowserTab, css, open_tab, wait }
 import ./by_hand { meetings }
-import ./reader { next_button, previous_button, scroll_to, words, writing }
+import ./page_helpers { next_button, previous_button, scroll_to, scrolled, words }
+import ./slate_helpers { writing }
 import ./story { Story }
 
 with test_tabs
@@ -83,12 +84,12 @@ test "Previous at the door and Next at dawn are unavailable, and don't even scro
   tab = open_tab("/")
   for (share, button) in [(-0.05, previous_button(:lane)), (1.05, next_button(:lane))] {
     scroll_to(tab, "lane-walk", share: share)
-    top = tab.bounding_box(css("main")).y
+    top = scrolled(tab)
     expect tab.is_disabled(button) and tab.count(css(".current [aria-disabled=true]")) == 1
     tab.focus(button)
     tab.press("enter")
     wait(50ms)
-    expect tab.bounding_box(css("main")).y == top
+    expect scrolled(tab) == top
   }
 }
 

@@ -1,6 +1,9 @@
-import test_tabs { BrowserTab, css, open_blank_tab, open_tab, wait }
+import test_tabs { BrowserTab, css, open_tab, wait }
 import ./night { Uncle }
-import ./reader { click_chart, night_button, pile_list, points, report, scroll_to, words, writing }
+import ./page_helpers {
+  click_chart, night_button, open_story, pile_list, report, scroll_to, scrolled, words,
+}
+import ./slate_helpers { points, writing }
 
 with test_tabs
 
@@ -94,16 +97,14 @@ test "the keyboard alone goes through a pile, and on to an empty one" {
 
 test "a finger that scrolls from a pile opens nothing, and a tap leads to a night that strays far" {
   set_time_limit(180s)
-  (tab, chart) = (open_blank_tab(), css(".pile-columns"))
-  tab.add_touch_screen()
-  tab.resize(390, 760)
-  tab.visit("/?seed=1864")
+  tab = open_story(window: (390, 760), frame_rate: 60, has_touch: true)
+  chart = css(".pile-columns")
   scroll_to(tab, "stars-piles", share: 0.3)
-  (x, top) = (tab.bounding_box(chart).width * 0.61, tab.bounding_box(css("main")).y)
+  (x, top) = (tab.bounding_box(chart).width * 0.61, scrolled(tab))
   tab.finger_down(chart, x, 70.0)
   tab.finger_move(chart, x, 20.0)
   tab.finger_up()
-  expect tab.bounding_box(css("main")).y < top and report(tab).starts_with("My own night")
+  expect scrolled(tab) > top and report(tab).starts_with("My own night")
 
   tab.finger_down(chart, x, 70.0)
   tab.finger_up()

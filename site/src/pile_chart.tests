@@ -1,7 +1,8 @@
 import test_tabs { BrowserTab, css, open_tab }
 import ./by_hand { longest_gap, meetings }
 import ./chalk { Point, point }
-import ./reader { points, scroll_to, words, writing }
+import ./page_helpers { scroll_to, words }
+import ./slate_helpers { points, writing }
 import ./story { Story }
 
 with test_tabs

@@ -1,5 +1,5 @@
 import test_tabs { css, open_tab }
-import ./reader { scroll_to, words }
+import ./page_helpers { scroll_to, words }
 
 test "with seed 25, the lane's goodnights 19 to 22 differ from each other and from the door's"
     with test_tabs {

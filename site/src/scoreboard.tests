@@ -1,6 +1,7 @@
 import test_tabs { css, open_tab }
 import ./by_hand { heads, meetings }
-import ./reader { points, scroll_to, words, writing, writing_start }
+import ./page_helpers { scroll_to, words }
+import ./slate_helpers { points, writing, writing_start }
 import ./story { Story }
 
 with test_tabs

@@ -2,25 +2,14 @@
 import test_tabs { BrowserTab, css, open_tab, wait }
 import ./by_hand { coins_between }
 import ./night { Coin }
-import ./reader {
-  charted_distances, open_parted, points, scroll_to, try_a_coin, turn_coin, words, writing,
+import ./page_helpers {
+  coin_button, mends_night_6, open_parted, open_story, scroll_to, scrolled, try_a_coin, turn_coin,
+  verdict, words,
 }
+import ./slate_helpers { charted_distances, points, writing }
 import ./story { Story }
 
 with test_tabs
-
-const mends_night_6 = Coin { step: 4, uncle: :ivo, metal: :silver }
-
-fn open_at(address: Str) -> BrowserTab {
-  tab = open_tab(address)
-  tab.set_frame_rate(10)
-  wait(100ms)
-  tab
-}
-
-fn scrolled(tab: BrowserTab) -> F64 { -tab.bounding_box(css("main")).y }
-
-fn verdict(tab: BrowserTab) -> Text { tab.texts(css(".verdict")).join("") }
 
 fn is_at_tray(tab: BrowserTab, night: Str, step: Int) -> Bool {
   tab.count(css("#the-coin.current:focus")) == 1
@@ -30,7 +19,7 @@ fn is_at_tray(tab: BrowserTab, night: Str, step: Int) -> Bool {
 
 test "the address follows the coin at once, and leaves the page, the focus and the history alone" {
   set_time_limit(180s)
-  tab = open_at("/?seed=12")
+  tab = open_story("/?seed=12")
   tab.visit("/")
   scroll_to(tab, "coin", share: 0.4)
   expect tab.address() == "/"
@@ -38,7 +27,7 @@ test "the address follows the coin at once, and leaves the page, the focus and t
   turn_coin(tab, Coin { step: 5, uncle: :otto, metal: :copper })
   expect tab.address() == "/?seed=1864&coin=5-otto-copper"
   wait(300ms)
-  expect tab.count(css(".sleeve")) == 1 and tab.is_focused(css(".coin.copper[data-owner=otto]"))
+  expect tab.count(css(".sleeve")) == 1 and tab.is_focused(coin_button(:otto, :copper))
 
   turn_coin(tab, Coin { step: 60, uncle: :ivo, metal: :gold })
   expect tab.address() == "/?seed=1864&coin=60-ivo-gold"
@@ -56,7 +45,7 @@ test "the address follows the coin at once, and leaves the page, the focus and t
 
 test "the address names the night on the tray, and not one that's only open" {
   set_time_limit(180s)
-  tab = open_at("/?seed=1864")
+  tab = open_story()
   open_parted(tab, 5)
   expect tab.address() == "/?seed=1864"
   try_a_coin(tab)
@@ -71,7 +60,7 @@ test "the address names the night on the tray, and not one that's only open" {
 
 test "turning a coin after a chapter link doesn't go back to that chapter" {
   set_time_limit(120s)
-  tab = open_at("/?seed=-7")
+  tab = open_story("/?seed=-7")
   tab.click(css("nav a", text: "One coin"))
   wait(100ms)
   scroll_to(tab, "coin", share: 0.4)
@@ -79,12 +68,12 @@ test "turning a coin after a chapter link doesn't go back to that chapter" {
   turn_coin(tab, mends_night_6)
   wait(300ms)
   expect tab.address() == "/?seed=-7&coin=4-ivo-silver" and scrolled(tab) == place
-  expect tab.is_focused(css(".coin.silver[data-owner=ivo]"))
+  expect tab.is_focused(coin_button(:ivo, :silver))
 }
 
 test "an address with a night and a coin opens at the tray, with the path redrawn" {
   set_time_limit(180s)
-  tab = open_at("/?seed=1864&night=6&coin=4-ivo-silver")
+  tab = open_story("/?seed=1864&night=6&coin=4-ivo-silver")
   expect is_at_tray(tab, "night 6", 4) and tab.count(css(".sleeve, .ring")) == 0
   expect tab.name_of(css("[aria-pressed=true]")) == "Ivo’s silver: tails, west"
   expect verdict(tab).ends_with("says west. And at step 6, bump! You’ve bought them 2 goodnights.")
@@ -102,7 +91,7 @@ test "an address with a night and a coin opens at the tray, with the path redraw
 
 test "an address with just a coin turns it in Polly's night, and the next coin puts it back" {
   set_time_limit(120s)
-  tab = open_at("/?coin=60-ivo-gold")
+  tab = open_story("/?coin=60-ivo-gold")
   expect is_at_tray(tab, "Polly’s night", 60) and tab.address() == "/?seed=1864&coin=60-ivo-gold"
   expect verdict(tab)
     == "Ivo’s gold at step 60 now says up. No goodnight. From there on, the nearest they come is 5 coins apart, at step 60."
@@ -110,13 +99,13 @@ test "an address with just a coin turns it in Polly's night, and the next coin p
   wait(4s)
   expect verdict(tab).contains("And at step 53, bump!")
   tab.type("Go back to step", "60")
-  expect tab.name_of(css(".coin.gold[data-owner=ivo]")) == "Ivo’s gold: tails, down"
+  expect tab.name_of(coin_button(:ivo, :gold)) == "Ivo’s gold: tails, down"
 }
 
 test "a chapter link keeps the puzzle, a telling drops it, and Back and Forward follow" {
   set_time_limit(180s)
   sent = "/?seed=25&night=1000&coin=41-otto-copper"
-  tab = open_at(sent)
+  tab = open_story(sent)
   tray = words(tab, "coin")
   expect is_at_tray(tab, "night 1,000", 41) and tray.contains("says north. And at step 41, bump!")
   expect words(tab, "ending").contains("Of the 600 coins in night 1,000, 76 would have done it.")
@@ -139,7 +128,7 @@ test "a chapter link keeps the puzzle, a telling drops it, and Back and Forward 
 
 test "Back to another seed brings its puzzle, even in the middle of a wipe" {
   set_time_limit(180s)
-  tab = open_at("/?seed=1864&night=6&coin=4-ivo-silver")
+  tab = open_story("/?seed=1864&night=6&coin=4-ivo-silver")
   (tray, ending) = (words(tab, "coin"), words(tab, "ending"))
   tab.type("Seed", "25")
   tab.click("Tell this one")
@@ -155,7 +144,7 @@ test "Back to another seed brings its puzzle, even in the middle of a wipe" {
 
 test "Back from the ending leaves the hints and the slider alone" {
   set_time_limit(120s)
-  tab = open_at("/?seed=1864&coin=60-ivo-gold")
+  tab = open_story("/?seed=1864&coin=60-ivo-gold")
   tab.click("Ask for a hint")
   tab.type("Go back to step", "12")
   tray = words(tab, "coin")
@@ -170,7 +159,7 @@ test "a friend, or a reload, gets what the reader had, from wherever it's copied
     ("/?seed=1864&night=6", mends_night_6),
     ("/?seed=-999999999999999999", Coin { step: 100, uncle: :otto, metal: :gold }),
   )
-  tab = open_at(address)
+  tab = open_story(address)
   tab.set_reduced_motion(true)
   turn_coin(tab, coin)
   seen = ["offer", "coin", "ending"].map(name => words(tab, name))
@@ -202,7 +191,7 @@ test "Polly says when she can't follow an address, until a coin is turned" {
     "night",
     "coin=%FF%",
   )
-  tab = open_at("/?seed=1864&{parts}")
+  tab = open_story("/?seed=1864&{parts}")
   expect is_at_tray(tab, "Polly’s night", 30) and tab.count(css("[aria-pressed=true]")) == 0
   expect tab.address() == "/?seed=1864"
   expect verdict(tab).starts_with("I couldn’t follow that address")
@@ -214,7 +203,7 @@ test "Polly says when she can't follow an address, until a coin is turned" {
 
 test "her remark outlasts a hint and a chapter link, but not another puzzle or telling" {
   set_time_limit(180s)
-  tab = open_at("/?night=0#the-lane-setting")
+  tab = open_story("/?night=0#the-lane-setting")
   expect is_at_tray(tab, "Polly’s night", 30) and tab.address() == "/?seed=1864"
   tab.click("Ask for a hint")
   tab.click(css("nav a", text: "The stars"))
@@ -226,7 +215,7 @@ test "her remark outlasts a hint and a chapter link, but not another puzzle or t
 
 test "Polly can't follow a puzzle whose seed is spoiled, and says so until a coin is turned" {
   set_time_limit(240s)
-  tab = open_at(
+  tab = open_story(
     each(
       "/?seed=25x&coin=27-ivo-copper",
       "/?seed=&night=6",
@@ -244,7 +233,7 @@ test "Polly can't follow a puzzle whose seed is spoiled, and says so until a coi
 
 test "a coin is followed with a whole seed or with none, and a bad seed by itself is ignored" {
   set_time_limit(180s)
-  tab = open_at("/?seed=25&coin=27-ivo-copper")
+  tab = open_story("/?seed=25&coin=27-ivo-copper")
   expect verdict(tab)
     .ends_with("No goodnight. From there on, the nearest they come is 2 coins apart, at step 49.")
   tab.visit("/?coin=27-ivo-copper")

@@ -1,7 +1,8 @@
-import test_tabs { BrowserTab, css, open_tab, wait }
+import test_tabs { BrowserTab, css, wait }
 import ./by_hand { meetings }
 import ./chalk { Point }
-import ./reader { points, scroll_to, turn_coin, writing }
+import ./page_helpers { open_story, scroll_to, turn_coin, verdict }
+import ./slate_helpers { points, writing }
 import ./story { Story }
 
 with test_tabs
@@ -10,15 +11,6 @@ with test_tabs
 const lucky = Coin { step: 33, uncle: :ivo, metal: :silver }
 const unlucky = Coin { step: 20, uncle: :otto, metal: :gold }
 
-fn open_tray() -> BrowserTab {
-  tab = open_tab("/?seed=1931")
-  tab.set_frame_rate(10)
-  scroll_to(tab, "coin", share: 0.4)
-  tab
-}
-
-fn verdict(tab: BrowserTab) -> Text { tab.texts(css(".verdict")).join("") }
-
 fn trails(tab: BrowserTab) -> List<List<Point>> {
   [points(tab, ".trail.ivo"), points(tab, ".trail.otto")]
 }
@@ -26,7 +18,8 @@ fn trails(tab: BrowserTab) -> List<List<Point>> {
 test "the tray has the coins of the chosen step, and only the one that's pressed turns" {
   set_time_limit(120s)
   night = Story(1931).parting.night
-  tab = open_tray()
+  tab = open_story("/?seed=1931")
+  scroll_to(tab, "coin", share: 0.4)
   turn_coin(tab, unlucky)
   for step in [1, 19, 20, 21, 100] {
     tab.type("Go back to step", "{step}")
@@ -39,7 +32,8 @@ test "the tray has the coins of the chosen step, and only the one that's pressed
 test "the right coin buys a goodnight, and the umbrella changes hands" {
   set_time_limit(120s)
   expect meetings(Story(1931).parting.night.turned(lucky)) == [63]
-  tab = open_tray()
+  tab = open_story("/?seed=1931")
+  scroll_to(tab, "coin", share: 0.4)
   turn_coin(tab, lucky)
   wait(5s)
   expect verdict(tab).ends_with("And at step 63, bump! You’ve bought them another goodnight.")
@@ -52,7 +46,8 @@ test "the right coin buys a goodnight, and the umbrella changes hands" {
 
 test "a coin moves its owner's path from that step on, all in one piece, and nothing else" {
   set_time_limit(120s)
-  tab = open_tray()
+  tab = open_story("/?seed=1931")
+  scroll_to(tab, "coin", share: 0.4)
   before = trails(tab)
   turn_coin(tab, unlucky)
   wait(5s)
@@ -69,7 +64,8 @@ test "a coin moves its owner's path from that step on, all in one piece, and not
 
 test "turning a second coin puts the first back" {
   set_time_limit(120s)
-  tab = open_tray()
+  tab = open_story("/?seed=1931")
+  scroll_to(tab, "coin", share: 0.4)
   before = trails(tab)
   turn_coin(tab, lucky)
   turn_coin(tab, unlucky)
@@ -79,7 +75,8 @@ test "turning a second coin puts the first back" {
 
 test "a coin goes back if it's pressed again, or by the button" {
   set_time_limit(120s)
-  tab = open_tray()
+  tab = open_story("/?seed=1931")
+  scroll_to(tab, "coin", share: 0.4)
   before = trails(tab)
   turn_coin(tab, lucky)
   if each(true, false) { turn_coin(tab, lucky) } else { tab.click("Put it back") }
@@ -90,7 +87,8 @@ test "a coin goes back if it's pressed again, or by the button" {
 
 test "dragging on the chart picks a step, until the drag ends or is interrupted" {
   set_time_limit(120s)
-  tab = open_tray()
+  tab = open_story("/?seed=1931")
+  scroll_to(tab, "coin", share: 0.4)
   chart = css(".scrubber")
   unit = tab.bounding_box(chart).width / 800.0
   tab.point_at(chart, 410.0 * unit, 40.0)
@@ -109,7 +107,8 @@ test "dragging on the chart picks a step, until the drag ends or is interrupted"
 
 test "the old path smears under the sleeve, and the verdict waits for the new one" {
   set_time_limit(120s)
-  tab = open_tray()
+  tab = open_story("/?seed=1931")
+  scroll_to(tab, "coin", share: 0.4)
   before = trails(tab)
   turn_coin(tab, lucky)
   wait(700ms)
@@ -125,7 +124,8 @@ test "the old path smears under the sleeve, and the verdict waits for the new on
 
 test "moving the slider in the middle of a wipe finishes the drawing" {
   set_time_limit(120s)
-  tab = open_tray()
+  tab = open_story("/?seed=1931")
+  scroll_to(tab, "coin", share: 0.4)
   turn_coin(tab, lucky)
   wait(500ms)
   tab.type("Go back to step", "10")
@@ -136,7 +136,8 @@ test "moving the slider in the middle of a wipe finishes the drawing" {
 
 test "the first and the last coin can be turned" {
   set_time_limit(120s)
-  tab = open_tray()
+  tab = open_story("/?seed=1931")
+  scroll_to(tab, "coin", share: 0.4)
   for step in [1, 100] {
     turn_coin(tab, Coin { ..unlucky, step })
     wait(6s)
@@ -146,7 +147,8 @@ test "the first and the last coin can be turned" {
 
 test "a reader who has asked for less motion gets the answer at once" {
   set_time_limit(120s)
-  tab = open_tray()
+  tab = open_story("/?seed=1931")
+  scroll_to(tab, "coin", share: 0.4)
   tab.set_reduced_motion(true)
   turn_coin(tab, lucky)
   expect verdict(tab).contains("bump!") and tab.count(css(".smear")) == 1

@@ -1,7 +1,8 @@
 import test_tabs { css, open_tab }
 import ./by_hand { heads, meetings }
 import ./night { Age, Coin }
-import ./reader { points, scroll_to, writing }
+import ./page_helpers { scroll_to }
+import ./slate_helpers { points, writing }
 import ./story { Story }
 
 with test_tabs

@@ -2,9 +2,9 @@
 import random
 import test_tabs { BrowserTab, css, open_tab, wait }
 import ./night { Age, Coin }
-import ./reader {
-  click_chart, next_button, night_button, open_parted, pile_list, previous_button, scroll_to,
-  try_a_coin, turn_coin,
+import ./page_helpers {
+  click_chart, coin_button, mends_night_6, next_button, night_button, open_parted, open_story,
+  pile_list, previous_button, scroll_to, scrolled, try_a_coin, turn_coin, verdict,
 }
 import ./script { beats }
 
@@ -46,7 +46,7 @@ test "in any window, words that stay put can be read to their end" {
 
   // A miss and the second hint make the tray its tallest.
   scroll_to(tab, "coin", share: 0.3)
-  tab.click(css(".coin.copper[data-owner=ivo]"))
+  tab.click(coin_button(:ivo, :copper))
   for _ in 0..2 { tab.click("Ask for a hint") }
 
   var cut_off = List<Text>()
@@ -168,21 +168,17 @@ test "in any window, a night's offer can be reached, and its tray can be read to
   expect cut_off == []
 }
 
-const mends_night_6 = Coin { step: 4, uncle: :ivo, metal: :silver }
-
 test "on a phone, winning another night shows the verdict and the way on, and so does its address" {
   set_time_limit(180s)
-  tab = open_tab("/?seed=1864")
-  tab.set_frame_rate(10)
-  tab.resize(390, 760)
+  tab = open_story(window: (390, 760))
   open_parted(tab, 5)
   try_a_coin(tab)
-  place = tab.bounding_box(css("main")).y
+  place = scrolled(tab)
   turn_coin(tab, mends_night_6)
   wait(2s)
-  expect tab.bounding_box(css("main")).y == place
+  expect scrolled(tab) == place
   for _ in 0..2 {
-    expect tab.has_text(css(".verdict"), "bump!")
+    expect verdict(tab).contains("bump!")
     for part in [".whose", ".verdict", "[href='#the-ending']"] {
       expect is_in_sight(tab, part, 760)
     }
@@ -194,9 +190,7 @@ test "on a phone, winning another night shows the verdict and the way on, and so
 
 test "a win scrolls the foot of another night's tray into sight, unless the reader has left" {
   set_time_limit(180s)
-  tab = open_tab("/?seed=1864&night=6")
-  tab.set_frame_rate(10)
-  tab.resize(390, 760)
+  tab = open_story("/?seed=1864&night=6", window: (390, 760))
   wait(200ms)
   scroll_to(tab, "coin", share: 0.15)
   turn_coin(tab, mends_night_6)
@@ -209,7 +203,7 @@ test "a win scrolls the foot of another night's tray into sight, unless the read
   turn_coin(tab, mends_night_6)
   tab.click(css("nav a", text: "The lane"))
   wait(2s)
-  expect tab.has_text(css(".verdict"), "bump!") and tab.count(css("#the-lane-setting.current")) == 1
+  expect verdict(tab).contains("bump!") and tab.count(css("#the-lane-setting.current")) == 1
 }
 
 test "in any window, an address opens with Polly's verdict or her remark in sight" {
@@ -304,6 +298,6 @@ test "a reader who hasn't scrolled stays at the top in any window" {
   for (width, height) in windows(0) {
     tab.resize(width, height)
     wait(100ms)
-    expect tab.bounding_box(css("main")).y == 0.0
+    expect scrolled(tab) == 0.0
   }
 }

@@ -1,5 +1,5 @@
 import test_tabs { css, open_tab }
-import ./reader { scroll_to }
+import ./page_helpers { scroll_to }
 
 with test_tabs
 

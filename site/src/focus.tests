@@ -1,31 +1,24 @@
 // Keys, once the reader has scrolled away from the control that they last used.
 import random
-import test_tabs { BrowserTab, css, open_tab, wait }
+import test_tabs { BrowserTab, css, wait }
 import ./night { Age, Coin, Metal, Uncle }
-import ./reader {
-  click_chart, next_button, night_button, open_parted, pile_list, previous_button, report,
-  scroll_to, turn_coin, words,
+import ./page_helpers {
+  click_chart, coin_button, next_button, night_button, open_parted, open_story, pile_list,
+  previous_button, report, scroll_to, scrolled, turn_coin, verdict, words,
 }
 
 with test_tabs
 
-fn open_story(width: Int = 1280, height: Int = 800) -> BrowserTab {
-  tab = open_tab("/?seed=1864")
-  tab.resize(width, height)
-  tab.set_reduced_motion(true)
-  tab
-}
-
 // How far down the page a key scrolls.
 fn scrolled_by(tab: BrowserTab, key: Str) -> F64 {
-  top = tab.bounding_box(css("main")).y
+  top = scrolled(tab)
   tab.press(key)
   wait(500ms)
-  top - tab.bounding_box(css("main")).y
+  scrolled(tab) - top
 }
 
 fn open_pile_5() -> BrowserTab {
-  tab = open_story()
+  tab = open_story(frame_rate: 60, reduces_motion: true)
   scroll_to(tab, "lane-piles")
   tab.type(pile_list(), "5 (54 nights)")
   wait(100ms)
@@ -57,7 +50,7 @@ test "after the list of piles, Down and Page Down read on in the streets" {
 
 test "after a button in the lane's walk, Space reads on in the streets" {
   set_time_limit(120s)
-  tab = open_story()
+  tab = open_story(frame_rate: 60, reduces_motion: true)
   scroll_to(tab, "lane-walk")
   tab.click(each(previous_button(:lane), next_button(:lane)))
   scroll_to(tab, "streets-setting")
@@ -66,7 +59,7 @@ test "after a button in the lane's walk, Space reads on in the streets" {
 
 test "with no scrolling by hand, Space goes on working Next goodnight" {
   set_time_limit(120s)
-  tab = open_story()
+  tab = open_story(frame_rate: 60, reduces_motion: true)
   scroll_to(tab, "lane-walk", share: 0.0)
   tab.focus(next_button(:lane))
   for step in [5, 12, 13] {
@@ -78,7 +71,7 @@ test "with no scrolling by hand, Space goes on working Next goodnight" {
 
 test "a control keeps the focus while the Tab that reached it is still held, though it's hidden" {
   set_time_limit(120s)
-  tab = open_story(width: 390, height: 760)
+  tab = open_story(window: (390, 760), frame_rate: 60, reduces_motion: true)
   scroll_to(tab, "colophon")
   tab.focus("Seed")
   tab.key_down("shift")
@@ -93,7 +86,7 @@ test "a control keeps the focus while the Tab that reached it is still held, tho
 test "at the ending, keys leave the coin, the slider and the hint alone" {
   set_time_limit(180s)
   (width, height) = each((1280, 800), (390, 760))
-  tab = open_story(width: width, height: height)
+  tab = open_story(window: (width, height), frame_rate: 60, reduces_motion: true)
   scroll_to(tab, "coin", share: 0.4)
   tab.click("Ask for a hint")
   hint = tab.texts(css(".hint"))
@@ -108,7 +101,7 @@ test "at the ending, keys leave the coin, the slider and the hint alone" {
 
   scroll_to(tab, "coin", share: 0.4)
   turn_coin(tab, Coin { step: 5, uncle: :otto, metal: :copper })
-  expect tab.has_text(css(".verdict"), "And at step 53, bump!")
+  expect verdict(tab).contains("And at step 53, bump!")
   ending = words(tab, "ending")
   scroll_to(tab, "ending", share: 0.7)
   expect scrolled_by(tab, "space") > 100.0
@@ -129,9 +122,7 @@ fn every_control() -> List<Text> {
   }
 
   for uncle in Uncle.all {
-    for metal in Metal.all {
-      controls.push(css(".coin.{metal.name}[data-owner={uncle.name}]"))
-    }
+    for metal in Metal.all { controls.push(coin_button(uncle, metal)) }
   }
 
   controls + [
@@ -162,7 +153,7 @@ test "however far any control is scrolled, it has the focus while it's seen, and
   set_time_limit(900s)
   (width, height) = each((1280, 800), (390, 760))
   var rng = random.new(width)
-  tab = open_story(width: width, height: height)
+  tab = open_story(window: (width, height), frame_rate: 60, reduces_motion: true)
   tab.visit("/?seed=1864&night=6&coin=100-otto-copper")
   wait(100ms)
   for passage in ["lane-piles", "streets-piles"] {

@@ -1,52 +1,7 @@
-// What the page tests do as a reader would.
-import test_tabs { BrowserTab, css, wait }
+// Helpers for page tests, which read back what's chalked on the slate.
+import test_tabs { BrowserTab, css }
 import ./chalk { Point }
-import ./night { Age, Coin, Metal, Night, Uncle }
-
-// Scrolls until a beat's drawing is this far along.
-pub fn scroll_to(tab: BrowserTab, name: Str, share: F64 = 0.5) {
-  section = tab.bounding_box(css("#the-{name}"))
-  line = tab.bounding_box(css("#reading-line"))
-  tab.scroll_by(css(".slate"), 0.0, section.y + section.height * (0.1 + 0.75 * share) - line.y)
-  wait(100ms)
-}
-
-pub fn words(tab: BrowserTab, name: Str) -> Text { tab.texts(css("#the-{name} .words")).join("") }
-
-pub fn previous_button(age: Age) -> Text {
-  css("#the-{age.name}-walk button", text: "Previous goodnight")
-}
-
-pub fn next_button(age: Age) -> Text { css("#the-{age.name}-walk button", text: "Next goodnight") }
-
-// One of the controls beside the chart of piles that's on the slate.
-pub fn night_button(label: Str) -> Text { css(".current button", text: label) }
-
-pub fn pile_list() -> Text { css(".current select") }
-
-// What Polly says of one night, beside the chart of piles that's on the slate.
-pub fn report(tab: BrowserTab) -> Text { tab.texts(css(".current .report [role=status]")).join("") }
-
-// Clicks a chart of piles at a point of the slate, which is 800 by 760.
-pub fn click_chart(tab: BrowserTab, x: F64, y: F64 = 680.0) {
-  unit = tab.bounding_box(css(".slate")).width / 800.0
-  tab.point_at(css(".slate"), x * unit, y * unit)
-  tab.pointer_down()
-  tab.pointer_up()
-  wait(50ms)
-}
-
-// Opens the night that has this place on the white pile among the stars.
-pub fn open_parted(tab: BrowserTab, place: Int) {
-  scroll_to(tab, "stars-piles")
-  click_chart(tab, 120.0)
-  for _ in 1..place { tab.click(night_button("Next night")) }
-}
-
-pub fn try_a_coin(tab: BrowserTab) {
-  tab.click(night_button("Try a coin on this night"))
-  wait(100ms)
-}
+import ./night { Coin, Metal, Night, Uncle }
 
 // What some chalk writing says.
 pub fn writing(tab: BrowserTab, selector: Str) -> Text {
@@ -67,11 +22,6 @@ pub fn points(tab: BrowserTab, selector: Str) -> List<Point> {
   spaced = path.replace("h0", "").replace("M", " ").replace("L", " ")
   numbers = spaced.words().list().map(word => word.to_float() else panic("that isn't a number"))
   List.filled_by(numbers.size / 2, i => Point { x: numbers[2 * i], y: numbers[2 * i + 1] })
-}
-
-pub fn turn_coin(tab: BrowserTab, coin: Coin) {
-  tab.type("Go back to step", "{coin.step}")
-  tab.click(css(".coin.{coin.metal.name}[data-owner={coin.uncle.name}]"))
 }
 
 // Reads the chart of how many coins apart they are, against its own scale.

@@ -1,0 +1,85 @@
+// Helpers for page tests, which open the story, work its controls and read its words.
+import test_tabs { BrowserTab, css, open_blank_tab, wait }
+import ./night { Age, Coin, Metal, Uncle }
+
+// With seed 1864, this reunites them in night 6 among the stars, at step 6.
+pub const mends_night_6 = Coin { step: 4, uncle: :ivo, metal: :silver }
+
+// Sets up a device, opens the page in it, and waits for any scrolling that the page begins with.
+// The frame rate is low, so that a test can wait out a wipe quickly.
+pub fn open_story(
+  address: Str = "/?seed=1864",
+  window: (Int, Int) = (1280, 800),
+  frame_rate: Int = 10,
+  has_touch: Bool = false,
+  reduces_motion: Bool = false,
+) -> BrowserTab {
+  tab = open_blank_tab()
+  if has_touch { tab.add_touch_screen() }
+  if reduces_motion { tab.set_reduced_motion(true) }
+  tab.resize(window.0, window.1)
+  tab.visit(address)
+  tab.set_frame_rate(frame_rate)
+  wait(100ms)
+  tab
+}
+
+// How far down the page the window is, in pixels.
+pub fn scrolled(tab: BrowserTab) -> F64 { -tab.bounding_box(css("main")).y }
+
+// Scrolls until a beat's drawing is this far along.
+pub fn scroll_to(tab: BrowserTab, name: Str, share: F64 = 0.5) {
+  section = tab.bounding_box(css("#the-{name}"))
+  line = tab.bounding_box(css("#reading-line"))
+  tab.scroll_by(css(".slate"), 0.0, section.y + section.height * (0.1 + 0.75 * share) - line.y)
+  wait(100ms)
+}
+
+pub fn words(tab: BrowserTab, name: Str) -> Text { tab.texts(css("#the-{name} .words")).join("") }
+
+pub fn previous_button(age: Age) -> Text {
+  css("#the-{age.name}-walk button", text: "Previous goodnight")
+}
+
+pub fn next_button(age: Age) -> Text { css("#the-{age.name}-walk button", text: "Next goodnight") }
+
+// One of the controls beside the chart of piles that's on the slate.
+pub fn night_button(label: Str) -> Text { css(".current button", text: label) }
+
+pub fn pile_list() -> Text { css(".current select") }
+
+// What Polly says of one night, beside the chart of piles that's on the slate.
+pub fn report(tab: BrowserTab) -> Text { tab.texts(css(".current .report [role=status]")).join("") }
+
+// Clicks a chart of piles at a point of the slate, which is 800 by 760.
+pub fn click_chart(tab: BrowserTab, x: F64, y: F64 = 680.0) {
+  unit = tab.bounding_box(css(".slate")).width / 800.0
+  tab.point_at(css(".slate"), x * unit, y * unit)
+  tab.pointer_down()
+  tab.pointer_up()
+  wait(50ms)
+}
+
+// Opens the night that has this place on the white pile among the stars.
+pub fn open_parted(tab: BrowserTab, place: Int) {
+  scroll_to(tab, "stars-piles")
+  click_chart(tab, 120.0)
+  for _ in 1..place { tab.click(night_button("Next night")) }
+}
+
+pub fn try_a_coin(tab: BrowserTab) {
+  tab.click(night_button("Try a coin on this night"))
+  wait(100ms)
+}
+
+pub fn coin_button(uncle: Uncle, metal: Metal) -> Text {
+  css(".coin.{metal.name}[data-owner={uncle.name}]")
+}
+
+// What Polly says under the coins on the tray.
+pub fn verdict(tab: BrowserTab) -> Text { tab.texts(css(".verdict")).join("") }
+
+pub fn turn_coin(tab: BrowserTab, coin: Coin) {
+  tab.type("Go back to step", "{coin.step}")
+  tab.click(coin_button(coin.uncle, coin.metal))
+}

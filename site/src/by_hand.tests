@@ -45,6 +45,11 @@ pub fn coins_between(night: Night, time: Int) -> Int {
   )
 }
 
+// How many coins apart they are at each time, from the door to dawn.
+pub fn apart_all_night(night: Night) -> List<Int> {
+  List.filled_by(101, time => coins_between(night, time))
+}
+
 // How many places they meet in. A place is Ivo's heads less his tails, for each metal.
 pub fn meeting_places(night: Night) -> Int {
   metals = Metal.all[..Int(night.age) + 1]
@@ -84,12 +89,18 @@ pub fn best_first(scores: [Int]) -> List<Int> {
   numbers
 }
 
-// The earliest of the longest gaps, as Polly would give it.
-pub fn gap_in_words(met: [Int]) -> Text {
+// Where the earliest of the longest gaps begins and ends.
+pub fn gap_ends(met: [Int]) -> (Int, Int) {
   length = longest_gap(met)
   from = ([0] + met).first_where(start => not met.any(step => start < step < start + length))
     else panic("some gap is the longest")
+  (from, from + length)
+}
+
+// That gap, as Polly would give it.
+pub fn gap_in_words(met: [Int]) -> Text {
+  (from, to) = gap_ends(met)
   start = if from == 0 { "the door" } else { "step {from}" }
-  end = if from + length == 100 { "dawn" } else { "step {from + length}" }
-  "{length.with_noun("step", "steps")}, from {start} to {end}"
+  end = if to == 100 { "dawn" } else { "step {to}" }
+  "{(to - from).with_noun("step", "steps")}, from {start} to {end}"
 }

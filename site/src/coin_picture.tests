@@ -1,14 +1,10 @@
 // A finger on the last chart, and on the tray beside it.
 import random
-import test_tabs { BrowserTab, css, wait }
+import test_tabs { css, wait }
 import ./page_helpers { coin_button, open_story, scroll_to, scrolled, turn_coin, verdict, words }
+import ./slate_helpers { pixels_to_step }
 
 with test_tabs
-
-// How far across the chart a step is, in pixels.
-fn across(tab: BrowserTab, step: Int) -> F64 {
-  (80.0 + 6.6 * F64(step)) * tab.bounding_box(css(".scrubber")).width / 800.0
-}
 
 test "a finger that scrolls from the chart leaves the tray and the wipe alone, and a tap doesn't" {
   set_time_limit(120s)
@@ -17,15 +13,15 @@ test "a finger that scrolls from the chart leaves the tray and the wipe alone, a
   turn_coin(tab, Coin { step: 27, uncle: :ivo, metal: :copper })
   wait(300ms)
   top = scrolled(tab)
-  tab.finger_down(chart, across(tab, 75), 60.0)
-  tab.finger_move(chart, across(tab, 75), 10.0)
+  tab.finger_down(chart, pixels_to_step(tab, 75), 60.0)
+  tab.finger_move(chart, pixels_to_step(tab, 75), 10.0)
   tab.finger_up()
   expect scrolled(tab) > top
   expect tab.value("Go back to step") == "27" and tab.count(css(".sleeve")) == 1
   wait(5s)
   expect verdict(tab).contains("And at step 53, bump!")
 
-  tab.finger_down(chart, across(tab, 75), 60.0)
+  tab.finger_down(chart, pixels_to_step(tab, 75), 60.0)
   tab.finger_up()
   expect tab.value("Go back to step") == "75"
   expect verdict(tab).contains("Ivo’s copper at step 27 now says")
@@ -40,7 +36,7 @@ test "wherever it lands and however it wavers, a finger picks a step only by a t
   for turn in 0..32 {
     scroll_to(tab, "coin", share: 0.3)
     from = rng.between(1, 100)
-    (x, y) = (across(tab, from), F64(rng.between(20, 70)))
+    (x, y) = (pixels_to_step(tab, from), F64(rng.between(20, 70)))
     tab.finger_down(chart, x + F64(rng.between(-7, 7)), y + F64(rng.between(-3, 3)))
     tab.finger_move(chart, x, y)
     expect tab.value("Go back to step") == "{step}"
@@ -59,7 +55,7 @@ test "wherever it lands and however it wavers, a finger picks a step only by a t
       }
       :drag => {
         step = (from + rng.between(20, 80)) % 100 + 1
-        tab.finger_move(chart, across(tab, step), y + F64(rng.between(-15, 15)))
+        tab.finger_move(chart, pixels_to_step(tab, step), y + F64(rng.between(-15, 15)))
         expect tab.value("Go back to step") == "{step}"
         tab.finger_up()
       }
@@ -103,11 +99,11 @@ test "two fingers that move up the chart together pick no step" {
   (tab, chart) = (open_story(window: (390, 760), has_touch: true), css(".scrubber"))
   scroll_to(tab, "coin", share: 0.3)
   for finger in 1..=2 {
-    tab.finger_down(chart, across(tab, 40 * finger), 60.0, finger: finger)
+    tab.finger_down(chart, pixels_to_step(tab, 40 * finger), 60.0, finger: finger)
   }
 
   for finger in 1..=2 {
-    tab.finger_move(chart, across(tab, 40 * finger), 10.0, finger: finger)
+    tab.finger_move(chart, pixels_to_step(tab, 40 * finger), 10.0, finger: finger)
   }
 
   for finger in 1..=2 { tab.finger_up(finger: finger) }

@@ -3,7 +3,7 @@ import random
 import test_tabs { BrowserTab, css, wait }
 import ./night { Age, Coin, Metal, Uncle }
 import ./page_helpers {
-  click_chart, coin_button, next_button, night_button, open_parted, open_story, pile_list,
+  click_pile, coin_button, next_button, night_button, open_parted, open_story, pile_list,
   previous_button, report, scroll_to, scrolled, turn_coin, verdict, words,
 }
 
@@ -156,9 +156,9 @@ test "however far any control is scrolled, it has the focus while it's seen, and
   tab = open_story(window: (width, height), frame_rate: 60, reduces_motion: true)
   tab.visit("/?seed=1864&night=6&coin=100-otto-copper")
   wait(100ms)
-  for passage in ["lane-piles", "streets-piles"] {
+  for (passage, pile) in [("lane-piles", "11"), ("streets-piles", "3")] {
     scroll_to(tab, passage)
-    click_chart(tab, 300.0)
+    click_pile(tab, pile)
   }
 
   open_parted(tab, 2)

@@ -3,7 +3,7 @@ import ./by_hand { coins_between, heads, meetings, tossed, written }
 import ./night { Coin, Step, Uncle }
 import ./page_helpers { scroll_to, verdict }
 import ./parting { choose }
-import ./slate_helpers { points }
+import ./slate_helpers { points, step_x }
 
 fn hint_for(steps: Str, hint: Hint) -> Text {
   parting = Parting.of(written(:stars, steps)) else panic("this night can't be mended")
@@ -82,7 +82,7 @@ test "the first hint rings the near miss" with test_tabs {
   expect tab.count(css(".ring")) == 0
   tab.click("Ask for a hint")
   expect tab.has_text(css(".hint"), "they were only one coin apart at step 63.")
-  expect tab.attribute(css(".ring"), "cx")?.to_float()?.round() == 496.0
+  expect tab.attribute(css(".ring"), "cx")?.to_float()?.round() == step_x(63).round()
   expect tab.attribute(css(".ring"), "cy")?.to_float()?.is_near(points(tab, ".distance")[63].y, 0.1)
     == true
 }

@@ -1,12 +1,12 @@
 // Other nights on the tray. With seed 1864, the white pile begins with nights 1, 3, 4, 5, 6 and 7.
 import test_tabs { BrowserTab, css, wait }
-import ./by_hand { coins_between }
+import ./by_hand { apart_all_night }
 import ./night { Night }
 import ./page_helpers {
-  click_chart, mends_night_6, night_button, open_parted, open_story, report, scroll_to, try_a_coin,
+  click_pile, mends_night_6, night_button, open_parted, open_story, report, scroll_to, try_a_coin,
   turn_coin, verdict, words,
 }
-import ./slate_helpers { charted_distances, expect_true_to_strokes, points, writing }
+import ./slate_helpers { charted_distances, expect_true_to_strokes, points, step_x, writing }
 import ./story { Story }
 
 with test_tabs
@@ -17,7 +17,7 @@ fn expect_afresh(tab: BrowserTab, night: Night) {
   expect writing(tab, ".counter") == "step 30" and verdict(tab).contains("Slide to a step")
   expect tab.count(css(".smear, .sleeve, .ring, .meeting")) == 0
   expect tab.texts(css(".hint")).join("") == ""
-  expect charted_distances(tab) == List.filled_by(101, time => coins_between(night, time))
+  expect charted_distances(tab) == apart_all_night(night)
   expect_true_to_strokes(tab, night, 100)
 }
 
@@ -69,7 +69,7 @@ test "another night takes over the whole puzzle, and its coin changes nothing on
 
   tab.click("Ask for a hint")
   expect tab.has_text(css(".hint"), "one coin apart at step 41.")
-  expect tab.attribute(css(".ring"), "cx")?.to_float()?.round() == 351.0
+  expect tab.attribute(css(".ring"), "cx")?.to_float()?.round() == step_x(41).round()
   turn_coin(tab, mends_night_6)
   wait(2s)
   expect verdict(tab)
@@ -115,9 +115,9 @@ test "every telling closes all nights, and puts Polly's back on the tray" {
   set_time_limit(180s)
   retold = each(1864, 12)
   tab = open_story()
-  for passage in ["lane-piles", "streets-gaps"] {
+  for (passage, pile) in [("lane-piles", "15"), ("streets-gaps", "51-60")] {
     scroll_to(tab, passage)
-    click_chart(tab, 400.0)
+    click_pile(tab, pile)
     expect report(tab).starts_with("Here’s night ")
   }
 
@@ -136,9 +136,9 @@ test "every telling closes all nights, and puts Polly's back on the tray" {
 test "a reload closes all nights and forgets the hints, but keeps the night on the tray" {
   set_time_limit(180s)
   tab = open_story()
-  for passage in ["lane-piles", "streets-gaps"] {
+  for (passage, pile) in [("lane-piles", "15"), ("streets-gaps", "51-60")] {
     scroll_to(tab, passage)
-    click_chart(tab, 400.0)
+    click_pile(tab, pile)
     expect report(tab).starts_with("Here’s night ")
   }
 

@@ -1,10 +1,10 @@
 import random
 import test_tabs { BrowserTab, css, open_tab, wait }
-import ./by_hand { coins_between, meetings }
+import ./by_hand { apart_all_night, coins_between, meetings }
 import ./night { Coin, Face, Metal, Night, Step, Uncle }
 import ./page_helpers { coin_button, open_parted, scroll_to, try_a_coin, verdict, words }
 import ./parting { Parting }
-import ./slate_helpers { charted_distances }
+import ./slate_helpers { charted_distances, pixels_to_step }
 import ./story { Story }
 
 type Move =
@@ -55,10 +55,9 @@ fn Expected.slide(edit self, tab: BrowserTab, to: Step) {
 
 fn Expected.drag(edit self, tab: BrowserTab, to: Step) {
   chart = css(".scrubber")
-  unit = tab.bounding_box(chart).width / 800.0
-  tab.point_at(chart, 400.0 * unit, 40.0)
+  tab.point_at(chart, pixels_to_step(tab, 50), 40.0)
   tab.pointer_down()
-  tab.point_at(chart, (80.0 + 6.6 * F64(to)) * unit, 40.0)
+  tab.point_at(chart, pixels_to_step(tab, to), 40.0)
   tab.pointer_up()
   @step = to
 }
@@ -101,7 +100,7 @@ fn expect_shown(tab: BrowserTab, expected: Expected, parting: Parting) {
 fn first_offered(story: Story) -> (Int, Parting, Int) {
   nights = story.stars.crowd[..20].map(walk => walk.night)
   parted = nights.filter(night => meetings(night).is_empty())
-  at = parted.find_where(night => List.filled_by(101, time => coins_between(night, time)).has(1))
+  at = parted.find_where(night => apart_all_night(night).has(1))
     else panic("none of those can be mended")
   index = nights.find(parted[at]) else panic("that's where it came from")
   (at + 1, Parting.at_last_miss(parted[at]) else panic("that one can be"), index + 1)

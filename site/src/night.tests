@@ -1,4 +1,4 @@
-import ./by_hand { coins_between, every_coin, meetings, written }
+import ./by_hand { apart_all_night, every_coin, meetings, written }
 
 test "in the lane only the copper counts" {
   night = written(:lane, "HTT/THH H/T T/H T/H H/T")
@@ -42,7 +42,7 @@ test "a night with any coins turned is as many coins apart as the slow walk" (
 ) {
   var night = written(age, "")
   for coin in coins { night = night.turned(coin) }
-  expect night.distances() == List.filled_by(101, time => coins_between(night, time))
+  expect night.distances() == apart_all_night(night)
 }
 
 expect written(:stars, "HTH/THT ".repeat(100)).distances()[100] == 300

@@ -1,9 +1,9 @@
 // Stories at the edges of what seeds toss, read back against the slow walk.
 import test_tabs { BrowserTab, css, open_tab }
-import ./by_hand { coins_between, every_coin, longest_gap, meetings }
+import ./by_hand { apart_all_night, coins_between, every_coin, gap_ends, gap_in_words, meetings }
 import ./night { Age, Coin, Night }
 import ./page_helpers { scroll_to, turn_coin, verdict, words }
-import ./slate_helpers { charted_distances, points, writing }
+import ./slate_helpers { charted_distances, points, step_x, writing }
 import ./story { Story }
 
 with test_tabs
@@ -34,26 +34,20 @@ fn expect_reckoning(tab: BrowserTab, night: Night) {
   scroll_to(tab, passage)
   met = meetings(night)
   if met.is_empty() {
-    expect charted_distances(tab) == List.filled_by(101, time => coins_between(night, time))
+    expect charted_distances(tab) == apart_all_night(night)
     expect words(tab, passage).ends_with("the night {coins_between(night, 100)} coins apart.")
     return
   }
 
-  length = longest_gap(met)
-  from = ([0] + met).first_where(start => not met.any(step => start < step < start + length))
-    else panic("some gap is the longest")
-  to = from + length
-  (start, end) = (
-    if from == 0 { "the door" } else { "step {from}" },
-    if to == 100 { "dawn" } else { "step {to}" },
-  )
+  (from, to) = gap_ends(met)
+  length = to - from
   said = words(tab, passage)
   expect said.starts_with("By dawn they’ve said {met.size} goodnights,")
-  expect said.contains(" is {length} steps, from {start} to {end}.")
+  expect said.contains(" is {gap_in_words(met)}.")
   expect said.contains("hardly get rid of each other") == (length <= 25)
   expect writing(tab, ".longest") == "longest gap: {length} steps"
-  expect points(tab, ".brace").map(corner => ((corner.x - 80.0) / 6.6).round())
-    == [from, from, to, to].map(time => F64(time))
+  expect points(tab, ".brace").map(corner => corner.x.to_fixed(1))
+    == [from, from, to, to].map(time => step_x(time).to_fixed(1))
 }
 
 fn expect_told(tab: BrowserTab, night: Night) {
@@ -80,15 +74,14 @@ test "when no night suits and the busiest is told, the words and the slate follo
 test "the chart has room for uncles who get 45 coins apart, and for a coin that makes it worse" {
   set_time_limit(180s)
   night = Story(3882).parting.night
-  furthest = List.filled_by(101, time => coins_between(night, time)).find(45)
-    else panic("they're never 45 coins apart")
+  furthest = apart_all_night(night).find(45) else panic("they're never 45 coins apart")
   tab = open_tab("/?seed=3882")
   tab.set_reduced_motion(true)
   expect_told(tab, night)
 
   coin = every_coin().last_where(one => coins_between(night.turned(one), furthest) == 46)
     else panic("no coin makes it worse")
-  worse = List.filled_by(101, time => coins_between(night.turned(coin), time))
+  worse = apart_all_night(night.turned(coin))
   scroll_to(tab, "coin", share: 0.4)
   turn_coin(tab, coin)
   expect charted_distances(tab) == worse

@@ -1,8 +1,8 @@
 import test_tabs { BrowserTab, css, open_tab }
 import ./by_hand { best_first, gap_in_words, longest_gap, meeting_places, meetings }
 import ./night { Night, Uncle }
-import ./page_helpers { click_chart, night_button, report, scroll_to }
-import ./slate_helpers { expect_true_to_strokes, points, writing }
+import ./page_helpers { click_pile, night_button, open_place, report, scroll_to }
+import ./slate_helpers { expect_true_to_strokes, pile_labels, points, writing }
 import ./story { Story }
 
 with test_tabs
@@ -39,23 +39,23 @@ fn expect_ringed(tab: BrowserTab, met: [List<Int>], index: Int) {
 
 test "a click in any column opens its first night, which is the one that's drawn, said and ringed" {
   set_time_limit(300s)
-  (age, by_goodnights) = each((Age.lane, 31), (Age.streets, 9), (Age.stars, 4))
+  age = Age.all[each(0..3)]
   crowd = Story(12).chapter(age).crowd
   met = crowd.map(walk => meetings(walk.night))
   tab = open_tab("/?seed=12")
-  for (part, count) in [("piles", by_goodnights), ("gaps", 10)] {
+  for part in ["piles", "gaps"] {
+    labels = pile_labels("{age.name}-{part}")
     scores = met.map(steps => if part == "piles" { Int(steps.size) } else { longest_gap(steps) })
     piles = scores.map(score => if part == "piles" {
-      min(score, count - 1)
+      min(score, labels.size - 1)
     } else {
       (score + 9) / 10 - 1
     })
 
     scroll_to(tab, "{age.name}-{part}")
-    for pile in 0..count {
+    for pile, label in labels {
       // Near either side of the column: over the pile, on it, or on its label.
-      x = 35.0 + 730.0 * (F64(pile) + [0.1, 0.9][pile % 2]) / F64(count)
-      click_chart(tab, x, y: [555.0, 688.0, 750.0][pile % 3])
+      click_pile(tab, label, across: [0.1, 0.9][pile % 2], y: [555.0, 688.0, 750.0][pile % 3])
       numbers = best_first(scores).filter(number => piles[number - 1] == pile)
       expect tab.count(css(".own-pile")) == Int(numbers.is_empty())
       if numbers.is_empty() {
@@ -65,7 +65,7 @@ test "a click in any column opens its first night, which is the one that's drawn
 
       index = numbers[0] - 1
       said = report(tab).replace("no goodnight", "0 goodnights")
-      expect said.starts_with("Here’s night {numbers[0]}, 1 of {numbers.size} on pile ")
+      expect said.starts_with("Here’s night {numbers[0]}, 1 of {numbers.size} on pile {label}.")
       places = meeting_places(crowd[index].night)
       is_shared = age != :lane and places < met[index].size
       in_places = if is_shared { " in {places.with_noun("place", "places")}" } else { "" }
@@ -88,7 +88,7 @@ test "when goodnights share a star, Polly says as many places as there are stars
   set_time_limit(180s)
   tab = open_tab("/?seed=1864")
   scroll_to(tab, "streets-gaps")
-  click_chart(tab, 217.0)
+  click_pile(tab, "21-30")
   for (number, count, places) in [(358, 7, 5), (822, 7, 6), (43, 8, 7)] {
     expect report(tab).starts_with("Here’s night {number}, ")
       and report(tab).contains("pile 21-30.")
@@ -98,7 +98,7 @@ test "when goodnights share a star, Polly says as many places as there are stars
   }
 
   scroll_to(tab, "lane-piles")
-  click_chart(tab, 753.0)
+  click_pile(tab, "30+")
   expect report(tab).contains("It has 44 goodnights, and its longest") and stars_seen(tab) == 44
 }
 
@@ -107,7 +107,7 @@ test "an open night shows only at its own two charts, and its ring flies with it
   met = Story(1864).lane.crowd.map(walk => meetings(walk.night))
   tab = open_tab("/?seed=1864")
   scroll_to(tab, "lane-piles")
-  click_chart(tab, 753.0)
+  click_pile(tab, "30+")
   for (passage, stars) in [("lane-crowd", 16), ("lane-dawn", 16), ("streets-piles", 4)] {
     scroll_to(tab, passage, share: 1.05)
     expect tab.count(css(".meeting")) == stars and tab.count(css(".open-ring")) == 0
@@ -127,9 +127,11 @@ test "an open night shows only at its own two charts, and its ring flies with it
 test "the crowd is moved so that an open night lies on its own faint path" {
   set_time_limit(120s)
   tab = open_tab("/?seed=1864")
-  for (passage, index) in [("lane-piles", 56), ("streets-piles", 185), ("stars-gaps", 0)] {
+  for (passage, pile, index) in [
+    ("lane-piles", "30+", 56), ("streets-piles", "8+", 185), ("stars-gaps", "91-100", 0),
+  ] {
     scroll_to(tab, passage)
-    click_chart(tab, 753.0)
+    click_pile(tab, pile)
     bold = tab.bounding_box(css(".trail.otto"))
     faint = tab.bounding_box(css("[data-night='{index}'] .otto"))
 
@@ -141,28 +143,22 @@ test "the crowd is moved so that an open night lies on its own faint path" {
 
 const may_hide = "From here, one star may hide another."
 
-// Opens the night that has this place on a pile among the stars.
-fn open_among_stars(tab: BrowserTab, pile: Int, place: Int) {
-  click_chart(tab, 120.0 + 185.0 * F64(pile))
-  for _ in 1..place { tab.press_in(night_button("Next night"), "enter") }
-}
-
 test "among the stars, Polly warns that one may hide another, if they met in more than one place" {
   set_time_limit(180s)
   tab = open_tab("/?seed=1864")
   scroll_to(tab, "stars-piles")
   for (pile, place, said, warns) in [
-    (2, 11, "night 225, 11 of 56 on pile 2. It has 2 goodnights, and", true),
-    (3, 1, " on pile 3+. It has 6 goodnights in 4 places, and", true),
-    (2, 49, "night 852, 49 of 56 on pile 2. It has 2 goodnights in 1 place, and", false),
-    (1, 1, "night 2, 1 of ", false),
+    ("2", 11, "night 225, 11 of 56 on pile 2. It has 2 goodnights, and", true),
+    ("3+", 1, " on pile 3+. It has 6 goodnights in 4 places, and", true),
+    ("2", 49, "night 852, 49 of 56 on pile 2. It has 2 goodnights in 1 place, and", false),
+    ("1", 1, "night 2, 1 of ", false),
   ] {
-    open_among_stars(tab, pile, place)
+    open_place(tab, pile, place)
     expect report(tab).contains(said) and report(tab).ends_with(may_hide) == warns
   }
 
   scroll_to(tab, "streets-gaps")
-  click_chart(tab, 217.0)
+  click_pile(tab, "21-30")
   expect report(tab).starts_with("Here’s night 358, ") and not report(tab).contains(may_hide)
 }
 
@@ -171,7 +167,7 @@ test "on a phone, all of her words for the busiest night among the stars are in 
   tab = open_tab("/?seed=1864")
   tab.resize(390, 760)
   scroll_to(tab, "stars-piles", share: each(0.0, 0.5, 1.1))
-  open_among_stars(tab, 3, 1)
+  open_place(tab, "3+", 1)
   expect report(tab).starts_with("Here’s night 650, ") and report(tab).ends_with(may_hide)
   said = tab.bounding_box(css(".current .report"))
   expect not said.overlaps(tab.bounding_box(css(".easel"))) and said.y > 0.0
@@ -183,11 +179,11 @@ test "Otto has his umbrella back in an open night among the stars, if they met i
   tab = open_tab("/?seed=1864")
   scroll_to(tab, "stars-piles")
   for (pile, place, number, holder) in [
-    (2, 11, 225, Uncle.otto),
-    (0, 1, 1, :ivo),
-    (1, 1, 2, :otto),
+    ("2", 11, 225, Uncle.otto),
+    ("0", 1, 1, :ivo),
+    ("1", 1, 2, :otto),
   ] {
-    open_among_stars(tab, pile, place)
+    open_place(tab, pile, place)
     expect report(tab).starts_with("Here’s night {number}, ") and umbrella_holders(tab) == [holder]
   }
 
@@ -195,10 +191,10 @@ test "Otto has his umbrella back in an open night among the stars, if they met i
   expect report(tab).starts_with("My own night") and umbrella_holders(tab) == [:ivo]
 
   scroll_to(tab, "lane-piles")
-  click_chart(tab, 165.0)
+  click_pile(tab, "5")
   tab.click(night_button("Next night"))
   expect report(tab).starts_with("Here’s night 34, ") and umbrella_holders(tab) == [:ivo]
   scroll_to(tab, "streets-gaps")
-  click_chart(tab, 217.0)
+  click_pile(tab, "21-30")
   expect report(tab).starts_with("Here’s night 358, ") and umbrella_holders(tab) == [:ivo]
 }

@@ -1,6 +1,7 @@
 // Helpers for page tests, which open the story, work its controls and read its words.
 import test_tabs { BrowserTab, css, open_blank_tab, wait }
 import ./night { Age, Coin, Metal, Uncle }
+import ./slate_helpers { column_x, pile_labels, slate_unit }
 
 // With seed 1864, this reunites them in night 6 among the stars, at step 6.
 pub const mends_night_6 = Coin { step: 4, uncle: :ivo, metal: :silver }
@@ -51,20 +52,29 @@ pub fn pile_list() -> Text { css(".current select") }
 // What Polly says of one night, beside the chart of piles that's on the slate.
 pub fn report(tab: BrowserTab) -> Text { tab.texts(css(".current .report [role=status]")).join("") }
 
-// Clicks a chart of piles at a point of the slate, which is 800 by 760.
-pub fn click_chart(tab: BrowserTab, x: F64, y: F64 = 680.0) {
-  unit = tab.bounding_box(css(".slate")).width / 800.0
-  tab.point_at(css(".slate"), x * unit, y * unit)
+// Clicks the column that has this label, in the chart of piles that's on the slate. `across` is a
+// share of the column's width, and `y` is in the slate's units.
+pub fn click_pile(tab: BrowserTab, label: Str, across: F64 = 0.5, y: F64 = 680.0) {
+  id = tab.attribute(css(".current"), "id") else panic("a passage has an id")
+  labels = pile_labels(id.replace("the-", ""))
+  pile = labels.find_where(one => one == label) else panic("this chart has no such pile")
+  unit = slate_unit(tab)
+  tab.point_at(css(".slate"), column_x(F64(pile) + across, labels.size) * unit, y * unit)
   tab.pointer_down()
   tab.pointer_up()
   wait(50ms)
 }
 
-// Opens the night that has this place on the white pile among the stars.
+// Opens the night that has this place on a pile of the chart that's on the slate.
+pub fn open_place(tab: BrowserTab, pile: Str, place: Int) {
+  click_pile(tab, pile)
+  for _ in 1..place { tab.click(night_button("Next night")) }
+}
+
+// Goes to the white pile among the stars, and opens the night that has this place on it.
 pub fn open_parted(tab: BrowserTab, place: Int) {
   scroll_to(tab, "stars-piles")
-  click_chart(tab, 120.0)
-  for _ in 1..place { tab.click(night_button("Next night")) }
+  open_place(tab, "0", place)
 }
 
 pub fn try_a_coin(tab: BrowserTab) {

@@ -1,4 +1,4 @@
-import ./by_hand { coins_between, meetings, tossed, written }
+import ./by_hand { apart_all_night, meetings, tossed, written }
 import ./night { Age }
 
 test "uncles who meet anyway, or never come close, aren't a parting" {
@@ -34,8 +34,7 @@ test "a night is offered just if the slow walk has a near miss and no meeting, a
 ) {
   set_time_limit(120s)
   night = tossed(age, seed, 1)[0]
-  last =
-    List.filled_by(101, time => coins_between(night, time)).find_last_where(apart => apart == 1)
+  last = apart_all_night(night).find_last_where(apart => apart == 1)
   is_offered = age == :stars and meetings(night).is_empty() and last is not none
   puzzle = Parting.at_last_miss(night)
   expect is_mendable(Walk(night)) == is_offered and (puzzle is not none) == is_offered

@@ -1,7 +1,7 @@
 import test_tabs { BrowserTab, css, open_tab, wait }
 import ./night { Uncle }
 import ./page_helpers {
-  click_chart, night_button, open_story, pile_list, report, scroll_to, scrolled, words,
+  click_pile, night_button, open_story, pile_list, report, scroll_to, scrolled, words,
 }
 import ./slate_helpers { points, writing }
 
@@ -16,7 +16,7 @@ test "the place, the list and the buttons follow an open night from one chart to
   set_time_limit(120s)
   tab = open_tab("/?seed=1864")
   scroll_to(tab, "lane-piles")
-  click_chart(tab, 753.0)
+  click_pile(tab, "30+")
   expect report(tab)
     == "Here’s night 57, 1 of 20 on pile 30+. It has 44 goodnights, and its longest gap is 12 steps, from step 67 to step 79."
   expect tab.is_disabled(night_button("Previous night"))

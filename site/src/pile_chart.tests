@@ -2,15 +2,16 @@ import test_tabs { BrowserTab, css, open_tab }
 import ./by_hand { longest_gap, meetings }
 import ./chalk { Point, point }
 import ./page_helpers { scroll_to, words }
-import ./slate_helpers { points, writing }
+import ./slate_helpers { columns_to, points, slate_unit, writing }
 import ./story { Story }
 
 with test_tabs
 
 fn is_clear_of(tab: BrowserTab, selector: Str, drawn: [Point]) -> Bool {
   (slate, box) = (tab.bounding_box(css(".slate")), tab.bounding_box(css(selector)))
+  unit = slate_unit(tab)
   not drawn.any(dot => {
-    at = point(slate.x - box.x, slate.y - box.y) + dot * (slate.width / 800.0)
+    at = point(slate.x - box.x, slate.y - box.y) + dot * unit
     0.0 <= at.x <= box.width and 0.0 <= at.y <= box.height
   })
 }
@@ -21,8 +22,7 @@ fn expect_piles(tab: BrowserTab, piles: [Int], pile_count: Int) {
   expect drawn.size == piles.size
   for pile in 0..pile_count {
     size = piles.count(other => other == pile)
-    expect drawn.count(dot => ((dot.x - 35.0) / 730.0 * F64(pile_count)).floor() == F64(pile))
-      == size
+    expect drawn.count(dot => columns_to(dot.x, pile_count).floor() == F64(pile)) == size
     if size > 0 and (pile_count <= 10 or pile % 5 == 0) {
       expect writing(tab, ".pile-{pile} .size") == "{size}"
       expect is_clear_of(tab, ".pile-{pile} .size", drawn)
@@ -87,7 +87,7 @@ test "Polly's own night has its pile boxed but gets no dot, and she counts those
     expect words(tab, passage)
       .contains("pile {label}, in the green box. Of the thousand, {others}. Choose a pile")
     box = points(tab, ".own-pile")
-    expect box.map(corner => ((corner.x - 35.0) / 730.0 * F64(pile_count)).round())
+    expect box.map(corner => columns_to(corner.x, pile_count).round())
       == [pile, pile, pile + 1, pile + 1, pile].map(edge => F64(edge))
     drawn = points(tab, ".met") + points(tab, ".unmet")
     expect drawn.size == 1000

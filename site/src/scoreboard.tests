@@ -1,7 +1,7 @@
 import test_tabs { css, open_tab }
-import ./by_hand { heads, meetings }
+import ./by_hand { apart_all_night, meetings }
 import ./page_helpers { scroll_to, words }
-import ./slate_helpers { points, writing, writing_start }
+import ./slate_helpers { charted_distances, points, step_x, writing, writing_start }
 import ./story { Story }
 
 with test_tabs
@@ -34,8 +34,9 @@ test "the brace spans the longest gap" {
   scroll_to(tab, "streets-dawn")
   expect writing(tab, ".longest") == "longest gap: 52 steps"
 
-  // The timeline starts at 80, and a step is 6.6 wide. The gap is from step 4 to step 56.
-  expect points(tab, ".brace").map(corner => corner.x) == [106.4, 106.4, 449.6, 449.6]
+  // The gap is from step 4 to step 56.
+  expect points(tab, ".brace").map(corner => corner.x.to_fixed(1))
+    == [4, 4, 56, 56].map(step => step_x(step).to_fixed(1))
 }
 
 test "the distance chart, read against its own scale, has the coins between them" {
@@ -43,16 +44,9 @@ test "the distance chart, read against its own scale, has the coins between them
   night = Story(1937).parting.night
   tab = open_tab("/?seed=1937")
   scroll_to(tab, "stars-dawn")
-  (zero, one) = (points(tab, ".rule-0")[0].y, points(tab, ".rule-1")[0].y)
-  drawn = points(tab, ".distance").map(at => ((at.y - zero) / (one - zero)).powi(2).round())
-  tossed = List.filled_by(101, time => {
-    Metal.all.sum(
-      metal => (heads(night, :ivo, metal, time) - heads(night, :otto, metal, time)).abs()
-    )
-  })
-
-  expect drawn == tossed.map(distance => F64(distance))
-  expect words(tab, "stars-dawn").ends_with("They end the night {tossed[100]} coins apart.")
+  apart = apart_all_night(night)
+  expect charted_distances(tab) == apart
+  expect words(tab, "stars-dawn").ends_with("They end the night {apart[100]} coins apart.")
 }
 
 test "each age's legend has one more coin, and says which way it goes" {

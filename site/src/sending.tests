@@ -1,6 +1,6 @@
 // The puzzle in the address.
 import test_tabs { BrowserTab, css, open_tab, wait }
-import ./by_hand { coins_between }
+import ./by_hand { apart_all_night }
 import ./night { Coin }
 import ./page_helpers {
   coin_button, mends_night_6, open_parted, open_story, scroll_to, scrolled, try_a_coin, turn_coin,
@@ -79,7 +79,7 @@ test "an address with a night and a coin opens at the tray, with the path redraw
   expect verdict(tab).ends_with("says west. And at step 6, bump! You’ve bought them 2 goodnights.")
   expect writing(tab, ".counter") == "step 6" and writing(tab, ".greeting") == "goodnight again!"
   night = Story(1864).stars.crowd[5].night.turned(mends_night_6)
-  expect charted_distances(tab) == List.filled_by(101, time => coins_between(night, time))
+  expect charted_distances(tab) == apart_all_night(night)
   expect words(tab, "ending").contains("Of the 600 coins in night 6, 50 would have done it.")
 
   scroll_to(tab, "stars-piles")

@@ -3,6 +3,33 @@ import test_tabs { BrowserTab, css }
 import ./chalk { Point }
 import ./night { Coin, Metal, Night, Uncle }
 
+// The slate is 800 by 760, whatever the window. This is how many pixels one of its units takes.
+pub fn slate_unit(tab: BrowserTab) -> F64 { tab.bounding_box(css(".slate")).width / 800.0 }
+
+// Where a step is across the slate, on a timeline or a chart of distances.
+pub fn step_x(step: Int) -> F64 { 80.0 + 6.6 * F64(step) }
+
+// The same, in pixels.
+pub fn pixels_to_step(tab: BrowserTab, step: Int) -> F64 { step_x(step) * slate_unit(tab) }
+
+// The labels of the piles beside a passage, such as "lane-gaps", from left to right.
+pub fn pile_labels(passage: Str) -> List<Text> {
+  if passage.ends_with("-gaps") { return List.filled_by(10, i => "{10 * i + 1}-{10 * i + 10}") }
+  last = match passage {
+    "lane-piles" => 30
+    "streets-piles" => 8
+    "stars-piles" => 3
+    else => panic("that passage has no piles")
+  }
+
+  List.filled_by(last + 1, i => if i == last { "{i}+" } else { "{i}" })
+}
+
+// A point of the slate as a count of columns from the left of a chart of piles, and the reverse.
+pub fn columns_to(x: F64, pile_count: Int) -> F64 { (x - 35.0) / 730.0 * F64(pile_count) }
+
+pub fn column_x(columns: F64, pile_count: Int) -> F64 { 35.0 + 730.0 * columns / F64(pile_count) }
+
 // What some chalk writing says.
 pub fn writing(tab: BrowserTab, selector: Str) -> Text {
   tab.attribute(css(selector), "data-writing") else panic("that isn't writing")

@@ -2,7 +2,7 @@ import test_tabs { BrowserTab, css, wait }
 import ./by_hand { meetings }
 import ./chalk { Point }
 import ./page_helpers { open_story, scroll_to, turn_coin, verdict }
-import ./slate_helpers { points, writing }
+import ./slate_helpers { pixels_to_step, points, slate_unit, step_x, writing }
 import ./story { Story }
 
 with test_tabs
@@ -90,16 +90,15 @@ test "dragging on the chart picks a step, until the drag ends or is interrupted"
   tab = open_story("/?seed=1931")
   scroll_to(tab, "coin", share: 0.4)
   chart = css(".scrubber")
-  unit = tab.bounding_box(chart).width / 800.0
-  tab.point_at(chart, 410.0 * unit, 40.0)
+  tab.point_at(chart, pixels_to_step(tab, 50), 40.0)
   tab.pointer_down()
-  expect tab.value("Go back to step") == "50" and points(tab, ".cursor")[0].x == 410.0
+  expect tab.value("Go back to step") == "50" and points(tab, ".cursor")[0].x == step_x(50)
   tab.point_at(chart, 5.0, 40.0)
   tab.pointer_up()
-  tab.point_at(chart, 410.0 * unit, 40.0)
+  tab.point_at(chart, pixels_to_step(tab, 50), 40.0)
   expect tab.value("Go back to step") == "1"
-  tab.finger_down(chart, 410.0 * unit, 40.0)
-  tab.finger_move(chart, 790.0 * unit, 40.0)
+  tab.finger_down(chart, pixels_to_step(tab, 50), 40.0)
+  tab.finger_move(chart, 790.0 * slate_unit(tab), 40.0)
   tab.cancel_touch()
   tab.point_at(chart, 200.0, 40.0)
   expect tab.value("Go back to step") == "100"

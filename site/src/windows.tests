@@ -3,10 +3,11 @@ import random
 import test_tabs { BrowserTab, css, open_tab, wait }
 import ./night { Age, Coin }
 import ./page_helpers {
-  click_chart, coin_button, mends_night_6, next_button, night_button, open_parted, open_story,
+  click_pile, coin_button, mends_night_6, next_button, night_button, open_parted, open_story,
   pile_list, previous_button, scroll_to, scrolled, try_a_coin, turn_coin, verdict,
 }
 import ./script { beats }
+import ./slate_helpers { pile_labels }
 
 with test_tabs
 
@@ -106,7 +107,7 @@ test "in any window, a chart's controls stay put, and a choice brings Polly's wo
     (places, length) = (tab.bounding_boxes(controls), tab.bounding_box(css("main")).height)
     expect is_in_sight(tab, ".current .picker", height)
     expect not tab.overflows_horizontally(css(".current .picker"))
-    click_chart(tab, 750.0)
+    click_pile(tab, pile_labels(passage).last() else panic("a chart has piles"))
     for (share, label) in [
       (-0.12, "Next night"), (1.19, "Previous night"), (0.0, "Close this night"),
     ] {

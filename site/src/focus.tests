@@ -4,7 +4,7 @@ import test_tabs { BrowserTab, css, wait }
 import ./night { Age, Coin, Metal, Uncle }
 import ./page_helpers {
   click_pile, coin_button, next_button, night_button, open_parted, open_story, pile_list,
-  previous_button, report, scroll_to, scrolled, turn_coin, verdict, words,
+  previous_button, report, scroll_to, scrolled, sight_of, turn_coin, verdict, words,
 }
 
 with test_tabs
@@ -77,10 +77,10 @@ test "a control keeps the focus while the Tab that reached it is still held, tho
   tab.key_down("shift")
   tab.key_down("tab")
   wait(300ms)
-  expect height_seen(tab, "Back to the coins", none, 760) <= 0.0
+  expect sight_of(tab, "Back to the coins", 760).seen <= 0.0
   tab.key_up("tab")
   wait(100ms)
-  expect tab.is_focused("Back to the coins") and height_seen(tab, css(":focus"), none, 760) > 8.0
+  expect tab.is_focused("Back to the coins") and sight_of(tab, css(":focus"), 760).seen > 8.0
 }
 
 test "at the ending, keys leave the coin, the slider and the hint alone" {
@@ -131,19 +131,6 @@ fn every_control() -> List<Text> {
   ]
 }
 
-// How many pixels of a control's height can be seen. Those in a pinned bar fade with their passage.
-fn height_seen(tab: BrowserTab, control: Str, pinned_in: Str?, height: Int) -> F64 {
-  if pinned_in is some(id) {
-    return if tab.count(css("#{id}.current")) == 1 { 44.0 } else { 0.0 }
-  }
-
-  (box, easel) = (tab.bounding_box(control), tab.bounding_box(css(".easel")))
-  top = if easel.x < box.x { easel.height } else { 0.0 }
-  has_bar = tab.count(css(".current .picker")) == 1
-  foot = if has_bar { tab.bounding_box(css(".current .picker")).y } else { F64(height) }
-  min(box.y + box.height, foot) - max(box.y, top)
-}
-
 // All that a control can change, except for a walk's step, which follows the scrolling.
 fn choices(tab: BrowserTab) -> List<Text> {
   [tab.address(), words(tab, "coin"), tab.value("Seed")] + tab.texts(css(".report"))
@@ -175,8 +162,17 @@ test "however far any control is scrolled, it has the focus while it's seen, and
     is_near_end = tab.count(css(":is(#the-ending, #the-colophon) :focus")) == 1
     way = if is_near_end or rng.below(2) == 0 { -1.0 } else { 1.0 }
     var stride = F64(rng.between(20, 120))
-    while height_seen(tab, control, pinned_in, height) > 0.0 {
-      expect height_seen(tab, control, pinned_in, height) < 8.0 or tab.is_focused(control)
+    loop {
+      // A pinned control isn't scrolled away, but fades with its passage.
+      if pinned_in is some(id) {
+        if tab.count(css("#{id}.current")) == 0 { break }
+        expect tab.is_focused(control)
+      } else {
+        seen = sight_of(tab, control, height).seen
+        if seen <= 0.0 { break }
+        expect seen < 8.0 or tab.is_focused(control)
+      }
+
       tab.scroll_by(css(".slate"), 0.0, way * stride)
       wait(50ms)
       stride *= 1.5

@@ -3,8 +3,8 @@ import test_tabs { BrowserTab, css, wait }
 import ./by_hand { apart_all_night }
 import ./night { Night }
 import ./page_helpers {
-  click_pile, mends_night_6, night_button, open_parted, open_story, report, scroll_to, try_a_coin,
-  turn_coin, verdict, words,
+  click_pile, is_in_sight, mends_night_6, night_button, open_parted, open_story, report, scroll_to,
+  sight_of, try_a_coin, turn_coin, verdict, words,
 }
 import ./slate_helpers { charted_distances, expect_true_to_strokes, points, step_x, writing }
 import ./story { Story }
@@ -163,8 +163,7 @@ test "on a phone, another night's hints come into sight, with its coins" {
   try_a_coin(tab)
   for _ in 0..4 {
     tab.click("Ask for a hint")
-    box = tab.bounding_box(css(".current .hint"))
-    expect box.y + box.height <= 761.0
-    expect not tab.bounding_box(css(".hands")).overlaps(tab.bounding_box(css(".easel")))
+    expect is_in_sight(tab, ".current .hint", 760)
+    expect sight_of(tab, css(".hands"), 760).hidden_above == 0.0
   }
 }

@@ -1,10 +1,11 @@
 // The page in windows of all shapes.
 import random
-import test_tabs { BrowserTab, css, open_tab, wait }
+import test_tabs { css, open_tab, wait }
 import ./night { Age, Coin }
 import ./page_helpers {
-  click_pile, coin_button, mends_night_6, next_button, night_button, open_parted, open_story,
-  pile_list, previous_button, scroll_to, scrolled, try_a_coin, turn_coin, verdict,
+  click_pile, coin_button, is_in_sight, mends_night_6, next_button, night_button, open_parted,
+  open_story, pile_list, previous_button, scroll_to, scrolled, sight_of, try_a_coin, turn_coin,
+  verdict,
 }
 import ./script { beats }
 import ./slate_helpers { pile_labels }
@@ -20,24 +21,12 @@ fn windows(drawn: Size) -> List<(Int, Int)> {
   ] + List.filled_by(drawn, _ => (rng.between(320, 1000), rng.between(256, 1000)))
 }
 
-// It's in the window, and the slate doesn't cover it. Scrolling goes by whole pixels, so it may
-// leave a fraction of one out.
-fn is_in_sight(tab: BrowserTab, selector: Str, height: Int) -> Bool {
-  var box = tab.bounding_box(css(selector))
-  box.y += 1.0
-  box.height -= 2.0
-  box.y >= 0.0
-    and box.y + box.height <= F64(height)
-    and not box.overlaps(tab.bounding_box(css(".easel")))
-}
-
 test "on a small phone that's held sideways, the quarrel can be read as they walk" {
   set_time_limit(120s)
   tab = open_tab("/")
   tab.resize(640, 360)
   scroll_to(tab, "lane-walk")
-  quarrel = tab.bounding_box(css("#the-lane-walk blockquote"))
-  expect quarrel.y + quarrel.height <= 360.0
+  expect sight_of(tab, css("#the-lane-walk blockquote"), 360).hidden_below == 0.0
 }
 
 test "in any window, words that stay put can be read to their end" {
@@ -120,11 +109,9 @@ test "in any window, a chart's controls stay put, and a choice brings Polly's wo
       expect tab.bounding_box(css("main")).height == length
 
       // In the smallest windows, the words fill what room there is.
-      (said, easel) = (tab.bounding_box(css(".current .report")), tab.bounding_box(css(".easel")))
-      top = if easel.x < said.x { easel.height } else { 0.0 }
-      foot = tab.bounding_box(css(".current .picker")).y
-      seen = min(said.y + said.height, foot) - max(said.y, top)
-      expect seen >= min(said.height, foot - top - 8.0) - 1.0
+      said = css(".current .report")
+      sight = sight_of(tab, said, height)
+      expect sight.seen >= min(tab.bounding_box(said).height, sight.room - 8.0) - 1.0
     }
   }
 }
@@ -143,10 +130,8 @@ test "in any window, a night's offer can be reached, and its tray can be read to
     scroll_to(tab, "stars-piles")
     tab.press_in(pile_list(), "shift+tab")
     wait(50ms)
-    offer = tab.bounding_box(css(":focus"))
     expect tab.is_focused(night_button("Try a coin on this night"))
       and is_in_sight(tab, ":focus", height)
-    expect offer.y + offer.height <= tab.bounding_box(css(".current .picker")).y + 1.0
     tab.press("enter")
     wait(50ms)
     expect tab.count(css("#the-coin.current:focus")) == 1 and is_in_sight(tab, ".whose", height)

@@ -1,7 +1,7 @@
 import test_tabs { css, open_tab, wait }
 import ./by_hand { heads }
 import ./night { Coin }
-import ./page_helpers { scroll_to, turn_coin, words }
+import ./page_helpers { open_story, scroll_to, turn_coin, words }
 import ./slate_helpers { writing }
 import ./story { Story }
 
@@ -33,4 +33,14 @@ test "the ending follows the coin that's turned now, and not one that was tried 
   scroll_to(tab, "ending")
   expect words(tab, "ending").starts_with("Turning Ivo’s gold at step 33 was a kind thought")
   expect writing(tab, ".last-words") == "Goodnight, Uncle."
+}
+
+test "a screen reader is told which ending is on the slate" with test_tabs {
+  set_time_limit(120s)
+  tab = open_story(reduces_motion: true)
+  scroll_to(tab, "ending")
+  expect tab.name_of(css(".slate")) == "Two old men on separate clouds"
+  turn_coin(tab, Coin { step: 5, uncle: :otto, metal: :copper })
+  scroll_to(tab, "ending")
+  expect tab.name_of(css(".slate")) == "Two old men share an umbrella, in a shower of stars"
 }

@@ -38,6 +38,18 @@ test "after Next night, Enter does nothing in the streets, and Space reads on" {
   expect report(tab).starts_with("Here’s night 34, 2 of 54 ")
 }
 
+test "scrolling back to a control doesn't give it the keys again, but a click does" {
+  set_time_limit(120s)
+  tab = open_pile_5()
+  tab.click(night_button("Next night"))
+  for passage in ["streets-setting", "lane-piles"] { scroll_to(tab, passage) }
+  tab.press("enter")
+  expect report(tab).starts_with("Here’s night 34, 2 of 54 ")
+  tab.click(night_button("Next night"))
+  tab.press("enter")
+  expect report(tab).starts_with("Here’s night 84, 4 of 54 ")
+}
+
 test "after the list of piles, Down and Page Down read on in the streets" {
   set_time_limit(120s)
   tab = open_pile_5()

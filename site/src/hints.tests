@@ -1,7 +1,7 @@
 import test_tabs { css, open_tab, wait }
 import ./by_hand { coins_between, heads, meetings, tossed, written }
 import ./night { Coin, Step, Uncle }
-import ./page_helpers { scroll_to, verdict }
+import ./page_helpers { open_story, scroll_to, turn_coin, verdict }
 import ./parting { choose }
 import ./slate_helpers { points, step_x }
 
@@ -85,4 +85,23 @@ test "the first hint rings the near miss" with test_tabs {
   expect tab.attribute(css(".ring"), "cx")?.to_float()?.round() == step_x(63).round()
   expect tab.attribute(css(".ring"), "cy")?.to_float()?.is_near(points(tab, ".distance")[63].y, 0.1)
     == true
+}
+
+test "a win puts the hints away, and putting the coin back goes on from the same one"
+    with test_tabs {
+  set_time_limit(120s)
+  tab = open_story()
+  scroll_to(tab, "coin", share: 0.4)
+  for _ in 0..2 { tab.click("Ask for a hint") }
+  turn_coin(tab, Coin { step: 5, uncle: :otto, metal: :copper })
+  wait(6s)
+  expect verdict(tab).contains("And at step 53, bump!") and tab.count(css(".hint")) == 0
+  expect tab.is_disabled("Ask for a hint") and tab.count(css(".ring")) == 1
+
+  tab.click("Put it back")
+  expect tab.value("Go back to step") == "5"
+  expect tab.has_text(css(".hint"), "at step 53 Ivo was just two paces south of Otto.")
+  tab.click("Ask for a hint")
+  expect tab.texts(css(".hint"))
+    == ["Any copper of Ivo’s that came up tails will do, up to step 53."]
 }

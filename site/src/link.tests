@@ -44,3 +44,9 @@ test "one part that's wrong spoils the address" {
     expect follow(story, "1864", none, coin) is none and follow(story, "1864", "6", coin) is none
   }
 }
+
+test "a seed is any whole number that fits in 64 bits" {
+  expect seed_to_tell("9223372036854775807") == Int.max_value()
+  expect seed_to_tell("-9223372036854775808") == -Int.max_value() - 1
+  expect seed_to_tell(each("9223372036854775808", "-9223372036854775809")) == 1864
+}

@@ -127,3 +127,25 @@ test "a finger that scrolls from a pile opens nothing, and a tap leads to a nigh
   expect tab.bounding_boxes(css(".current .picker > *"))
     .all(box => min(box.width, box.height) >= 44.0)
 }
+
+test "Choose a pile closes an age's night at both of its charts, and leaves another age's open" {
+  set_time_limit(120s)
+  tab = open_tab("/?seed=1864")
+  for (passage, pile) in [("lane-piles", "5"), ("streets-piles", "2")] {
+    scroll_to(tab, passage)
+    click_pile(tab, pile)
+  }
+
+  scroll_to(tab, "lane-gaps")
+  expect report(tab).starts_with("Here’s night 21, 193 of 207 on pile 91-100.")
+  tab.type(pile_list(), "Choose a pile")
+  for (passage, said) in [
+    ("lane-gaps", "My own night"),
+    ("lane-piles", "My own night"),
+    ("streets-piles", "Here’s night 27, 1 of 156 on pile 2."),
+    ("streets-gaps", "Here’s night 27, 37 of 101 on pile 81-90."),
+  ] {
+    scroll_to(tab, passage)
+    expect report(tab).starts_with(said)
+  }
+}

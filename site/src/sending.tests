@@ -243,3 +243,45 @@ test "a coin is followed with a whole seed or with none, and a bad seed by itsel
   expect tab.count(css("#the-cover.current")) == 1 and tab.value("Seed") == "1864"
   expect verdict(tab).starts_with("Slide to a step") and tab.address() == "/?seed=25x"
 }
+
+test "the first of a repeated part counts, and the address is left with just that" {
+  set_time_limit(180s)
+  (sent, kept, said) = each(
+    (
+      "/?seed=25&seed=12&coin=27-ivo-copper",
+      "/?seed=25&coin=27-ivo-copper",
+      "No goodnight. From there on, the nearest they come is 2 coins apart, at step 49.",
+    ),
+    (
+      "/?seed=1864&coin=5-otto-copper&coin=60-ivo-gold",
+      "/?seed=1864&coin=5-otto-copper",
+      "And at step 53, bump!",
+    ),
+    (
+      "/?seed=1864&night=6&night=4&coin=4-ivo-silver",
+      "/?seed=1864&night=6&coin=4-ivo-silver",
+      "And at step 6, bump!",
+    ),
+  )
+  tab = open_story(sent)
+  expect tab.address() == kept and verdict(tab).contains(said)
+}
+
+test "an address that's padded, out of order or has other parts is followed, and written plainly" {
+  set_time_limit(120s)
+  tab = open_story("/?coin=04-ivo-silver&from=polly&night=006&seed=01864")
+  expect tab.address() == "/?seed=1864&night=6&coin=4-ivo-silver"
+  expect verdict(tab).ends_with("And at step 6, bump! You’ve bought them 2 goodnights.")
+}
+
+test "a coin is followed with the largest seed, and not with the next" {
+  set_time_limit(180s)
+  largest = "/?seed=9223372036854775807&coin=4-ivo-copper"
+  tab = open_story(largest)
+  expect tab.address() == largest and verdict(tab).contains("now says south. And at step 48, bump!")
+  expect words(tab, "ending").contains("Of the 600 coins in that night, 49 would have done it.")
+  tab.visit("/?seed=9223372036854775808&coin=4-ivo-copper")
+  wait(100ms)
+  expect verdict(tab).starts_with("I couldn’t follow that address")
+    and tab.address() == "/?seed=1864"
+}

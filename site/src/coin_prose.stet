@@ -1,13 +1,13 @@
-// Polly's words about the coin that may be turned. `other` is the index of the night on the tray,
-// if it's one of the thousand and not her own.
+// Polly's words about the coin that may be turned. `crowd_index` says which of the thousand
+// nights is on the tray, and is none for her own.
 import ./night { Coin, Step, coin_count, dawn }
 import ./night_prose
 import ./parting { Parting }
 import ./prose { direction, goodnights }
 import ./tally { Walk }
 
-pub fn offer(other: Int?) -> List<Text> {
-  which = other.map(index => "*{night_prose.name(index)}*") else "their last night"
+pub fn offer(crowd_index: Int?) -> List<Text> {
+  which = crowd_index.map(index => "*{night_prose.name(index)}*") else "their last night"
   [
     "That’s the arithmetic, and I’ve checked it twice. But it’s my slate, and I have a sleeve.",
     "Here is {which} again. You may reach into it and turn over *one coin*. Every other toss stays just as it fell.",
@@ -15,12 +15,12 @@ pub fn offer(other: Int?) -> List<Text> {
   ]
 }
 
-pub fn tray_name(other: Int?) -> Text {
-  "The coins of {other.map(night_prose.name) else "Polly’s night"}"
+pub fn tray_name(crowd_index: Int?) -> Text {
+  "The coins of {crowd_index.map(night_prose.name) else "Polly’s night"}"
 }
 
-fn all_the_coins(other: Int?) -> Text {
-  "the {coin_count} coins in {other.map(night_prose.name) else "that night"}"
+fn all_the_coins(crowd_index: Int?) -> Text {
+  "the {coin_count} coins in {crowd_index.map(night_prose.name) else "that night"}"
 }
 
 pub fn name(coin: Coin) -> Text {
@@ -44,15 +44,15 @@ fn closest_after(walk: Walk, coin: Coin) -> Text {
   "From there on, the nearest they come is {apart} apart, at step {closest.step}."
 }
 
-pub fn reunited(parting: Parting, step: Step, other: Int? = none) -> List<Text> {
+pub fn reunited(parting: Parting, step: Step, crowd_index: Int? = none) -> List<Text> {
   [
     "“This is yours,” says *Ivo*, at step {step}. “It has an O on the handle.”",
     "“That’s a nought,” says *Otto*. “But there’s room under it for two.”",
-    "Of {all_the_coins(other)}, *{parting.lucky_coins().size}* would have done it. Thank you for finding one.",
+    "Of {all_the_coins(crowd_index)}, *{parting.lucky_coins().size}* would have done it. Thank you for finding one.",
   ]
 }
 
-pub fn still_apart(parting: Parting, turned: Coin?, other: Int? = none) -> List<Text> {
+pub fn still_apart(parting: Parting, turned: Coin?, crowd_index: Int? = none) -> List<Text> {
   [
     match turned {
       some(coin) => "Turning {name(coin)} was a kind thought, but they still don’t meet."
@@ -60,6 +60,6 @@ pub fn still_apart(parting: Parting, turned: Coin?, other: Int? = none) -> List<
       none => "You’ve left the coins as they fell. That’s allowed."
     },
     "Ivo goes on carrying the umbrella, a little in front of him, ready.",
-    "Of {all_the_coins(other)}, *{parting.lucky_coins().size}* would bring them together. I haven’t wiped the slate yet.",
+    "Of {all_the_coins(crowd_index)}, *{parting.lucky_coins().size}* would bring them together. I haven’t wiped the slate yet.",
   ]
 }

@@ -13,14 +13,14 @@ pub fn seed_to_tell(seed_part: Text?) -> Int {
   seed_part?.to_int() else first_seed
 }
 
-// `other` is the index of one of the thousand nights among the stars, or none for Polly's own.
-pub data Link { other: Int? = none, turned: Coin? = none }
+// `crowd_index` says which of the thousand nights among the stars it is. It's none for Polly's own.
+pub data Link { crowd_index: Int? = none, turned: Coin? = none }
 
 // The address's `night`. Readers count the nights from 1.
 pub fn Link.night_part(self) -> Text? {
-  claim (result is none) == (@other is none)
+  claim (result is none) == (@crowd_index is none)
 
-  index = try @other
+  index = try @crowd_index
   "{index + 1}"
 }
 
@@ -42,8 +42,8 @@ pub fn Link.address(self, seed: Int) -> Href {
 }
 
 // The nights that a reader can put on the tray.
-spec fn is_offered(story: Story, other: Int?) -> Bool {
-  match other {
+spec fn is_offered(story: Story, crowd_index: Int?) -> Bool {
+  match crowd_index {
     some(index) => 0 <= index < 1000 and can_be_mended(story.stars.crowd[index].night)
     none => true
   }
@@ -54,11 +54,12 @@ pub fn follow(story: Story, seed_part: Text?, night_part: Text?, coin_part: Text
   claim never panics
 
   // No address puts a night on the tray that is past mending.
-  claim if result is some(link) { is_offered(story, link.other) }
+  claim if result is some(link) { is_offered(story, link.crowd_index) }
 
   // She never follows just half of an address.
   claim if result is some(link) {
-    (link.other is none) == (night_part is none) and (link.turned is none) == (coin_part is none)
+    (link.crowd_index is none) == (night_part is none)
+      and (link.turned is none) == (coin_part is none)
   }
 
   // No night or coin is shown in the story of a seed other than the one that it came with.
@@ -73,7 +74,7 @@ pub fn follow(story: Story, seed_part: Text?, night_part: Text?, coin_part: Text
   if seed_part is some(text) and text.to_int() is none { return none }
 
   var link = Link {}
-  if night_part is some(text) { link.other = try read_night(story, text) }
+  if night_part is some(text) { link.crowd_index = try read_night(story, text) }
   if coin_part is some(text) { link.turned = try read_coin(text) }
   link
 }
@@ -96,7 +97,7 @@ fn read_coin(text: Str) -> Coin? {
 
 // Whatever is on the tray, a friend who follows its address gets the same seed, night and coin.
 pub proof fn a_friend_gets_the_same(story: Story, seed: Int, link: Link) {
-  require is_offered(story, link.other)
+  require is_offered(story, link.crowd_index)
 
   claim seed_to_tell("{seed}") == seed
   claim follow(story, "{seed}", link.night_part(), link.coin_part()) == some(link)

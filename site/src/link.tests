@@ -1,7 +1,7 @@
 import ./by_hand { coins_between, every_coin }
 
 test "the parts are spelled as README.md has them" {
-  link = Link { other: 5, turned: Coin { step: 4, uncle: :ivo, metal: :silver } }
+  link = Link { crowd_index: 5, turned: Coin { step: 4, uncle: :ivo, metal: :silver } }
   expect link.night_part() == "6" and link.coin_part() == "4-ivo-silver"
   expect Link {}.night_part() is none and Link {}.coin_part() is none
 }
@@ -18,7 +18,7 @@ test "just the nights that one coin mends can be followed" {
   for index, walk in story.stars.crowd {
     fewest = List.filled_by(100, i => coins_between(walk.night, i + 1)).min()
     expect follow(story, "1864", "{index + 1}", none)
-      == (if fewest == 1 { some(Link { other: index }) } else { none })
+      == (if fewest == 1 { some(Link { crowd_index: index }) } else { none })
   }
 }
 

@@ -12,15 +12,15 @@ const wipe_ms = 1400.0
 const step_ms = 40.0
 
 // One of the thousand, and its index among them.
-data Other { index: Int, parting: Parting }
+data CrowdNight { index: Int, parting: Parting }
 
 // With none, the tray has Polly's own night.
-var other: Other? = none
+var crowd_night: CrowdNight? = none
 
-pub live other_index = @other?.index
-pub live puzzle = @other?.parting else reading.tale.parting
+pub live crowd_index = @crowd_night?.index
+pub live puzzle = @crowd_night?.parting else reading.tale.parting
 
-live as_it_fell = match @other_index {
+live as_it_fell = match @crowd_index {
   some(index) => reading.tale.stars.crowd[index].night
   none => reading.tale.stars.told.night
 }
@@ -60,7 +60,7 @@ pub live is_won = @is_decided and @reunion is not none
 
 pub var hint: Hint? = none
 
-live on_tray = Link { other: @other_index, turned: @turned }
+live on_tray = Link { crowd_index: @crowd_index, turned: @turned }
 
 // It's none if Polly can't follow the address.
 live in_address =
@@ -70,7 +70,7 @@ live in_address =
 tested claim @in_address == @on_tray
 
 // Polly couldn't follow the address that began this puzzle, and no coin has been turned since.
-pub var was_lost = false
+pub var is_address_refused = false
 
 task start_afresh {
   restart on reading.seed, reading.retellings
@@ -86,18 +86,18 @@ task follow_history {
 }
 
 task start_at_tray {
-  if @in_address == Link {} and not @was_lost { return }
+  if @in_address == Link {} and not @is_address_refused { return }
 
   // As the page is first drawn, the router scrolls to a `#`, or to where a reload left off.
   _ = await Window.next_frame()
   go_to_tray()
-  if @turned is not none or @was_lost { show_verdict() }
+  if @turned is not none or @is_address_refused { show_verdict() }
 }
 
 // Another night's tray may scroll, so its foot may be below the window. A reader who has left the
 // tray while the chalk was moving isn't fetched back.
 task show_win {
-  run while @other is not none and @is_won
+  run while @crowd_night is not none and @is_won
   restart on @turned
 
   if reading.beat == :coin { show_verdict() }
@@ -111,12 +111,12 @@ fn show_verdict() {
 
 fn follow_address() {
   begin(@in_address else Link {})
-  @was_lost = @in_address is none
-  if @was_lost { write_address() }
+  @is_address_refused = @in_address is none
+  if @is_address_refused { write_address() }
 }
 
 pub fn try_night(index: Int) {
-  begin(Link { other: index })
+  begin(Link { crowd_index: index })
   go_to_tray()
 }
 
@@ -126,15 +126,15 @@ pub fn back_to_her_own() {
 }
 
 fn begin(chosen: Link) {
-  @other = chosen.other.map(index => {
+  @crowd_night = chosen.crowd_index.map(index => {
     parting = Parting.at_last_miss(reading.tale.stars.crowd[index].night)
       else panic("only a night that can be mended is offered or followed")
-    Other { index, parting }
+    CrowdNight { index, parting }
   })
 
   @turned = chosen.turned
   @hint = none
-  @was_lost = false
+  @is_address_refused = false
   go_to(chosen.turned?.step else first_step)
 
   // A friend finds the uncles where the chalk left them for the sender.
@@ -154,7 +154,7 @@ pub fn ask_for_hint() {
   if next == :answer { go_to(@puzzle.lucky_coin.step) }
 
   // Another night's tray is taller, and on a phone that puts the hint below the window.
-  if @other is not none { Window.scroll_into_view("hint") }
+  if @crowd_night is not none { Window.scroll_into_view("hint") }
 }
 
 pub fn go_to(chosen: Step) {
@@ -170,7 +170,7 @@ pub fn turn(coin: Coin) {
   }
 
   @turned = coin
-  @was_lost = false
+  @is_address_refused = false
   write_address()
   if Window.matches_media("(prefers-reduced-motion: reduce)") {
     skip_to_end()

@@ -18,10 +18,10 @@ pub view Passage(beat: Beat) {
     id={beat.id()}
     class.long={beat is :chapter(_, :walk | :crowd) | :coin}
     class.piled={beat.chart() is not none}
-    class.numbered={beat == :coin and mending.other_index is not none}
+    class.numbered={beat == :coin and mending.crowd_index is not none}
     class.current={reading.beat == beat}
     tabindex={if beat is :cover | :coin { "-1" }}
-    aria-label={if beat == :coin { coin_prose.tray_name(mending.other_index) }}
+    aria-label={if beat == :coin { coin_prose.tray_name(mending.crowd_index) }}
     on.keyup={
       if event.key == "Tab" and not event.ctrl and not event.alt { reading.show_focus(beat) }
     }
@@ -33,7 +33,7 @@ pub view Passage(beat: Beat) {
         :ages => <Paragraphs texts={crowd_prose.ages(reading.tale)}/>
         :offer => {
           <hgroup><p>"And yet"</p><h2>"One coin"</h2></hgroup>
-          <Paragraphs texts={coin_prose.offer(mending.other_index)}/>
+          <Paragraphs texts={coin_prose.offer(mending.crowd_index)}/>
         }
         :coin => <Tray/>
         :ending => <LastWords/>
@@ -134,10 +134,10 @@ view CrowdCommentary(age: Age) {
 
 view LastWords() {
   if mending.reunion is some(step) {
-    <Paragraphs texts={coin_prose.reunited(mending.puzzle, step, other: mending.other_index)}/>
+    <Paragraphs texts={coin_prose.reunited(mending.puzzle, step, mending.crowd_index)}/>
   } else {
     <Paragraphs
-      texts={coin_prose.still_apart(mending.puzzle, mending.turned, other: mending.other_index)}
+      texts={coin_prose.still_apart(mending.puzzle, mending.turned, mending.crowd_index)}
     />
     <p><a href="#the-coin">"Back to the coins"</a></p>
   }

@@ -7,7 +7,7 @@ import ./paragraphs { Paragraph }
 import ./prose
 
 pub view Tray() {
-  if mending.other_index is some(index) {
+  if mending.crowd_index is some(index) {
     <div class="whose">
       <Paragraph text="This is *{night_prose.name(index)}*."/>
       <button on.click={mending.back_to_her_own()}>"Back to Polly’s night"</button>
@@ -81,7 +81,7 @@ view Slider() {
 }
 
 fn news() -> Text {
-  if mending.was_lost {
+  if mending.is_address_refused {
     return "I *couldn’t follow that address*, so here’s my own night. Slide to a step, and press a coin to turn it over."
   }
 

@@ -8,41 +8,43 @@ import ./distance_chart {
 }
 import ./mending
 import ./night { Coin, Step, dawn }
+import ./puzzle
+import ./redrawing
 import ./scenery { Scenery }
 import ./sleeve { Sleeve, Wiped }
 import ./walk_picture { Trails, Walkers, chalked }
 
 // Both follow the night as it first fell, so that turning a coin doesn't move the whole picture.
-live view_point = puzzle_shot(mending.puzzle.night)
-live ceiling = ceiling_for(mending.puzzle.night)
+live view_point = puzzle_shot(puzzle.parting.night)
+live ceiling = ceiling_for(puzzle.parting.night)
 
 pub view CoinPicture() {
   <svg class="sheet vignette" viewBox={slate_box}><Scenery camera={@view_point}/></svg>
-  if mending.turned is some(coin) {
-    <Wiped wiped={mending.wiped}><OldFuture coin={coin}/></Wiped>
+  if puzzle.turned is some(coin) {
+    <Wiped wiped={redrawing.wiped}><OldFuture coin={coin}/></Wiped>
   }
   <svg class="sheet" viewBox={slate_box}>
-    <Heading title="one coin" count="step {mending.standing}"/>
+    <Heading title="one coin" count="step {redrawing.standing}"/>
     <Trails
-      walk={mending.walk}
+      walk={puzzle.walk}
       camera={@view_point}
-      time={mending.redrawn}
-      finished={mending.turned?.uncle.other()}
+      time={redrawing.redrawn}
+      finished={puzzle.turned?.uncle.other()}
     />
-    <DistanceChart walk={mending.walk} ceiling={@ceiling} time={mending.redrawn}/>
+    <DistanceChart walk={puzzle.walk} ceiling={@ceiling} time={redrawing.redrawn}/>
     <Cursor/>
-    if mending.hint is not none { <NearMiss/> }
-    <Walkers walk={mending.walk} camera={@view_point} time={mending.standing}/>
-    if mending.reunion is some(step) and step == mending.standing { <Rejoicing step={step}/> }
+    if puzzle.hint is not none { <NearMiss/> }
+    <Walkers walk={puzzle.walk} camera={@view_point} time={redrawing.standing}/>
+    if puzzle.reunion is some(step) and step == redrawing.standing { <Rejoicing step={step}/> }
     <Compass camera={@view_point}/>
   </svg>
-  if mending.wiped < 1.0 { <Sleeve wiped={mending.wiped}/> }
+  if redrawing.wiped < 1.0 { <Sleeve wiped={redrawing.wiped}/> }
   <Scrubber/>
 }
 
 // What followed from a coin, before it was turned.
 view OldFuture(coin: Coin) {
-  night = mending.puzzle.night
+  night = puzzle.parting.night
 
   <path
     class="old-trail {coin.uncle.name}"
@@ -52,7 +54,7 @@ view OldFuture(coin: Coin) {
 }
 
 view Rejoicing(step: Step) {
-  middle = @view_point.trail(mending.walk.night, :ivo)[step] + point(0.0, -32.0)
+  middle = @view_point.trail(puzzle.walk.night, :ivo)[step] + point(0.0, -32.0)
 
   <g class="goodnight" transform="translate({middle.svg()})">
     <g class="rays" stroke-width="3">
@@ -64,13 +66,13 @@ view Rejoicing(step: Step) {
 }
 
 view NearMiss() {
-  x = time_x(mending.puzzle.near_miss)
+  x = time_x(puzzle.parting.near_miss)
 
   <ellipse class="ring goodnight" cx={x} cy={distance_y(1, @ceiling)} rx="20" ry="15"/>
 }
 
 view Cursor() {
-  x = time_x(mending.step)
+  x = time_x(puzzle.step)
 
   <path class="cursor copper" d={line([point(x, chart_top), point(x, chart_bottom)])}/>
   <path class="copper" fill="currentColor" d="M{x} {chart_top + 4.0}l-6-10h12z"/>

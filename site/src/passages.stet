@@ -2,11 +2,11 @@
 import ./coin_prose
 import ./colophon { Colophon }
 import ./crowd_prose
-import ./mending
 import ./night { Age, Time }
 import ./paragraphs { Paragraph, Paragraphs }
 import ./picker { Picker, Report }
 import ./prose
+import ./puzzle
 import ./quarrels
 import ./reading
 import ./script { Beat, Bookmark, Part }
@@ -18,10 +18,10 @@ pub view Passage(beat: Beat) {
     id={beat.id()}
     class.long={beat is :chapter(_, :walk | :crowd) | :coin}
     class.piled={beat.chart() is not none}
-    class.numbered={beat == :coin and mending.crowd_index is not none}
+    class.numbered={beat == :coin and puzzle.crowd_index is not none}
     class.current={reading.beat == beat}
     tabindex={if beat is :cover | :coin { "-1" }}
-    aria-label={if beat == :coin { coin_prose.tray_name(mending.crowd_index) }}
+    aria-label={if beat == :coin { coin_prose.tray_name(puzzle.crowd_index) }}
     on.keyup={
       if event.key == "Tab" and not event.ctrl and not event.alt { reading.show_focus(beat) }
     }
@@ -33,7 +33,7 @@ pub view Passage(beat: Beat) {
         :ages => <Paragraphs texts={crowd_prose.ages(reading.tale)}/>
         :offer => {
           <hgroup><p>"And yet"</p><h2>"One coin"</h2></hgroup>
-          <Paragraphs texts={coin_prose.offer(mending.crowd_index)}/>
+          <Paragraphs texts={coin_prose.offer(puzzle.crowd_index)}/>
         }
         :coin => <Tray/>
         :ending => <LastWords/>
@@ -133,12 +133,10 @@ view CrowdCommentary(age: Age) {
 }
 
 view LastWords() {
-  if mending.reunion is some(step) {
-    <Paragraphs texts={coin_prose.reunited(mending.puzzle, step, mending.crowd_index)}/>
+  if puzzle.reunion is some(step) {
+    <Paragraphs texts={coin_prose.reunited(puzzle.parting, step, puzzle.crowd_index)}/>
   } else {
-    <Paragraphs
-      texts={coin_prose.still_apart(mending.puzzle, mending.turned, mending.crowd_index)}
-    />
-    <p><a href="#the-coin">"Back to the coins"</a></p>
+    <Paragraphs texts={coin_prose.still_apart(puzzle.parting, puzzle.turned, puzzle.crowd_index)}/>
+    <p><a href="#{Beat.coin.id()}">"Back to the coins"</a></p>
   }
 }

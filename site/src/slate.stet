@@ -5,8 +5,8 @@ import ./coin_picture { CoinPicture }
 import ./cover { Cover }
 import ./ending { Ending }
 import ./frontispiece { Frontispiece }
-import ./mending
 import ./prose
+import ./puzzle
 import ./reading
 import ./scoreboard { Legend }
 import ./script { Beat }
@@ -25,7 +25,7 @@ pub view Slate() {
         :ages => <svg class="sheet" viewBox={slate_box}><AgesChart/></svg>
         :offer | :coin => <CoinPicture/>
         :ending | :colophon => <svg class="sheet" viewBox={slate_box}>
-          <Ending is_reunited={mending.reunion is not none}/>
+          <Ending is_reunited={puzzle.reunion is not none}/>
         </svg>
       }
     </div>
@@ -42,7 +42,7 @@ fn describe(beat: Beat) -> Text {
     :chapter(age, _) => "{prose.title(age)}: a haze of other nights, over piles of dots"
     :ages => "A chart of the pairs in each age who haven’t yet met again"
     :offer | :coin => "The night to be mended, over a chart of how far apart the uncles are"
-    :ending | :colophon if mending.reunion is none => "Two old men on separate clouds"
+    :ending | :colophon if puzzle.reunion is none => "Two old men on separate clouds"
     :ending | :colophon => "Two old men share an umbrella, in a shower of stars"
   }
 }

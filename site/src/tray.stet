@@ -5,16 +5,21 @@ import ./night { Coin, Metal, Step, Uncle, dawn }
 import ./night_prose
 import ./paragraphs { Paragraph }
 import ./prose
+import ./puzzle
+import ./redrawing
+import ./script { Beat }
+import ./sending
+import ./showing
 
 pub view Tray() {
-  if mending.crowd_index is some(index) {
+  if puzzle.crowd_index is some(index) {
     <div class="whose">
       <Paragraph text="This is *{night_prose.name(index)}*."/>
       <button on.click={mending.back_to_her_own()}>"Back to Polly’s night"</button>
     </div>
   }
   <div class="when">
-    <span>"Step {mending.step}"</span>
+    <span>"Step {puzzle.step}"</span>
     <Slider/>
   </div>
   <div class="hands">
@@ -22,26 +27,26 @@ pub view Tray() {
       <div role="group" aria-label="{uncle.label}’s coins">
         <span class="owner {uncle.name}">{uncle.label}</span>
         for metal in Metal.all {
-          <CoinButton coin={Coin { step: mending.step, uncle, metal }}/>
+          <CoinButton coin={Coin { step: puzzle.step, uncle, metal }}/>
         }
       </div>
     }
   </div>
-  <Paragraph id="verdict" class="verdict" role="status" text={news()}/>
+  <Paragraph id={showing.verdict_id} class="verdict" role="status" text={news()}/>
   <div class="row">
-    <button disabled={mending.is_won or mending.hint == :answer} on.click={mending.ask_for_hint()}>
+    <button disabled={redrawing.is_won or puzzle.hint == :answer} on.click={mending.ask_for_hint()}>
       "Ask for a hint"
     </button>
-    <button disabled={mending.turned is none} on.click={mending.put_back()}>"Put it back"</button>
+    <button disabled={puzzle.turned is none} on.click={mending.put_back()}>"Put it back"</button>
   </div>
-  if mending.is_won {
-    <p id="to-the-ending"><a href="#the-ending">"Hear what they say ↓"</a></p>
+  if redrawing.is_won {
+    <p id={showing.way_on_id}><a href="#{Beat.ending.id()}">"Hear what they say ↓"</a></p>
   } else {
     <Paragraph
-      id="hint"
+      id={showing.hint_id}
       class="hint"
       role="status"
-      text={mending.hint?.words(mending.puzzle) else ""}
+      text={puzzle.hint?.words(puzzle.parting) else ""}
     />
   }
 }
@@ -51,7 +56,7 @@ pub view Tray() {
 view Slider() {
   var is_landing = false
   var waiting: Step? = none
-  live shown: Step = @waiting else mending.step
+  live shown: Step = @waiting else puzzle.step
 
   fn slide(step: Step) {
     @waiting = if @is_landing { step } else { none }
@@ -81,25 +86,25 @@ view Slider() {
 }
 
 fn news() -> Text {
-  if mending.is_address_refused {
+  if sending.is_address_refused {
     return "I *couldn’t follow that address*, so here’s my own night. Slide to a step, and press a coin to turn it over."
   }
 
-  coin = mending.turned
+  coin = puzzle.turned
     else return "Slide to a step, and press a coin to turn it over. If you try another, I’ll put the first one back."
-  if not mending.is_decided { return "Over goes {coin_prose.name(coin)}. Mind my sleeve…" }
-  coin_prose.verdict(mending.walk, coin)
+  if not redrawing.is_decided { return "Over goes {coin_prose.name(coin)}. Mind my sleeve…" }
+  coin_prose.verdict(puzzle.walk, coin)
 }
 
 view CoinButton(coin: Coin) {
-  face = mending.walk.night.face(coin)
+  face = puzzle.walk.night.face(coin)
 
   <button
     class="coin plain {coin.metal.name}"
-    class.pointed-at={mending.hint == :answer and coin == mending.puzzle.lucky_coin}
+    class.pointed-at={puzzle.hint == :answer and coin == puzzle.parting.lucky_coin}
     data-owner={coin.uncle.name}
     aria-label="{coin.uncle.label}’s {coin.metal.name}: {face.name}, {prose.direction(coin.metal, face)}"
-    aria-pressed={mending.turned == coin}
+    aria-pressed={puzzle.turned == coin}
     on.click={mending.turn(coin)}
   >
     <span class="disc">{prose.initial(face)}</span>

@@ -4,10 +4,10 @@ import ./chalk { blend, line, point }
 import ./chapter_picture { Heading }
 import ./night { Age, dawn }
 import ./prose
-import ./reading
 import ./scoreboard { TimeAxis }
 import ./story { crowd_size }
 import ./tally
+import ./telling
 import ./writing { Writing }
 
 fn count_y(pairs: Int) -> F64 { blend(700.0, 100.0, F64(pairs) / F64(crowd_size)) }
@@ -29,7 +29,7 @@ pub view AgesChart() {
 
 // Each age has the color of the coin that it brings.
 view Curve(age: Age) {
-  unmet = List.filled_by(dawn + 1, time => tally.unmet(reading.tale.chapter(age).crowd, time))
+  unmet = List.filled_by(dawn + 1, time => tally.unmet(telling.tale.chapter(age).crowd, time))
 
   <g class="{age.metals()[Int(age)].name} curve-{age.name}">
     <path

@@ -15,11 +15,12 @@ import ./scenery { Scenery }
 import ./scoreboard { LongestGap, Scoreboard, Timeline }
 import ./script { Part }
 import ./tally { Walk }
+import ./telling
 import ./walk_picture { Trails, Walkers, WholeNight }
 import ./writing { Writing }
 
 pub view ChapterPicture(age: Age, part: Part) {
-  live told = reading.tale.chapter(age).told
+  live told = telling.tale.chapter(age).told
   live time = reading.bookmark.time(age)
   live nights = reading.bookmark.nights(age)
   live swept = reading.bookmark.swept(age)
@@ -27,7 +28,7 @@ pub view ChapterPicture(age: Age, part: Part) {
   live open = if part is :piles | :gaps { opening.open_night(age) } else { none }
 
   // The night in front of the thousand.
-  live shown = if @open is some(index) { reading.tale.chapter(age).crowd[index] } else { @told }
+  live shown = if @open is some(index) { telling.tale.chapter(age).crowd[index] } else { @told }
 
   // The view circles as they walk among the stars, which is what makes the paths look solid.
   live turn = if age == :stars {

@@ -1,17 +1,18 @@
 // Says where the numbers came from, and lets the reader toss them all again.
 import ./parting { Parting }
 import ./reading
+import ./telling
 
 pub view Colophon() {
-  var typed = "{reading.seed}"
+  var typed = "{telling.seed}"
   live seed = @typed.trim().to_int()
 
   <p>
-    "{provenance(reading.seed, reading.tale.parting)} "
+    "{provenance(telling.seed, telling.tale.parting)} "
     "I chose the three nights worth telling, but not the thousands behind them. "
     "Another seed is another life, with another coin to find."
   </p>
-  <form on.submit={if @seed is some(seed) { reading.retell(seed) }}>
+  <form on.submit={if @seed is some(seed) { tell_again(seed) }}>
     <input
       aria-label="Seed"
       inputmode="numeric"
@@ -20,13 +21,18 @@ pub view Colophon() {
       value={edit @typed}
     />
     <button disabled={@seed is none}>"Tell this one"</button>
-    <button type="button" class="primary" on.click={reading.retell(fresh_seed())}>
+    <button type="button" class="primary" on.click={tell_again(fresh_seed())}>
       "Toss new coins"
     </button>
   </form>
   <small role="status">
     if @seed is none { "A seed is a whole number, of up to 18 digits." }
   </small>
+}
+
+fn tell_again(seed: Int) {
+  telling.retell(seed)
+  reading.lead_to(:cover)
 }
 
 fn provenance(seed: Int, parting: Parting) -> Text {
@@ -47,5 +53,5 @@ test "Polly owns up to the spare night" {
 // It's short enough to tell a friend, and never the one that's being read.
 fn fresh_seed() -> Int {
   seed = Random.below(100_000)
-  if seed == reading.seed { seed + 1 } else { seed }
+  if seed == telling.seed { seed + 1 } else { seed }
 }

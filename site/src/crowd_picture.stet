@@ -2,8 +2,8 @@
 import ./camera { Camera }
 import ./chalk { Point, dots, line, point, slate_box, slate_height, slate_width }
 import ./night { Place, Uncle }
-import ./reading
 import ./tally { Walk }
+import ./telling
 
 // The nights are spread over several sheets, so that adding one repaints only those on its sheet.
 const batch_size = 100
@@ -41,7 +41,7 @@ view Paths(camera: Camera, first: Int, end: Int) {
 }
 
 view OtherNight(camera: Camera, number: Int) {
-  crowd = reading.tale.chapter(camera.age).crowd
+  crowd = telling.tale.chapter(camera.age).crowd
 
   // The first few are bolder, so that they can be seen before there's a crowd.
   <g class="other-night" data-night={number} stroke-opacity={0.11 + 9.0 / F64(number + 12)}>
@@ -52,7 +52,7 @@ view OtherNight(camera: Camera, number: Int) {
 }
 
 view Specks(camera: Camera, first: Int, end: Int) {
-  crowd = reading.tale.chapter(camera.age).crowd
+  crowd = telling.tale.chapter(camera.age).crowd
 
   <path class="specks-{first}" d={dots(meeting_points(crowd, first, end, camera))}/>
 }

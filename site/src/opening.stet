@@ -3,6 +3,7 @@ import ./heaps { Measure }
 import ./night { Age }
 import ./ranking { nights_on }
 import ./reading
+import ./telling
 
 // Of an open night, only its index is kept. Its pile and place are worked out for each chart.
 pub type Choice = nothing | night(index: Int) | empty_pile(Measure, Int)
@@ -10,7 +11,7 @@ pub type Choice = nothing | night(index: Int) | empty_pile(Measure, Int)
 var choices = List.filled(Age.all.size, Choice.nothing)
 
 task start_afresh {
-  restart on reading.seed, reading.retellings
+  restart on telling.seed, telling.retellings
 
   @choices.fill(:nothing)
 }
@@ -22,7 +23,7 @@ pub fn open_night(age: Age) -> Int? {
 }
 
 pub fn choose_pile(age: Age, measure: Measure, pile: Int) {
-  match nights_on(measure, reading.tale.chapter(age).crowd, pile).first() {
+  match nights_on(measure, telling.tale.chapter(age).crowd, pile).first() {
     some(index) => choose(age, measure, :night(index))
     none => choose(age, measure, :empty_pile(measure, pile))
   }

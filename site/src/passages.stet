@@ -11,6 +11,7 @@ import ./quarrels
 import ./reading
 import ./script { Beat, Bookmark, Part }
 import ./stops { next_stop, previous_stop }
+import ./telling
 import ./tray { Tray }
 
 pub view Passage(beat: Beat) {
@@ -30,7 +31,7 @@ pub view Passage(beat: Beat) {
       match beat {
         :cover => <Opening/>
         :chapter(age, part) => <ChapterPart age={age} part={part}/>
-        :ages => <Paragraphs texts={crowd_prose.ages(reading.tale)}/>
+        :ages => <Paragraphs texts={crowd_prose.ages(telling.tale)}/>
         :offer => {
           <hgroup><p>"And yet"</p><h2>"One coin"</h2></hgroup>
           <Paragraphs texts={coin_prose.offer(puzzle.crowd_index)}/>
@@ -39,7 +40,7 @@ pub view Passage(beat: Beat) {
         :ending => <LastWords/>
         :colophon => {
           <h2>"Again!"</h2>
-          <Colophon key={reading.seed}/>
+          <Colophon key={telling.seed}/>
         }
       }
     </div>
@@ -55,7 +56,7 @@ view Opening() {
 }
 
 view ChapterPart(age: Age, part: Part) {
-  chapter = reading.tale.chapter(age)
+  chapter = telling.tale.chapter(age)
 
   match part {
     :setting => {
@@ -73,7 +74,7 @@ view ChapterPart(age: Age, part: Part) {
       <Report age={age} measure={:goodnights}/>
     }
     :gaps => {
-      <Paragraphs texts={crowd_prose.gaps(age, chapter.crowd, reading.tale.lane.crowd)}/>
+      <Paragraphs texts={crowd_prose.gaps(age, chapter.crowd, telling.tale.lane.crowd)}/>
       <Report age={age} measure={:longest_gap}/>
     }
   }
@@ -82,7 +83,7 @@ view ChapterPart(age: Age, part: Part) {
 view Commentary(age: Age) {
   live time = reading.bookmark.time(age)
 
-  walk = reading.tale.chapter(age).told
+  walk = telling.tale.chapter(age).told
 
   <h3>
     if @time == 0 { "Ready" } else { "Step {@time}" }
@@ -98,7 +99,7 @@ view Commentary(age: Age) {
 }
 
 view StopButtons(age: Age) {
-  live walk = reading.tale.chapter(age).told
+  live walk = telling.tale.chapter(age).told
   live time = reading.bookmark.time(age)
   live previous = previous_stop(@walk, @time)
   live next = next_stop(@walk, @time)
@@ -129,7 +130,7 @@ view CrowdCommentary(age: Age) {
 
   <Paragraph text={crowd_prose.introduction(age)}/>
   <h3>{crowd_prose.nights(@count)}</h3>
-  <Paragraph class="score" text={crowd_prose.so_far(reading.tale.chapter(age).crowd[..@count])}/>
+  <Paragraph class="score" text={crowd_prose.so_far(telling.tale.chapter(age).crowd[..@count])}/>
 }
 
 view LastWords() {

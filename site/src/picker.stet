@@ -11,11 +11,12 @@ import ./prose
 import ./ranking { rank }
 import ./reading
 import ./script { offer_id, report_id }
+import ./telling
 
 pub view Report(age: Age, measure: Measure) {
   live text = news(age, measure)
   live offered = match opening.open_night(age) {
-    some(index) if is_mendable(reading.tale.chapter(age).crowd[index]) => some(index)
+    some(index) if is_mendable(telling.tale.chapter(age).crowd[index]) => some(index)
     else => none
   }
 
@@ -37,7 +38,7 @@ pub view Report(age: Age, measure: Measure) {
 }
 
 fn news(age: Age, measure: Measure) -> Text {
-  chapter = reading.tale.chapter(age)
+  chapter = telling.tale.chapter(age)
   match opening.choice(age) {
     :night(index) => night_prose.opened(measure, chapter, index)
     :empty_pile(chart, pile) if chart == measure =>
@@ -47,9 +48,9 @@ fn news(age: Age, measure: Measure) -> Text {
 }
 
 pub view Picker(age: Age, measure: Measure) {
-  live sizes = pile_sizes(measure, age, reading.tale.chapter(age).crowd)
+  live sizes = pile_sizes(measure, age, telling.tale.chapter(age).crowd)
   live here =
-    opening.open_night(age).map(index => rank(measure, reading.tale.chapter(age).crowd, index))
+    opening.open_night(age).map(index => rank(measure, telling.tale.chapter(age).crowd, index))
   live chosen: Int? = match opening.choice(age) {
     :empty_pile(chart, pile) if chart == measure => pile
     else => @here?.pile

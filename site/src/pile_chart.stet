@@ -4,12 +4,13 @@ import ./heaps { Heaps, Measure, chart_left, chart_width, floor_y, pile_at, pile
 import ./night { Age }
 import ./opening
 import ./reading
+import ./telling
 import ./writing { Writing }
 
 // `swept` runs from 0, in the first piles, to 1, in the second.
 pub view PileChart(age: Age, count: Int, swept: F64, open: Int?) {
-  live first = Heaps(:goodnights, age, reading.tale.chapter(age).crowd)
-  live second = Heaps(:longest_gap, age, reading.tale.chapter(age).crowd)
+  live first = Heaps(:goodnights, age, telling.tale.chapter(age).crowd)
+  live second = Heaps(:longest_gap, age, telling.tale.chapter(age).crowd)
   live chart = reading.bookmark.chart(age)
 
   title = if swept == 0.0 {
@@ -30,7 +31,7 @@ pub view PileChart(age: Age, count: Int, swept: F64, open: Int?) {
   if open is none and @chart is some(measure) {
     <OwnPile
       heaps={if measure == :goodnights { @first } else { @second }}
-      pile={pile_for(measure, reading.tale.chapter(age).told)}
+      pile={pile_for(measure, telling.tale.chapter(age).told)}
     />
   }
 

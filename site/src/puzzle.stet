@@ -3,7 +3,7 @@ import ./hints { Hint }
 import ./link { Link }
 import ./night { Coin, Step }
 import ./parting { Parting }
-import ./reading
+import ./telling
 
 const first_step = 30
 
@@ -14,7 +14,7 @@ data CrowdNight { index: Int, parting: Parting }
 var crowd_night: CrowdNight? = none
 
 pub live crowd_index = @crowd_night?.index
-pub live parting = @crowd_night?.parting else reading.tale.parting
+pub live parting = @crowd_night?.parting else telling.tale.parting
 
 // The step whose coins are on the tray.
 pub var step: Step = first_step
@@ -28,8 +28,8 @@ pub live walk = @parting.walk(@turned)
 pub live reunion = @walk.goodnights.first()
 
 live as_it_fell = match @crowd_index {
-  some(index) => reading.tale.stars.crowd[index].night
-  none => reading.tale.stars.told.night
+  some(index) => telling.tale.stars.crowd[index].night
+  none => telling.tale.stars.told.night
 }
 
 // Parting.walk is proved to change no other coin. Page tests check that after every event too,
@@ -42,7 +42,7 @@ tested claim match @turned {
 pub fn begin(chosen: Link) {
   @crowd_night = chosen.crowd_index.map(index => CrowdNight {
     index,
-    parting: Parting.at_last_miss(reading.tale.stars.crowd[index].night)
+    parting: Parting.at_last_miss(telling.tale.stars.crowd[index].night)
       else panic("only a night that can be mended is offered or followed"),
   })
 

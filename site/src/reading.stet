@@ -1,28 +1,14 @@
-// Which story is being read, and where the reader is in it.
+// Where the reader is in the story.
 import page
-import router
 import ./chalk { Point, point }
 import ./focus
 import ./heaps { Measure }
-import ./link { seed_to_tell }
 import ./night { Age }
 import ./script { Beat, Bookmark, beats, offer_id, report_id }
-import ./story { Story }
-
-pub live seed = seed_to_tell(router.query("seed"))
-pub live tale = Story(@seed)
-
-// The same seed can be told again, so the seed alone doesn't say when a telling begins.
-pub var retellings = 0
+import ./telling
 
 pub var bookmark = Bookmark {}
 pub live beat = @bookmark.beat
-
-pub fn retell(new_seed: Int) {
-  @retellings += 1
-  router.push("?seed={new_seed}")
-  lead_to(:cover)
-}
 
 // Takes the reader and the focus to the start of a passage.
 pub fn lead_to(passage: Beat) {
@@ -62,7 +48,7 @@ pub fn show_focus(passage: Beat) {
 }
 
 task follow_scrolling {
-  restart on @seed
+  restart on telling.seed
 
   await next_draw()
   loop {

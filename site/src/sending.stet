@@ -6,12 +6,13 @@ import ./puzzle
 import ./reading
 import ./redrawing
 import ./showing
+import ./telling
 
 live on_tray = Link { crowd_index: puzzle.crowd_index, turned: puzzle.turned }
 
 // It's none if Polly can't follow the address.
 live in_address =
-  follow(reading.tale, router.query("seed"), router.query("night"), router.query("coin"))
+  follow(telling.tale, router.query("seed"), router.query("night"), router.query("coin"))
 
 // Whenever the reader copies the address, it names what's on the tray.
 tested claim @in_address == @on_tray
@@ -20,7 +21,7 @@ tested claim @in_address == @on_tray
 pub var is_address_refused = false
 
 task start_afresh {
-  restart on reading.seed, reading.retellings
+  restart on telling.seed, telling.retellings
 
   follow_address()
 }
@@ -56,4 +57,4 @@ fn follow_address() {
   if @is_address_refused { write_address() }
 }
 
-fn write_address() { router.replace(@on_tray.address(reading.seed)) }
+fn write_address() { router.replace(@on_tray.address(telling.seed)) }

@@ -1,10 +1,11 @@
-// Keys, once the reader has scrolled away from the control that they last used.
+// Keys, once the reader has scrolled away from the control that they last used. That Tab brings a
+// control into sight is in windows.tests.
 import random
 import test_tabs { BrowserTab, css, wait }
 import ./night { Age, Coin, Metal, Uncle }
 import ./page_helpers {
   click_pile, coin_button, next_button, night_button, open_parted, open_story, pile_list,
-  previous_button, report, scroll_to, scrolled, sight_of, turn_coin, verdict, words,
+  previous_button, report, scroll_to, scrolled, turn_coin, verdict, visibility_of, words,
 }
 
 with test_tabs
@@ -89,10 +90,10 @@ test "a control keeps the focus while the Tab that reached it is still held, tho
   tab.key_down("shift")
   tab.key_down("tab")
   wait(300ms)
-  expect sight_of(tab, "Back to the coins", 760).seen <= 0.0
+  expect visibility_of(tab, "Back to the coins", 760).seen <= 0.0
   tab.key_up("tab")
   wait(100ms)
-  expect tab.is_focused("Back to the coins") and sight_of(tab, css(":focus"), 760).seen > 8.0
+  expect tab.is_focused("Back to the coins") and visibility_of(tab, css(":focus"), 760).seen > 8.0
 }
 
 test "at the ending, keys leave the coin, the slider and the hint alone" {
@@ -180,7 +181,7 @@ test "however far any control is scrolled, it has the focus while it's seen, and
         if tab.count(css("#{id}.current")) == 0 { break }
         expect tab.is_focused(control)
       } else {
-        seen = sight_of(tab, control, height).seen
+        seen = visibility_of(tab, control, height).seen
         if seen <= 0.0 { break }
         expect seen < 8.0 or tab.is_focused(control)
       }

@@ -4,7 +4,7 @@ import ./by_hand { apart_all_night }
 import ./night { Night }
 import ./page_helpers {
   click_pile, is_in_sight, mends_night_6, night_button, open_parted, open_story, report, scroll_to,
-  sight_of, try_a_coin, turn_coin, verdict, words,
+  try_a_coin, turn_coin, verdict, visibility_of, words,
 }
 import ./slate_helpers { charted_distances, expect_true_to_strokes, points, step_x, writing }
 import ./story { Story }
@@ -164,6 +164,6 @@ test "on a phone, another night's hints come into sight, with its coins" {
   for _ in 0..4 {
     tab.click("Ask for a hint")
     expect is_in_sight(tab, ".current .hint", 760)
-    expect sight_of(tab, css(".hands"), 760).hidden_above == 0.0
+    expect visibility_of(tab, css(".hands"), 760).hidden_above == 0.0
   }
 }

@@ -2,7 +2,7 @@
 import ./heaps { Measure }
 import ./night { Age }
 import ./ranking { nights_on }
-import ./reading
+import ./showing
 import ./telling
 
 // Of an open night, only its index is kept. Its pile and place are worked out for each chart.
@@ -32,5 +32,5 @@ pub fn choose_pile(age: Age, measure: Measure, pile: Int) {
 // `measure` says which of the age's charts the choice was made at.
 pub fn choose(age: Age, measure: Measure, chosen: Choice) {
   @choices[Int(age)] = chosen
-  reading.show_report(age, measure)
+  showing.show_report(age, measure)
 }

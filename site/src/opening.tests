@@ -1,7 +1,7 @@
 import test_tabs { BrowserTab, css, open_tab }
 import ./by_hand { best_first, gap_in_words, longest_gap, meeting_places, meetings }
 import ./night { Night, Uncle }
-import ./page_helpers { click_pile, night_button, open_place, report, scroll_to, sight_of }
+import ./page_helpers { click_pile, night_button, open_place, report, scroll_to, visibility_of }
 import ./slate_helpers { expect_true_to_strokes, pile_labels, points, writing }
 import ./story { Story }
 
@@ -169,8 +169,8 @@ test "on a phone, all of her words for the busiest night among the stars are in 
   scroll_to(tab, "stars-piles", share: each(0.0, 0.5, 1.1))
   open_place(tab, "3+", 1)
   expect report(tab).starts_with("Here’s night 650, ") and report(tab).ends_with(may_hide)
-  sight = sight_of(tab, css(".current .report"), 760)
-  expect sight.hidden_above == 0.0 and sight.hidden_below <= 1.0
+  visibility = visibility_of(tab, css(".current .report"), 760)
+  expect visibility.hidden_above == 0.0 and visibility.hidden_below <= 1.0
 }
 
 test "Otto has his umbrella back in an open night among the stars, if they met in it" {

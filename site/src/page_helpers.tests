@@ -37,23 +37,23 @@ pub fn scroll_to(tab: BrowserTab, name: Str, share: F64 = 0.5) {
 }
 
 // How much of something can be seen, in pixels of its height. `room` is how much there's room for.
-pub data Sight { seen: F64, hidden_above: F64, hidden_below: F64, room: F64 }
+pub data Visibility { seen: F64, hidden_above: F64, hidden_below: F64, room: F64 }
 
 // Words can be seen from the top of the window or the foot of the slate, down to the foot of the
 // window or a chart's controls. Those controls don't hide themselves.
-pub fn sight_of(
+pub fn visibility_of(
   tab: BrowserTab,
   target: Str,
   window_height: Int,
   is_in_bar: Bool = false,
-) -> Sight {
+) -> Visibility {
   (box, easel) = (tab.bounding_box(target), tab.bounding_box(css(".easel")))
   is_under_slate = box.x < easel.x + easel.width and easel.x < box.x + box.width
   top = if is_under_slate { easel.y + easel.height } else { 0.0 }
   bar = css(".current .picker")
   foot = if is_in_bar or tab.count(bar) == 0 { F64(window_height) } else { tab.bounding_box(bar).y }
   (above, below) = (max(top - box.y, 0.0), max(box.y + box.height - foot, 0.0))
-  Sight {
+  Visibility {
     seen: box.height - above - below,
     hidden_above: above,
     hidden_below: below,
@@ -64,8 +64,8 @@ pub fn sight_of(
 // All of it can be seen. Scrolling goes by whole pixels, so it may leave a fraction of one out.
 pub fn is_in_sight(tab: BrowserTab, selector: Str, window_height: Int) -> Bool {
   is_in_bar = tab.count(css(":is(.picker, .picker *):is({selector})")) > 0
-  sight = sight_of(tab, css(selector), window_height, is_in_bar: is_in_bar)
-  max(sight.hidden_above, sight.hidden_below) <= 1.0
+  visibility = visibility_of(tab, css(selector), window_height, is_in_bar: is_in_bar)
+  max(visibility.hidden_above, visibility.hidden_below) <= 1.0
 }
 
 pub fn words(tab: BrowserTab, name: Str) -> Text { tab.texts(css("#the-{name} .words")).join("") }

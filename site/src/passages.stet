@@ -2,6 +2,7 @@
 import ./coin_prose
 import ./colophon { Colophon }
 import ./crowd_prose
+import ./focus
 import ./night { Age, Time }
 import ./paragraphs { Paragraph, Paragraphs }
 import ./picker { Picker, Report }
@@ -24,7 +25,7 @@ pub view Passage(beat: Beat) {
     tabindex={if beat is :cover | :coin { "-1" }}
     aria-label={if beat == :coin { coin_prose.tray_name(puzzle.crowd_index) }}
     on.keyup={
-      if event.key == "Tab" and not event.ctrl and not event.alt { reading.show_focus(beat) }
+      if event.key == "Tab" and not event.ctrl and not event.alt { focus.bring_into_sight(beat) }
     }
   >
     <div class="words">

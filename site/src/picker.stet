@@ -10,7 +10,7 @@ import ./parting { is_mendable }
 import ./prose
 import ./ranking { rank }
 import ./reading
-import ./script { offer_id, report_id }
+import ./showing { offer_id, report_id }
 import ./telling
 
 pub view Report(age: Age, measure: Measure) {

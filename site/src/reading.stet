@@ -1,14 +1,14 @@
 // Where the reader is in the story.
 import page
 import ./chalk { Point, point }
-import ./focus
-import ./heaps { Measure }
-import ./night { Age }
-import ./script { Beat, Bookmark, beats, offer_id, report_id }
+import ./script { Beat, Bookmark, beats }
 import ./telling
 
 pub var bookmark = Bookmark {}
 pub live beat = @bookmark.beat
+
+// This goes up whenever the bookmark has caught up with a scroll or a change of window.
+pub var scrolls = 0
 
 // Takes the reader and the focus to the start of a passage.
 pub fn lead_to(passage: Beat) {
@@ -23,37 +23,13 @@ pub fn go_to(place: Bookmark) {
   bring_to_line(passage.y + passage.height * place.progress)
 }
 
-// Scrolls no further than it takes to show a chart at rest, with Polly's report beside it.
-pub fn show_report(age: Age, measure: Measure) {
-  if find_bookmark().chart(age) != measure { go_to(Bookmark.at_chart(age, measure)) }
-  Window.scroll_into_view(report_id(age, measure))
-}
-
-// The browser only brings a control into the window. There it may be behind the slate, or beside
-// another passage's picture.
-pub fn show_focus(passage: Beat) {
-  control = page.rect(":focus") else return
-  here = find_bookmark()
-  if passage is :chapter(age, :walk) {
-    // A walk's buttons are pinned, and are in sight for as long as it's being read.
-    if here.beat != passage { go_to(Bookmark.at(age, here.time(age))) }
-  } else if passage.chart() is some((age, measure)) {
-    show_report(age, measure)
-    if page.rect("#{offer_id(measure)}:focus") is not none {
-      Window.scroll_into_view(offer_id(measure))
-    }
-  } else if control.overlaps(box_of(".easel")) or here.beat != passage {
-    bring_to_line(control.y + control.height / 2.0)
-  }
-}
-
 task follow_scrolling {
   restart on telling.seed
 
   await next_draw()
   loop {
     @bookmark = find_bookmark()
-    focus.drop_if_out_of_sight()
+    @scrolls += 1
     (before, has_scrolled) = (passage_size(), box_of("html").y < 0.0)
     await Window.wait_for(["scroll", "resize"])
 
@@ -72,8 +48,9 @@ fn passage_size() -> Point {
   point(box.width, box.height)
 }
 
-// The style sheet places the reading line, since it knows how much of the window the slate covers.
-fn find_bookmark() -> Bookmark {
+// Where the reader is now, even if the page hasn't yet heard of the scroll. The style sheet places
+// the reading line, since it knows how much of the window the slate covers.
+pub fn find_bookmark() -> Bookmark {
   line = box_of("#reading-line")
   for candidate in reverse beats {
     box = box_of("#{candidate.id()}")
@@ -86,11 +63,11 @@ fn find_bookmark() -> Bookmark {
 }
 
 // Scrolls until what's now this far down the window is on the reading line.
-fn bring_to_line(y: F64) {
+pub fn bring_to_line(y: F64) {
   top = y - box_of("html").y - box_of("#reading-line").y
   Window.scroll("html", 0, top.round().to_int() else panic("a page isn't that long"))
 }
 
-fn box_of(selector: Str) -> page.Rect {
+pub fn box_of(selector: Str) -> page.Rect {
   page.rect(selector) else panic("that is always on the page")
 }

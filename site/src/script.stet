@@ -40,12 +40,6 @@ pub fn Beat.chart(self) -> (Age, Measure)? {
   }
 }
 
-// What Polly says of the open night, or of her own, beside a chart of piles.
-pub fn report_id(age: Age, measure: Measure) -> HtmlName { "report-{age.name}-{measure.name}" }
-
-// The button under a report among the stars, which offers that night as a puzzle.
-pub fn offer_id(measure: Measure) -> HtmlName { "offer-{measure.name}" }
-
 fn Beat.number(self) -> Int { beats.find(self) else panic("this beat isn't in the script") }
 
 // `progress` is the share of the beat that has been scrolled past.

@@ -1,13 +1,31 @@
 // Scrolls what Polly has just said into sight. The views take the ids that it scrolls to from here.
+import ./heaps { Measure }
+import ./night { Age }
 import ./puzzle
 import ./reading
 import ./redrawing
+import ./script { Bookmark }
+
+// What Polly says of the open night, or of her own, beside a chart of piles.
+pub fn report_id(age: Age, measure: Measure) -> HtmlName { "report-{age.name}-{measure.name}" }
+
+// The button under a report among the stars, which offers that night as a puzzle.
+pub fn offer_id(measure: Measure) -> HtmlName { "offer-{measure.name}" }
 
 pub const hint_id: HtmlName = "hint"
 pub const verdict_id: HtmlName = "verdict"
 
 // The link that leads from a win to the ending.
 pub const way_on_id: HtmlName = "to-the-ending"
+
+// Scrolls no further than it takes to show a chart at rest, with Polly's report beside it.
+pub fn show_report(age: Age, measure: Measure) {
+  if reading.find_bookmark().chart(age) != measure {
+    reading.go_to(Bookmark.at_chart(age, measure))
+  }
+
+  Window.scroll_into_view(report_id(age, measure))
+}
 
 // Another night's tray is taller, and on a phone that puts the hint below the window.
 pub fn show_hint() {

@@ -4,8 +4,8 @@ import test_tabs { css, open_tab, wait }
 import ./night { Age, Coin }
 import ./page_helpers {
   click_pile, coin_button, is_in_sight, mends_night_6, next_button, night_button, open_parted,
-  open_story, pile_list, previous_button, scroll_to, scrolled, sight_of, try_a_coin, turn_coin,
-  verdict,
+  open_story, pile_list, previous_button, scroll_to, scrolled, try_a_coin, turn_coin, verdict,
+  visibility_of,
 }
 import ./script { beats }
 import ./slate_helpers { pile_labels }
@@ -26,7 +26,7 @@ test "on a small phone that's held sideways, the quarrel can be read as they wal
   tab = open_tab("/")
   tab.resize(640, 360)
   scroll_to(tab, "lane-walk")
-  expect sight_of(tab, css("#the-lane-walk blockquote"), 360).hidden_below == 0.0
+  expect visibility_of(tab, css("#the-lane-walk blockquote"), 360).hidden_below == 0.0
 }
 
 test "in any window, words that stay put can be read to their end" {
@@ -110,8 +110,8 @@ test "in any window, a chart's controls stay put, and a choice brings Polly's wo
 
       // In the smallest windows, the words fill what room there is.
       said = css(".current .report")
-      sight = sight_of(tab, said, height)
-      expect sight.seen >= min(tab.bounding_box(said).height, sight.room - 8.0) - 1.0
+      visibility = visibility_of(tab, said, height)
+      expect visibility.seen >= min(tab.bounding_box(said).height, visibility.room - 8.0) - 1.0
     }
   }
 }

@@ -168,7 +168,7 @@ test "however far any control is scrolled, it has the focus while it's seen, and
     tab.focus(control)
     for key in ["shift+tab", "tab"] { tab.press(key) }
     wait(100ms)
-    is_pinned = tab.count(css(":is(.stops, .picker) :focus")) == 1
+    is_pinned = tab.count(css(".pinned-bar :focus")) == 1
     pinned_in = if is_pinned { tab.attribute(css("section:has(:focus)"), "id") } else { none }
 
     // The last passages are too near the end to be scrolled off the top.

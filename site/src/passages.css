@@ -41,35 +41,18 @@ section.current, section:focus-within { opacity: 1 }
   align-items: start;
 }
 
-.long:has(.stops) > * { grid-area: 1 / 1 }
+.long:has(.stops) .words { grid-area: 1 / 1 }
 
 .stops {
-  position: sticky;
-  top: calc(100svh - var(--stops-height));
-  z-index: 1;
+  --bar-height: var(--stops-height);
+  --bar-text-size: clamp(0.8rem, 4vmin, 1rem);
   display: flex;
   align-items: center;
   gap: 0.5rem;
-  height: var(--stops-height);
-  /* This keeps them pinned for as long as any of the passage is on the reading line. */
-  margin-block: -1rem -60svh;
-  background: var(--room);
-  transition: opacity 200ms;
+  margin-top: -1rem;
 }
 
-section:not(.current) .stops { opacity: 0; pointer-events: none }
-
-.stops button {
-  flex: auto;
-  height: min(100% - 4px, 2.75rem);
-  min-height: 0;
-  padding: 0 0.25rem;
-  font-size: clamp(0.8rem, 4vmin, 1rem);
-  line-height: 1;
-  touch-action: manipulation;
-}
-
-.stops button:active { scale: none; transform: none }
+.stops :global(button) { flex: auto }
 
 /* A chart's controls are pinned in the same way, and its words scroll past behind them. */
 .piled { align-content: stretch; padding: 0 }

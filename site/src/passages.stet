@@ -6,6 +6,7 @@ import ./focus
 import ./night { Age, Time }
 import ./paragraphs { Paragraph, Paragraphs }
 import ./picker { Picker, Report }
+import ./pinned_bar { BarButton, PinnedBar }
 import ./prose
 import ./puzzle
 import ./quarrels
@@ -105,17 +106,16 @@ view StopButtons(age: Age) {
   live previous = previous_stop(@walk, @time)
   live next = next_stop(@walk, @time)
 
-  fn go_to(stop: Time) {
-    if stop != @time { reading.go_to(Bookmark.at(age, stop)) }
-  }
+  fn go_to(stop: Time) { reading.go_to(Bookmark.at(age, stop)) }
 
-  // A button that was really disabled would lose the focus.
-  <div class="stops" role="group" aria-label={prose.title(age)}>
-    <button aria-disabled={@previous == @time} on.click={go_to(@previous)}>
-      "Previous goodnight"
-    </button>
-    <button aria-disabled={@next == @time} on.click={go_to(@next)}>"Next goodnight"</button>
-  </div>
+  <PinnedBar class="stops" aria-label={prose.title(age)}>
+    <BarButton
+      label="Previous goodnight"
+      is_available={@previous != @time}
+      on.press={go_to(@previous)}
+    />
+    <BarButton label="Next goodnight" is_available={@next != @time} on.press={go_to(@next)}/>
+  </PinnedBar>
 }
 
 view Voices(caption: Str, otto: Str, ivo: Str) {

@@ -9,36 +9,19 @@
 }
 
 .picker {
-  grid-area: 1 / 1;
-  position: sticky;
-  top: calc(100svh - var(--picker-height));
-  z-index: 1;
+  --bar-height: var(--picker-height);
+  --bar-text-size: clamp(0.8rem, 3.6vmin, 1rem);
   display: grid;
   grid-template-columns: repeat(3, auto);
   align-content: center;
   gap: 0.375rem;
-  height: var(--picker-height);
-  /* This keeps it pinned for as long as any of the passage is on the reading line. */
-  margin-bottom: -60svh;
-  background: var(--room);
   /* A phone's window grows when its address bar goes, and words mustn't show in that strip. */
   box-shadow: 0 var(--picker-height) var(--room);
-  transition: opacity 200ms;
-}
-
-.away { opacity: 0; pointer-events: none }
-
-select, .picker button {
-  height: min(var(--picker-height) - 4px, 2.75rem);
-  min-height: 0;
-  font-size: clamp(0.8rem, 3.6vmin, 1rem);
-  touch-action: manipulation;
 }
 
 select { grid-column: 1 / -1; width: 100%; min-width: 0; padding-block: 0; text-overflow: ellipsis }
 
-.picker button { padding: 0 0.25rem; line-height: 1; white-space: normal }
-.picker button:active { scale: none; transform: none }
+.picker :global(button) { white-space: normal }
 
 /* Under the slate there's room for only one row. */
 @media (max-aspect-ratio: 1/1), (max-width: 30rem) {

@@ -7,6 +7,7 @@ import ./night_prose
 import ./opening { Choice }
 import ./paragraphs { Paragraph }
 import ./parting { is_mendable }
+import ./pinned_bar { BarButton, PinnedBar }
 import ./prose
 import ./ranking { rank }
 import ./reading
@@ -63,14 +64,13 @@ pub view Picker(age: Age, measure: Measure) {
     }
   }
 
+  fn open(neighbor: Int?) {
+    if neighbor is some(index) { choose(:night(index)) }
+  }
+
   fn choose(choice: Choice) { opening.choose(age, measure, choice) }
 
-  <div
-    class="picker"
-    class.away={not is_being_read(age, measure)}
-    role="group"
-    aria-label={prose.title(age)}
-  >
+  <PinnedBar class="picker" aria-label={prose.title(age)}>
     <select
       aria-label={
         if measure == :goodnights { "Pile, by goodnights" } else { "Pile, by longest gap" }
@@ -84,29 +84,22 @@ pub view Picker(age: Age, measure: Measure) {
         <option value={pile}>"{heaps.label(measure, age, pile)} ({count})"</option>
       }
     </select>
-    <NightButton
+    <BarButton
       label="Previous night"
-      to={@here?.previous.map(index => Choice.night(index))}
-      on.choose={choose(value)}
+      is_available={@here?.previous is not none}
+      on.press={open(@here?.previous)}
     />
-    <NightButton
+    <BarButton
       label="Next night"
-      to={@here?.next.map(index => Choice.night(index))}
-      on.choose={choose(value)}
+      is_available={@here?.next is not none}
+      on.press={open(@here?.next)}
     />
-    <NightButton
+    <BarButton
       label="Close this night"
-      to={@here.map(_ => Choice.nothing)}
-      on.choose={choose(value)}
+      is_available={@here is not none}
+      on.press={choose(:nothing)}
     />
-  </div>
-}
-
-// A button that was really disabled would lose the focus.
-view NightButton(label: Str, to: Choice?, on.choose: Choice) {
-  <button aria-disabled={to is none} on.click={if to is some(choice) { on.choose(choice) }}>
-    {label}
-  </button>
+  </PinnedBar>
 }
 
 fn is_being_read(age: Age, measure: Measure) -> Bool { reading.beat.chart() == (age, measure) }

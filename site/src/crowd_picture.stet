@@ -36,17 +36,17 @@ pub view Crowd(camera: Camera, count: Int, behind: Camera?) {
 
 view Paths(camera: Camera, first: Int, end: Int) {
   <svg class="sheet paths" viewBox={slate_box}>
-    for number in first..end { <OtherNight camera={camera} number={number}/> }
+    for index in first..end { <OtherNight camera={camera} index={index}/> }
   </svg>
 }
 
-view OtherNight(camera: Camera, number: Int) {
+view OtherNight(camera: Camera, index: Int) {
   crowd = telling.tale.chapter(camera.age).crowd
 
   // The first few are bolder, so that they can be seen before there's a crowd.
-  <g class="other-night" data-night={number} stroke-opacity={0.11 + 9.0 / F64(number + 12)}>
+  <g class="other-night" data-index={index} stroke-opacity={0.11 + 9.0 / F64(index + 12)}>
     for uncle in Uncle.all {
-      <path class={uncle.name} d={line(trail(crowd, number, uncle, camera))}/>
+      <path class={uncle.name} d={line(trail(crowd, index, uncle, camera))}/>
     }
   </g>
 }
@@ -58,16 +58,16 @@ view Specks(camera: Camera, first: Int, end: Int) {
 }
 
 // Every night treads the same few corners, so each is set off a little to show as its own line.
-fn trail(crowd: [Walk], number: Int, uncle: Uncle, camera: Camera) -> List<Point> {
-  offset = Point {}.nudged(number, camera.scale.y * 0.5)
-  camera.trail(crowd[number].night, uncle).map(at => at + offset)
+fn trail(crowd: [Walk], index: Int, uncle: Uncle, camera: Camera) -> List<Point> {
+  offset = Point {}.nudged(index, camera.scale.y * 0.5)
+  camera.trail(crowd[index].night, uncle).map(at => at + offset)
 }
 
 fn meeting_points(crowd: [Walk], first: Int, end: Int, camera: Camera) -> List<Point> {
   var points = List<Point>()
-  for number in first..end {
-    seen = trail(crowd, number, :ivo, camera)
-    for step in crowd[number].goodnights { points.push(seen[step]) }
+  for index in first..end {
+    seen = trail(crowd, index, :ivo, camera)
+    for step in crowd[index].goodnights { points.push(seen[step]) }
   }
 
   points

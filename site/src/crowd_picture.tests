@@ -29,9 +29,9 @@ test "each other night is drawn from its own coins, with a speck where they meet
   tab = open_tab("/?seed=12")
   scroll_to(tab, "lane-crowd", share: 0.55)
   var specks = List<Point>()
-  for number in 200..210 {
-    night = crowd[number].night
-    drawn = points(tab, "[data-night='{number}'] .otto")
+  for index in 200..210 {
+    night = crowd[index].night
+    drawn = points(tab, "[data-index='{index}'] .otto")
     for step in 1..=100 {
       is_heads = night.face(Coin { step, uncle: :otto, metal: :copper }) == :heads
       expect (drawn[step].y < drawn[step - 1].y) == is_heads

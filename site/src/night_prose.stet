@@ -1,7 +1,7 @@
 // Polly's words about one night on a chart of piles.
-import ./heaps { Measure, pile_for }
 import ./night { Age }
 import ./parting { is_mendable }
+import ./piles { Measure, pile_for }
 import ./prose { goodnights, span, steps }
 import ./ranking { outdoing, rank }
 import ./story { Chapter }
@@ -14,7 +14,7 @@ pub fn opened(measure: Measure, chapter: Chapter, index: Int) -> Text {
   walk = chapter.crowd[index]
   here = rank(measure, chapter.crowd, index)
   place = "{here.place.with_commas()} of {here.out_of.with_commas()}"
-  pile = heaps.label(measure, chapter.age(), here.pile)
+  pile = piles.label(measure, chapter.age(), here.pile)
   said = if walk.goodnights.is_empty() { "no goodnight" } else { goodnights(walk.goodnights.size) }
   facts = "Here’s *{name(index)}*, {place} on pile {pile}. It has *{said}*{in_places(walk)}, and its longest gap is {span(walk.longest_gap())}."
 
@@ -38,7 +38,7 @@ fn in_places(walk: Walk) -> Text {
 }
 
 pub fn empty_pile(measure: Measure, age: Age, pile: Int) -> Text {
-  "*Pile {heaps.label(measure, age, pile)} is empty.*"
+  "*Pile {piles.label(measure, age, pile)} is empty.*"
 }
 
 pub fn her_own(measure: Measure, chapter: Chapter) -> Text {
@@ -48,7 +48,7 @@ pub fn her_own(measure: Measure, chapter: Chapter) -> Text {
     :longest_gap => ("a longest gap of {steps(own.longest_gap().length())}", "a longer gap")
   }
 
-  pile = heaps.label(measure, chapter.age(), pile_for(measure, own))
+  pile = piles.label(measure, chapter.age(), pile_for(measure, own))
   others = match outdoing(measure, chapter.crowd, own) {
     0 => "*none* has"
     1 => "*1* has"

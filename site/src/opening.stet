@@ -1,6 +1,6 @@
 // The night that the reader has opened in each age.
-import ./heaps { Measure }
 import ./night { Age }
+import ./piles { Measure }
 import ./ranking { nights_on }
 import ./showing
 import ./telling

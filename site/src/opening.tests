@@ -133,7 +133,7 @@ test "the crowd is moved so that an open night lies on its own faint path" {
     scroll_to(tab, passage)
     click_pile(tab, pile)
     bold = tab.bounding_box(css(".trail.otto"))
-    faint = tab.bounding_box(css("[data-night='{index}'] .otto"))
+    faint = tab.bounding_box(css("[data-index='{index}'] .otto"))
 
     // A faint path is set off by up to half a pace, and a pace is at most 28 pixels here.
     expect bold.x.is_near(faint.x, 18.0) and bold.y.is_near(faint.y, 18.0)

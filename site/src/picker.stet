@@ -1,12 +1,12 @@
 // What a reader is told beside a chart of piles, and the controls for going through its nights.
 import ./crowd_prose
-import ./heaps { Measure, pile_sizes }
 import ./mending
 import ./night { Age }
 import ./night_prose
 import ./opening { Choice }
 import ./paragraphs { Paragraph }
 import ./parting { is_mendable }
+import ./piles { Measure, pile_sizes }
 import ./pinned_bar { BarButton, PinnedBar }
 import ./prose
 import ./ranking { rank }
@@ -59,7 +59,7 @@ pub view Picker(age: Age, measure: Measure) {
 
   fn pick(pile: Int?) {
     match pile {
-      some(number) => opening.choose_pile(age, measure, number)
+      some(picked) => opening.choose_pile(age, measure, picked)
       none => choose(:nothing)
     }
   }
@@ -81,7 +81,7 @@ pub view Picker(age: Age, measure: Measure) {
       <option value="">"Choose a pile"</option>
       for pile, size in @sizes key pile {
         count = if size == 0 { "empty" } else { crowd_prose.nights(size) }
-        <option value={pile}>"{heaps.label(measure, age, pile)} ({count})"</option>
+        <option value={pile}>"{piles.label(measure, age, pile)} ({count})"</option>
       }
     </select>
     <BarButton

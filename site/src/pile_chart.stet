@@ -1,16 +1,17 @@
 // A dot for each night, piled by its goodnights, and then swept into new piles by its longest gap.
 import ./chalk { Point, blend, dots, ease, freehand, line, point, slate_width, wobble }
-import ./heaps { Heaps, Measure, chart_left, chart_width, floor_y, pile_at, pile_for }
 import ./night { Age }
 import ./opening
+import ./pile_layout { PileLayout, chart_left, chart_width, floor_y, pile_at }
+import ./piles { Measure, pile_for }
 import ./reading
 import ./telling
 import ./writing { Writing }
 
 // `swept` runs from 0, in the first piles, to 1, in the second.
 pub view PileChart(age: Age, count: Int, swept: F64, open: Int?) {
-  live first = Heaps(:goodnights, age, telling.tale.chapter(age).crowd)
-  live second = Heaps(:longest_gap, age, telling.tale.chapter(age).crowd)
+  live first = PileLayout(:goodnights, age, telling.tale.chapter(age).crowd)
+  live second = PileLayout(:longest_gap, age, telling.tale.chapter(age).crowd)
   live chart = reading.bookmark.chart(age)
 
   title = if swept == 0.0 {
@@ -30,14 +31,14 @@ pub view PileChart(age: Age, count: Int, swept: F64, open: Int?) {
   </g>
   if open is none and @chart is some(measure) {
     <OwnPile
-      heaps={if measure == :goodnights { @first } else { @second }}
+      layout={if measure == :goodnights { @first } else { @second }}
       pile={pile_for(measure, telling.tale.chapter(age).told)}
     />
   }
 
   // While the dots are in the air, no label would be true.
-  if swept == 0.0 { <Labels heaps={@first} count={count}/> }
-  if swept == 1.0 { <Labels heaps={@second} count={count}/> <Key/> }
+  if swept == 0.0 { <Labels layout={@first} count={count}/> }
+  if swept == 1.0 { <Labels layout={@second} count={count}/> <Key/> }
   if open is some(index) {
     <RingedDot at={flown(@first, @second, index, swept)} has_met={@first.dots[index].has_met}/>
   }
@@ -84,9 +85,9 @@ view Key() {
 }
 
 // A box round the pile where Polly's own night would fall.
-view OwnPile(heaps: Heaps, pile: Int) {
-  (x, reach) = (heaps.columns[pile].x, chart_width / F64(heaps.columns.size) / 2.0)
-  highest = heaps.dots.last_where(dot => dot.pile == pile)?.at.y else floor_y
+view OwnPile(layout: PileLayout, pile: Int) {
+  (x, reach) = (layout.columns[pile].x, chart_width / F64(layout.columns.size) / 2.0)
+  highest = layout.dots.last_where(dot => dot.pile == pile)?.at.y else floor_y
   (top, bottom) = (highest - 6.0, floor_y + 4.0)
   corners = [
     point(x - reach, bottom),
@@ -98,7 +99,13 @@ view OwnPile(heaps: Heaps, pile: Int) {
   <path class="own-pile pointer" stroke-width="3.5" d={line(corners + [corners[0]])}/>
 }
 
-fn in_flight(from: Heaps, to: Heaps, count: Int, swept: F64, has_met: Bool) -> List<Point> {
+fn in_flight(
+  from: PileLayout,
+  to: PileLayout,
+  count: Int,
+  swept: F64,
+  has_met: Bool,
+) -> List<Point> {
   var points = List<Point>()
   for i, dot in from.dots[..count] {
     if dot.has_met == has_met { points.push(flown(from, to, i, swept)) }
@@ -107,20 +114,20 @@ fn in_flight(from: Heaps, to: Heaps, count: Int, swept: F64, has_met: Bool) -> L
   points
 }
 
-fn flown(from: Heaps, to: Heaps, index: Int, swept: F64) -> Point {
+fn flown(from: PileLayout, to: PileLayout, index: Int, swept: F64) -> Point {
   (start, end) = (from.dots[index].at, to.dots[index].at)
   share = ease(swept * 1.6 - 0.3 * (wobble(index) + 1.0))
   hop = point(0.0, -120.0 * share * (1.0 - share))
   start + (end - start) * share + hop
 }
 
-view Labels(heaps: Heaps, count: Int) {
-  stride = if heaps.columns.size > 10 { 5 } else { 1 }
+view Labels(layout: PileLayout, count: Int) {
+  stride = if layout.columns.size > 10 { 5 } else { 1 }
 
   // Ranges are too wide to stand side by side, so they take turns on two rows.
-  rows = if heaps.columns.any(column => column.label.size > 3) { 2 } else { 1 }
+  rows = if layout.columns.any(column => column.label.size > 3) { 2 } else { 1 }
 
-  for pile, column in heaps.columns if pile % stride == 0 key pile {
+  for pile, column in layout.columns if pile % stride == 0 key pile {
     drop = 26.0 * F64(pile % rows)
     <g class="pile-{pile}">
       if drop > 0.0 { <path class="soft" d="M{column.x} {floor_y}v{drop}"/> }
@@ -131,7 +138,7 @@ view Labels(heaps: Heaps, count: Int) {
         y={floor_y + 30.0 + drop}
         align={:center}
       />
-      <PileSize heaps={heaps} count={count} pile={pile}/>
+      <PileSize layout={layout} count={count} pile={pile}/>
     </g>
   }
 }
@@ -140,11 +147,12 @@ view Labels(heaps: Heaps, count: Int) {
 const number_reach = 28.0
 
 // The number is written clear of any taller neighbor, with a line down to its own pile.
-view PileSize(heaps: Heaps, count: Int, pile: Int) {
-  x = heaps.columns[pile].x
-  piled = heaps.dots[..count].filter(dot => dot.pile == pile)
+view PileSize(layout: PileLayout, count: Int, pile: Int) {
+  x = layout.columns[pile].x
+  piled = layout.dots[..count].filter(dot => dot.pile == pile)
   top = piled.last() else return
-  under = heaps.dots[..count].filter(dot => dot.pile == pile or (dot.at.x - x).abs() < number_reach)
+  under =
+    layout.dots[..count].filter(dot => dot.pile == pile or (dot.at.x - x).abs() < number_reach)
   highest = under.map(dot => dot.at.y).min() else panic("its own pile is under it")
 
   if highest < top.at.y - 2.0 {

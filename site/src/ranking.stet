@@ -1,6 +1,6 @@
 // The order in which a reader goes through a pile. A night is known by its index in its crowd.
-import ./heaps { Measure, pile_count, pile_for }
 import ./night { dawn, times_met }
+import ./piles { Measure, pile_count, pile_for }
 import ./tally { Walk }
 
 fn score(measure: Measure, walk: Walk) -> Int {

@@ -1,6 +1,6 @@
 // The order of the story, and how far a reader has got through it.
-import ./heaps { Measure }
 import ./night { Age, Time, dawn }
+import ./piles { Measure }
 import ./story { crowd_size }
 
 // The three chapters are told in the same parts.

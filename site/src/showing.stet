@@ -1,6 +1,6 @@
 // Scrolls what Polly has just said into sight. The views take the ids that it scrolls to from here.
-import ./heaps { Measure }
 import ./night { Age }
+import ./piles { Measure }
 import ./puzzle
 import ./reading
 import ./redrawing

@@ -1,4 +1,4 @@
-// Counting goodnights. Each chart, and each sentence about one, gets its numbers from here.
+// Counting goodnights. The sentences about a night or a crowd get their numbers from here.
 import ./night { Metal, Night, Step, Time, are_together, dawn, drift, times_met }
 
 // A night that has been walked, so that its goodnights needn't be worked out again.
@@ -146,32 +146,4 @@ fn rounded(dividend: Int, divisor: Int) -> Int {
   claim is_nearest(result, dividend, divisor)
 
   (dividend + divisor / 2) / divisor
-}
-
-// `levels` says how many things lie under each thing, and `sizes` how many each pile has.
-pub data Piles { levels: List<Int>, sizes: List<Int> }
-
-// Drops things, one after another, on the piles that `choices` names.
-pub fn pile_up(choices: [Int], pile_count: Size) -> Piles {
-  claim result.sizes.size == pile_count and result.levels.size == choices.size
-  claim every pile in 0..pile_count { result.sizes[pile] == choices.count(it => it == pile) }
-  claim result.sizes.sum() == choices.size
-
-  // A pile has no holes, so it's no taller than its count.
-  claim every at, pile in choices { 0 <= result.levels[at] < result.sizes[pile] }
-
-  // No night's dot is hidden under another's.
-  claim every later in 0..choices.size {
-    every earlier in 0..later {
-      choices[earlier] != choices[later] or result.levels[earlier] < result.levels[later]
-    }
-  }
-
-  var levels = List<Int>(), sizes = List.filled(pile_count, 0)
-  for pile in choices {
-    levels.push(sizes[pile])
-    sizes[pile] += 1
-  }
-
-  Piles { levels, sizes }
 }

@@ -30,7 +30,6 @@ test "averages go to the nearest step" {
 }
 
 expect (total([]), most([]), unmet([], 100)) == (0, 0, 0)
-expect pile_up([2, 0, 2, 2], 4) == Piles { levels: [0, 0, 1, 2], sizes: [1, 0, 3, 0] }
 
 test "any night's score and longest gap are those of the slow walk" (
   coins: List<Coin>,

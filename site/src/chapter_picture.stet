@@ -24,8 +24,8 @@ pub view ChapterPicture(age: Age, part: Part) {
   live time = reading.bookmark.time(age)
   live nights = reading.bookmark.nights(age)
   live swept = reading.bookmark.swept(age)
-  live chart = reading.bookmark.chart(age)
-  live open = if part is :piles | :gaps { opening.open_night(age) } else { none }
+  live piled_by = reading.bookmark.piled_by(age)
+  live open = if part is :piles(_) { opening.open_night(age) } else { none }
 
   // The night in front of the thousand.
   live shown = if @open is some(index) { telling.tale.chapter(age).crowd[index] } else { @told }
@@ -73,7 +73,7 @@ pub view ChapterPicture(age: Age, part: Part) {
       else => <PileChart age={age} count={@nights} swept={@swept} open={@open}/>
     }
   </svg>
-  if @chart is some(measure) { <Columns age={age} measure={measure}/> }
+  if @piled_by is some(measure) { <Columns age={age} measure={measure}/> }
 }
 
 view Reckoning(walk: Walk) {

@@ -1,6 +1,7 @@
 // Polly's words about the other nights. As in prose.stet, the walks choose the sentences.
 import ./night { Age, dawn }
 import ./parting { mendable }
+import ./piles { Measure }
 import ./prose { goodnights, steps }
 import ./story { Story }
 import ./tally { Walk }
@@ -17,7 +18,16 @@ pub fn nights(count: Int) -> Text {
 
 pub fn so_far(walks: [Walk]) -> Text { "They’ve said *{goodnights(tally.total(walks))}* so far." }
 
-pub fn piles(walks: [Walk]) -> List<Text> {
+pub fn beside_piles(story: Story, age: Age, measure: Measure) -> List<Text> {
+  crowd = story.chapter(age).crowd
+  match measure {
+    :goodnights if age == :stars => goodnight_piles(crowd) + [within_reach(crowd)]
+    :goodnights => goodnight_piles(crowd)
+    :longest_gap => gap_piles(age, crowd, story.lane.crowd)
+  }
+}
+
+fn goodnight_piles(walks: [Walk]) -> List<Text> {
   unmet = tally.unmet(walks, dawn)
   rate =
     tally.steps_per_goodnight(walks).map(count => ", or about one in every {steps(count)}") else ""
@@ -38,7 +48,7 @@ table verdict(percent_unmet: Int) -> Str {
 }
 
 // `youth` has the nights in the lane, for a later age to be compared with.
-pub fn gaps(age: Age, walks: [Walk], youth: [Walk]) -> List<Text> {
+fn gap_piles(age: Age, walks: [Walk], youth: [Walk]) -> List<Text> {
   (now, then) = (tally.average_gap(walks), tally.average_gap(youth))
   finding = "On average, a night’s longest gap is *{steps(now)}*."
   if age == :lane {

@@ -44,7 +44,7 @@ pub fn bring_into_sight(passage: Beat) {
   if passage is :chapter(age, :walk) {
     // A walk's buttons are pinned, and are in sight for as long as it's being read.
     if here.beat != passage { reading.go_to(Bookmark.at(age, here.time(age))) }
-  } else if passage.chart() is some((age, measure)) {
+  } else if passage is :chapter(age, :piles(measure)) {
     // So are a chart's controls, but its offer of a night scrolls with the report.
     showing.show_report(age, measure)
     if control.matches("#{offer_id(measure)}") { Window.scroll_into_view(offer_id(measure)) }

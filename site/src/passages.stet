@@ -20,7 +20,7 @@ pub view Passage(beat: Beat) {
   <section
     id={beat.id()}
     class.long={beat is :chapter(_, :walk | :crowd) | :coin}
-    class.piled={beat.chart() is not none}
+    class.piled={beat is :chapter(_, :piles(_))}
     class.numbered={beat == :coin and puzzle.crowd_index is not none}
     class.current={reading.beat == beat}
     tabindex={if beat is :cover | :coin { "-1" }}
@@ -47,7 +47,7 @@ pub view Passage(beat: Beat) {
       }
     </div>
     if beat is :chapter(age, :walk) and age != :stars { <StopButtons age={age}/> }
-    if beat.chart() is some((age, measure)) { <Picker age={age} measure={measure}/> }
+    if beat is :chapter(age, :piles(measure)) { <Picker age={age} measure={measure}/> }
   </section>
 }
 
@@ -68,16 +68,9 @@ view ChapterPart(age: Age, part: Part) {
     :walk => <Commentary age={age}/>
     :dawn => <Paragraphs texts={prose.at_dawn(chapter.told)}/>
     :crowd => <CrowdCommentary age={age}/>
-    :piles => {
-      <Paragraphs texts={crowd_prose.piles(chapter.crowd)}/>
-      if age == :stars {
-        <Paragraph text={crowd_prose.within_reach(chapter.crowd)}/>
-      }
-      <Report age={age} measure={:goodnights}/>
-    }
-    :gaps => {
-      <Paragraphs texts={crowd_prose.gaps(age, chapter.crowd, telling.tale.lane.crowd)}/>
-      <Report age={age} measure={:longest_gap}/>
+    :piles(measure) => {
+      <Paragraphs texts={crowd_prose.beside_piles(telling.tale, age, measure)}/>
+      <Report age={age} measure={measure}/>
     }
   }
 }

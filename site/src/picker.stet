@@ -42,7 +42,7 @@ fn news(age: Age, measure: Measure) -> Text {
   chapter = telling.tale.chapter(age)
   match opening.choice(age) {
     :night(index) => night_prose.opened(measure, chapter, index)
-    :empty_pile(chart, pile) if chart == measure =>
+    :empty_pile(piled_by, pile) if piled_by == measure =>
       "{night_prose.empty_pile(measure, age, pile)} {night_prose.her_own(measure, chapter)}"
     else => night_prose.her_own(measure, chapter)
   }
@@ -53,7 +53,7 @@ pub view Picker(age: Age, measure: Measure) {
   live here =
     opening.open_night(age).map(index => rank(measure, telling.tale.chapter(age).crowd, index))
   live chosen: Int? = match opening.choice(age) {
-    :empty_pile(chart, pile) if chart == measure => pile
+    :empty_pile(piled_by, pile) if piled_by == measure => pile
     else => @here?.pile
   }
 
@@ -102,4 +102,6 @@ pub view Picker(age: Age, measure: Measure) {
   </PinnedBar>
 }
 
-fn is_being_read(age: Age, measure: Measure) -> Bool { reading.beat.chart() == (age, measure) }
+fn is_being_read(age: Age, measure: Measure) -> Bool {
+  reading.beat == :chapter(age, :piles(measure))
+}

@@ -12,7 +12,7 @@ import ./writing { Writing }
 pub view PileChart(age: Age, count: Int, swept: F64, open: Int?) {
   live first = PileLayout(:goodnights, age, telling.tale.chapter(age).crowd)
   live second = PileLayout(:longest_gap, age, telling.tale.chapter(age).crowd)
-  live chart = reading.bookmark.chart(age)
+  live piled_by = reading.bookmark.piled_by(age)
 
   title = if swept == 0.0 {
     "nights, by how many goodnights"
@@ -29,7 +29,7 @@ pub view PileChart(age: Age, count: Int, swept: F64, open: Int?) {
     <path class="met goodnight" d={dots(in_flight(@first, @second, count, swept, true))}/>
     <path class="unmet" d={dots(in_flight(@first, @second, count, swept, false))}/>
   </g>
-  if open is none and @chart is some(measure) {
+  if open is none and @piled_by is some(measure) {
     <OwnPile
       layout={if measure == :goodnights { @first } else { @second }}
       pile={pile_for(measure, telling.tale.chapter(age).told)}

@@ -4,7 +4,21 @@ import ./piles { Measure }
 import ./story { crowd_size }
 
 // The three chapters are told in the same parts.
-pub type Part = setting | walk | dawn | crowd | piles | gaps
+pub type Part = setting | walk | dawn | crowd | piles(Measure)
+
+const parts: List<Part> = [
+  :setting, :walk, :dawn, :crowd, :piles(:goodnights), :piles(:longest_gap),
+]
+
+// These are in the passages' ids, and so in addresses that readers may have kept.
+table part_name(part: Part) -> Str {
+  :setting             => "setting"
+  :walk                => "walk"
+  :dawn                => "dawn"
+  :crowd               => "crowd"
+  :piles(:goodnights)  => "piles"
+  :piles(:longest_gap) => "gaps"
+}
 
 pub type Beat = cover | chapter(Age, Part) | ages | offer | coin | ending | colophon
 
@@ -13,7 +27,7 @@ pub const beats: List<Beat> = running_order()
 fn running_order() -> List<Beat> {
   var order: List<Beat> = [:cover]
   for age in Age.all {
-    for part in Part.all { order.push(:chapter(age, part)) }
+    for part in parts { order.push(:chapter(age, part)) }
   }
 
   order + [:ages, :offer, :coin, :ending, :colophon]
@@ -22,21 +36,12 @@ fn running_order() -> List<Beat> {
 pub fn Beat.id(self) -> HtmlName {
   match self {
     :cover => "the-cover"
-    :chapter(age, part) => "the-{age.name}-{part.name}"
+    :chapter(age, part) => "the-{age.name}-{part_name(part)}"
     :ages => "the-ages"
     :offer => "the-offer"
     :coin => "the-coin"
     :ending => "the-ending"
     :colophon => "the-colophon"
-  }
-}
-
-// The chart of piles whose nights can be opened from this passage.
-pub fn Beat.chart(self) -> (Age, Measure)? {
-  match self {
-    :chapter(age, :piles) => (age, :goodnights)
-    :chapter(age, :gaps) => (age, :longest_gap)
-    else => none
   }
 }
 
@@ -88,21 +93,19 @@ const sweep_share = 0.28
 
 // How far the dots have moved to their second piles.
 pub fn Bookmark.swept(self, age: Age) -> F64 {
-  gaps = Beat.chapter(age, :gaps)
+  gaps = Beat.chapter(age, :piles(:longest_gap))
   if @beat == gaps { min(@progress / sweep_share, 1.0) } else { @share_of(gaps) }
 }
 
 // Where a reader can be, for a chart of piles to be at rest.
-pub fn Bookmark.at_chart(age: Age, measure: Measure) -> Bookmark {
-  Bookmark {
-    beat: :chapter(age, if measure == :goodnights { :piles } else { :gaps }),
-    progress: 0.5,
-  }
+pub fn Bookmark.at_piles(age: Age, measure: Measure) -> Bookmark {
+  Bookmark { beat: :chapter(age, :piles(measure)), progress: 0.5 }
 }
 
-// The chart of piles that's on the slate, once all of its dots are there and at rest.
-pub fn Bookmark.chart(self, age: Age) -> Measure? {
-  if @beat != :chapter(age, :piles) and @beat != :chapter(age, :gaps) { return none }
+// What an age's nights are piled by on the slate, once all of their dots are there and at rest.
+pub fn Bookmark.piled_by(self, age: Age) -> Measure? {
+  :chapter(being_read, :piles(_)) = @beat else return none
+  if being_read != age { return none }
   if @swept(age) == 0.0 { :goodnights } else if @swept(age) == 1.0 { :longest_gap } else { none }
 }
 

@@ -20,8 +20,8 @@ pub const way_on_id: HtmlName = "to-the-ending"
 
 // Scrolls no further than it takes to show a chart at rest, with Polly's report beside it.
 pub fn show_report(age: Age, measure: Measure) {
-  if reading.find_bookmark().chart(age) != measure {
-    reading.go_to(Bookmark.at_chart(age, measure))
+  if reading.find_bookmark().piled_by(age) != measure {
+    reading.go_to(Bookmark.at_piles(age, measure))
   }
 
   Window.scroll_into_view(report_id(age, measure))

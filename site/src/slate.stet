@@ -38,7 +38,7 @@ fn describe(beat: Beat) -> Text {
     :cover => "Two uncles lift their hats outside a wedding"
     :chapter(age, :setting) => "{prose.title(age)}: the uncles toss their coins, back to back"
     :chapter(age, :walk | :dawn) => "{prose.title(age)}: the uncles’ paths, and their score"
-    :chapter(age, :gaps) => "{prose.title(age)}: a haze of other nights, over piles of dots, white if they never met and yellow if they did"
+    :chapter(age, :piles(:longest_gap)) => "{prose.title(age)}: a haze of other nights, over piles of dots, white if they never met and yellow if they did"
     :chapter(age, _) => "{prose.title(age)}: a haze of other nights, over piles of dots"
     :ages => "A chart of the pairs in each age who haven’t yet met again"
     :offer | :coin => "The night to be mended, over a chart of how far apart the uncles are"

@@ -1,6 +1,6 @@
 // Polly's words about the other nights. As in prose.stet, the walks choose the sentences.
 import ./night { Age, dawn }
-import ./parting { mendable }
+import ./parting { count_mendable }
 import ./piles { Measure }
 import ./prose { goodnights, steps }
 import ./story { Story }
@@ -38,7 +38,7 @@ fn goodnight_piles(walks: [Walk]) -> List<Text> {
 }
 
 pub fn within_reach(walks: [Walk]) -> Text {
-  "One coin, turned over, could reunite *{mendable(walks).with_commas()}* of the pairs on the white pile."
+  "One coin, turned over, could reunite *{count_mendable(walks).with_commas()}* of the pairs on the white pile."
 }
 
 table verdict(percent_unmet: Int) -> Str {

@@ -6,7 +6,7 @@ import ./parting { choose }
 import ./slate_helpers { points, step_x }
 
 fn hint_for(steps: Str, hint: Hint) -> Text {
-  parting = Parting.of(written(:stars, steps)) else panic("this night can't be mended")
+  parting = Parting.at_first_miss(written(:stars, steps)) else panic("this night can't be mended")
   hint.words(parting).replace("*", "")
 }
 

@@ -25,20 +25,20 @@ pub spec fn can_be_mended(night: Night) -> Bool {
   night.age == :stars and times_met(night, dawn) == 0 and any coin: Coin { reunites(night, coin) }
 }
 
-// Gives none if the uncles meet anyway, or if they never come within one coin of it.
-pub fn Parting.of(night: Night) -> Parting? {
-  claim if result is some(parting) { parting.night == night and not parting.is_spare }
+// A puzzle whose hints lead to the first near miss. It's none if the night can't be mended.
+pub fn Parting.at_first_miss(night: Night) -> Parting? {
+  claim if result is some(parting) {
+    parting.night == night
+      and not parting.is_spare
+      and every step in 1..parting.near_miss { distance(night, step) != 1 }
+  }
+
   claim (result is not none) == can_be_mended(night)
 
-  if night.age != :stars or not night.goodnights().is_empty() { return none }
-  proof only_near_misses_mend(night)
-  near_miss = try near_misses(night).first()
-  lucky_coin = try coin_to_close(night, near_miss)
-  Parting { night, lucky_coin, near_miss, is_spare: false }
+  Parting.at(night, try chances(Walk(night)).min())
 }
 
-// The same, but its hints lead to the last near miss. In a night that wasn't picked to be a puzzle,
-// the first is often at step 1.
+// This is for a night that wasn't picked to be a puzzle, whose first near miss is often at step 1.
 pub fn Parting.at_last_miss(night: Night) -> Parting? {
   claim if result is some(parting) {
     parting.night == night
@@ -48,29 +48,44 @@ pub fn Parting.at_last_miss(night: Night) -> Parting? {
 
   claim (result is not none) == can_be_mended(night)
 
-  if night.age != :stars or not night.goodnights().is_empty() { return none }
-  proof only_near_misses_mend(night)
-  near_miss = try near_misses(night).max()
-  lucky_coin = try coin_to_close(night, near_miss)
-  Parting { night, lucky_coin, near_miss, is_spare: false }
+  Parting.at(night, try chances(Walk(night)).max())
+}
+
+fn Parting.at(night: Night, near_miss: Step) -> Parting? {
+  proved require can_be_mended(night)
+
+  Parting { night, lucky_coin: try coin_to_close(night, near_miss), near_miss, is_spare: false }
 }
 
 // This doesn't look for the coin, so it's quick enough to ask of a whole crowd.
 pub fn is_mendable(walk: Walk) -> Bool {
   claim result == can_be_mended(walk.night)
 
-  if walk.night.age != :stars or not walk.goodnights.is_empty() { return false }
-  proof only_near_misses_mend(walk.night)
-  near_miss = near_misses(walk.night).first() else return false
-  proof helpful_coin_helps(walk.night, near_miss)
-  prove reunites(walk.night, helpful_coin(walk.night, near_miss))
-  true
+  not chances(walk).is_empty()
 }
 
-pub fn mendable(walks: [Walk]) -> Int {
+pub fn count_mendable(walks: [Walk]) -> Int {
   claim result == walks.count(walk => can_be_mended(walk.night))
 
   walks.count(is_mendable)
+}
+
+// The near misses of a night among the stars in which they never meet. Any other night has none.
+fn chances(walk: Walk) -> List<Step> {
+  claim result.is_empty() != can_be_mended(walk.night)
+  claim if can_be_mended(walk.night) {
+    every step in 1..=dawn { result.has(step) == (distance(walk.night, step) == 1) }
+  }
+
+  if walk.night.age != :stars or not walk.goodnights.is_empty() { return [] }
+  steps = near_misses(walk.night)
+  proof only_near_misses_mend(walk.night)
+  if steps.first() is some(step) {
+    proof helpful_coin_helps(walk.night, step)
+    prove reunites(walk.night, helpful_coin(walk.night, step))
+  }
+
+  steps
 }
 
 proof fn only_near_misses_mend(night: Night) {
@@ -141,11 +156,11 @@ pub fn choose(nights: [Night]) -> Parting {
   claim result.is_spare == every night in nights { not can_be_mended(night) }
 
   for night in nights {
-    if is_good_puzzle(night) and Parting.of(night) is some(parting) { return parting }
+    if is_good_puzzle(night) and Parting.at_first_miss(night) is some(parting) { return parting }
   }
 
   for night in nights {
-    if Parting.of(night) is some(parting) { return parting }
+    if Parting.at_first_miss(night) is some(parting) { return parting }
   }
 
   spare()

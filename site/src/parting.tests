@@ -2,13 +2,13 @@ import ./by_hand { apart_all_night, meetings, tossed, written }
 import ./night { Age }
 
 test "uncles who meet anyway, or never come close, aren't a parting" {
-  expect Parting.of(written(:stars, "HHH/THH THH/HHH")) is none
-  expect Parting.of(written(:stars, "HHH/TTH")) is none
+  expect Parting.at_first_miss(written(:stars, "HHH/THH THH/HHH")) is none
+  expect Parting.at_first_miss(written(:stars, "HHH/TTH")) is none
 }
 
 test "the lucky coins are those that close the one gap of the near miss" {
   night = written(:stars, "HHH/TTH HTH/HHH HHT/HHH")
-  parting = Parting.of(night) else panic("they're one copper apart at step 2")
+  parting = Parting.at_first_miss(night) else panic("they're one copper apart at step 2")
   expect parting.near_miss == 2
   expect parting.lucky_coins() == [
     Coin { step: 1, uncle: :ivo, metal: :copper },
@@ -42,4 +42,11 @@ test "a night is offered just if the slow walk has a near miss and no meeting, a
     expect last == parting.near_miss
     expect meetings(night.turned(parting.lucky_coin)).has(parting.near_miss)
   }
+}
+
+test "the hints can lead to the first near miss or to the last" {
+  // These are one coin apart at steps 1 and 3.
+  night = written(:stars, "HHH/THH HHH/HTH HTH/HHH HHH/HHT")
+  expect Parting.at_first_miss(night)?.near_miss == 1
+    and Parting.at_last_miss(night)?.near_miss == 3
 }

@@ -19,6 +19,8 @@ pub fn tray_name(crowd_index: Int?) -> Text {
   "The coins of {crowd_index.map(night_prose.name) else "Polly’s night"}"
 }
 
+pub fn which_night(index: Int) -> Text { "This is *{night_prose.name(index)}*." }
+
 fn all_the_coins(crowd_index: Int?) -> Text {
   "the {coin_count} coins in {crowd_index.map(night_prose.name) else "that night"}"
 }
@@ -26,6 +28,12 @@ fn all_the_coins(crowd_index: Int?) -> Text {
 pub fn name(coin: Coin) -> Text {
   "*{coin.uncle.label}*’s *{coin.metal.name}* at step {coin.step}"
 }
+
+pub const invitation = "Slide to a step, and press a coin to turn it over. If you try another, I’ll put the first one back."
+
+pub const refusal = "I *couldn’t follow that address*, so here’s my own night. Slide to a step, and press a coin to turn it over."
+
+pub fn turning(coin: Coin) -> Text { "Over goes {name(coin)}. Mind my sleeve…" }
 
 // `walk` is the night with the coin already turned.
 pub fn verdict(walk: Walk, coin: Coin) -> Text {

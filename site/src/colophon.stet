@@ -1,5 +1,5 @@
 // Says where the numbers came from, and lets the reader toss them all again.
-import ./parting { Parting }
+import ./prose
 import ./reading
 import ./telling
 
@@ -7,11 +7,7 @@ pub view Colophon() {
   var typed = "{telling.seed}"
   live seed = @typed.trim().to_int()
 
-  <p>
-    "{provenance(telling.seed, telling.tale.parting)} "
-    "I chose the three nights worth telling, but not the thousands behind them. "
-    "Another seed is another life, with another coin to find."
-  </p>
+  <p>{prose.provenance(telling.seed, telling.tale.parting)}</p>
   <form on.submit={if @seed is some(seed) { tell_again(seed) }}>
     <input
       aria-label="Seed"
@@ -33,21 +29,6 @@ pub view Colophon() {
 fn tell_again(seed: Int) {
   telling.retell(seed)
   reading.lead_to(:cover)
-}
-
-fn provenance(seed: Int, parting: Parting) -> Text {
-  if parting.is_spare {
-    "Every coin here was tossed from the seed {seed}, except in the night that I told among the stars. None that I tossed for it could be mended, so I laid that one out by hand. Every number was counted from the coins."
-  } else {
-    "Every coin here was tossed from the seed {seed}, and every number was counted from those coins."
-  }
-}
-
-// No known seed tells the spare night, so no page test can read its sentence.
-test "Polly owns up to the spare night" {
-  expect provenance(7, parting.choose([])).starts_with(
-    "Every coin here was tossed from the seed 7, except in the night that I told among the stars."
-  )
 }
 
 // It's short enough to tell a friend, and never the one that's being read.

@@ -33,7 +33,7 @@ fn goodnight_piles(walks: [Walk]) -> List<Text> {
     tally.steps_per_goodnight(walks).map(count => ", or about one in every {steps(count)}") else ""
   [
     "I make a dot for each night, and pile them up. {nights(walks.size)} come to *{goodnights(tally.total(walks))}*{rate}. The most in any one night is *{tally.most(walks)}*.",
-    "On *{nights(unmet)}*, the white pile, they reach dawn without meeting at all. {verdict(unmet * 100 / walks.size)}",
+    "On *{nights(unmet)}*, the white pile, they reach dawn without meeting at all. {remark_on_white_pile(unmet * 100 / walks.size)}",
   ]
 }
 
@@ -41,7 +41,7 @@ pub fn within_reach(walks: [Walk]) -> Text {
   "One coin, turned over, could reunite *{count_mendable(walks).with_commas()}* of the pairs on the white pile."
 }
 
-table verdict(percent_unmet: Int) -> Str {
+table remark_on_white_pile(percent_unmet: Int) -> Str {
   0..=14  => "It’s very hard to lose a brother here."
   15..=50 => "It has become quite possible to lose a brother."
   else    => "Most pairs never meet again. There’s simply too much room."

@@ -17,17 +17,23 @@ pub fn opened(measure: Measure, chapter: Chapter, index: Int) -> Text {
   pile = piles.label(measure, chapter.age(), here.pile)
   said = if walk.goodnights.is_empty() { "no goodnight" } else { goodnights(walk.goodnights.size) }
   facts = "Here’s *{name(index)}*, {place} on pile {pile}. It has *{said}*{in_places(walk)}, and its longest gap is {span(walk.longest_gap())}."
-
-  // The slate is flat, so of two places among the stars, one may lie behind the other.
-  if chapter.age() == :stars and walk.places() >= 2 {
-    return "{facts} From here, one star may hide another."
+  if chapter.age() == :stars and remark_among_stars(walk) is some(remark) {
+    "{facts} {remark}"
+  } else {
+    facts
   }
+}
 
-  is_past_mending = chapter.age() == :stars and walk.goodnights.is_empty() and not is_mendable(walk)
-  if not is_past_mending { return facts }
-
-  closest = walk.night.closest_from(1)
-  "{facts} No single coin reunites them. It would take *{closest.coins_apart} coins*, at step {closest.step}."
+fn remark_among_stars(walk: Walk) -> Text? {
+  if walk.places() >= 2 {
+    // The slate is flat, so one of two places may lie behind the other.
+    "From here, one star may hide another."
+  } else if walk.goodnights.is_empty() and not is_mendable(walk) {
+    closest = walk.night.closest_from(1)
+    "No single coin reunites them. It would take *{closest.coins_apart} coins*, at step {closest.step}."
+  } else {
+    none
+  }
 }
 
 // Goodnights in one place share a star, except in the lane, where time runs across the slate.

@@ -54,7 +54,7 @@ pub view Passage(beat: Beat) {
 view Opening() {
   <h1>"Goodnight Again, Uncle"</h1>
   <Paragraphs texts={prose.opening}/>
-  <p class="aside">"Scroll, and I’ll chalk it for you. ↓"</p>
+  <p class="aside">{prose.how_to_read}</p>
 }
 
 view ChapterPart(age: Age, part: Part) {

@@ -1,6 +1,7 @@
 // Polly's words about the night that she tells. Whatever they say of a walk is worked out from that
 // walk, down to the choice of sentence. Stars mark the words that are written in color.
 import ./night { Age, Face, Metal, Time, dawn }
+import ./parting { Parting }
 import ./tally { Gap, Walk }
 
 pub const opening: List<Text> = [
@@ -8,6 +9,8 @@ pub const opening: List<Text> = [
   "But they were well brought up. Whenever they bump into each other, they have to say goodnight all over again.",
   "I’m Polly, and I keep the score.",
 ]
+
+pub const how_to_read = "Scroll, and I’ll chalk it for you. ↓"
 
 pub table title(age: Age) -> Str {
   :lane    => "The lane"
@@ -84,6 +87,17 @@ fn never_met(walk: Walk) -> List<Text> {
     "Dawn comes, and they haven’t met. *Not once.* The goodnight at the door was the last one, and neither of them was paying attention.",
     "I measure the way between them in coins: how many would have had to land the other way up, to put them in the same place. They end the night *{apart} apart*.",
   ]
+}
+
+// Her last words, on where the numbers came from.
+pub fn provenance(seed: Int, parting: Parting) -> Text {
+  source = if parting.is_spare {
+    "Every coin here was tossed from the seed {seed}, except in the night that I told among the stars. None that I tossed for it could be mended, so I laid that one out by hand. Every number was counted from the coins."
+  } else {
+    "Every coin here was tossed from the seed {seed}, and every number was counted from those coins."
+  }
+
+  "{source} I chose the three nights worth telling, but not the thousands behind them. Another seed is another life, with another coin to find."
 }
 
 pub fn initial(face: Face) -> Text {

@@ -1,4 +1,5 @@
 import ./by_hand { written }
+import ./parting { choose }
 
 test "the commentary knows only what has happened so far" {
   walk = Walk(written(:lane, "H/T T/H H/H H/T"))
@@ -16,4 +17,11 @@ test "the words at dawn follow the walk, and not what its age would lead you to 
     "By dawn they’ve said *100 goodnights*, not counting the one at the door.",
     "They can hardly get rid of each other. The longest peace that they get is *1 step*, from the door to step 1.",
   ]
+}
+
+// No known seed tells the spare night, so no page test can read its sentence.
+test "Polly owns up to the spare night" {
+  expect provenance(7, choose([])).starts_with(
+    "Every coin here was tossed from the seed 7, except in the night that I told among the stars."
+  )
 }

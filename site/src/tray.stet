@@ -2,7 +2,6 @@
 import ./coin_prose
 import ./mending
 import ./night { Coin, Metal, Step, Uncle, dawn }
-import ./night_prose
 import ./paragraphs { Paragraph }
 import ./prose
 import ./puzzle
@@ -14,7 +13,7 @@ import ./showing
 pub view Tray() {
   if puzzle.crowd_index is some(index) {
     <div class="whose">
-      <Paragraph text="This is *{night_prose.name(index)}*."/>
+      <Paragraph text={coin_prose.which_night(index)}/>
       <button on.click={mending.back_to_her_own()}>"Back to Polly’s night"</button>
     </div>
   }
@@ -86,14 +85,13 @@ view Slider() {
 }
 
 fn news() -> Text {
-  if sending.is_address_refused {
-    return "I *couldn’t follow that address*, so here’s my own night. Slide to a step, and press a coin to turn it over."
+  if sending.is_address_refused { return coin_prose.refusal }
+  coin = puzzle.turned else return coin_prose.invitation
+  if redrawing.is_decided {
+    coin_prose.verdict(puzzle.walk, coin)
+  } else {
+    coin_prose.turning(coin)
   }
-
-  coin = puzzle.turned
-    else return "Slide to a step, and press a coin to turn it over. If you try another, I’ll put the first one back."
-  if not redrawing.is_decided { return "Over goes {coin_prose.name(coin)}. Mind my sleeve…" }
-  coin_prose.verdict(puzzle.walk, coin)
 }
 
 view CoinButton(coin: Coin) {

@@ -1,13 +1,13 @@
 // All three ages on one chart: how many pairs still haven't met again, as the night goes on.
 import ./camera { time_x }
 import ./chalk { blend, line, point }
-import ./chapter_picture { Heading }
+import ./heading { Heading }
 import ./night { Age, dawn }
 import ./prose
-import ./scoreboard { TimeAxis }
 import ./story { crowd_size }
 import ./tally
 import ./telling
+import ./time_axis { TimeAxis }
 import ./writing { Writing }
 
 fn count_y(pairs: Int) -> F64 { blend(700.0, 100.0, F64(pairs) / F64(crowd_size)) }

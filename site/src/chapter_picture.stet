@@ -5,6 +5,7 @@ import ./compass { Compass }
 import ./crowd_picture { Crowd }
 import ./crowd_prose
 import ./distance_chart { DistanceChart, ceiling_for }
+import ./heading { Heading }
 import ./night { Age, dawn }
 import ./night_prose
 import ./opening
@@ -17,7 +18,6 @@ import ./script { Part }
 import ./tally { Walk }
 import ./telling
 import ./walk_picture { Trails, Walkers, WholeNight }
-import ./writing { Writing }
 
 pub view ChapterPicture(age: Age, part: Part) {
   live told = telling.tale.chapter(age).told
@@ -83,9 +83,4 @@ view Reckoning(walk: Walk) {
     <Timeline walk={walk} time={dawn}/>
     <LongestGap gap={walk.longest_gap()}/>
   }
-}
-
-pub view Heading(title: Str, count: Str) {
-  <Writing text={title} x={30.0} y={48.0} size={30.0}/>
-  <Writing class="counter" text={count} x={770.0} y={48.0} align={:right}/>
 }

@@ -1,11 +1,11 @@
 // What's on the slate while the reader looks for the coin.
 import ./camera { puzzle_shot, step_at, time_x }
 import ./chalk { Point, line, point, slate_box, slate_width }
-import ./chapter_picture { Heading }
 import ./compass { Compass }
 import ./distance_chart {
   DistanceChart, ceiling_for, chart_bottom, chart_top, distance_curve, distance_y,
 }
+import ./heading { Heading }
 import ./mending
 import ./night { Coin, Step, dawn }
 import ./puzzle

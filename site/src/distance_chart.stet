@@ -3,8 +3,8 @@ import ./camera { time_x }
 import ./chalk { line, point }
 import ./figures { Spark }
 import ./night { Night, Time, dawn }
-import ./scoreboard { TimeAxis }
 import ./tally { Walk }
+import ./time_axis { TimeAxis }
 import ./writing { Writing }
 
 pub const chart_top = 576.0

@@ -1,6 +1,8 @@
 // The things that Polly draws again and again.
 import ./chalk { Point }
-import ./night { Age, Uncle }
+import ./night { Age, Face, Metal, Uncle }
+import ./prose
+import ./writing { Writing }
 
 // An uncle with his feet at `at`. He holds out a hand on the side that he faces.
 pub view Figure(
@@ -100,4 +102,20 @@ pub view Cloud(at: Point, size: F64 = 1.0) {
     transform="translate({at.svg()}) scale({size})"
     stroke-width={(1.7 + size * 0.3) / size}
   />
+}
+
+// It's blank until it has been tossed.
+pub view ChalkCoin(at: Point, metal: Metal, face: Face?) {
+  <g class={metal.name}>
+    <path d="M{at.svg()}m4-24c-36-2-38 47-4 48c32 0 32-46-2-47" stroke-width="2.5"/>
+    if face is some(shown) {
+      <Writing
+        class="face"
+        text={prose.initial(shown)}
+        x={at.x - 1.0}
+        y={at.y + 11.0}
+        align={:center}
+      />
+    }
+  </g>
 }

@@ -77,7 +77,7 @@ pub fn span(gap: Gap) -> Text {
   "*{steps(gap.length())}*, from {moment(gap.from)} to {moment(gap.to)}"
 }
 
-fn moment(time: Time) -> Text {
+pub fn moment(time: Time) -> Text {
   if time == 0 { "the door" } else if time == dawn { "dawn" } else { "step {time}" }
 }
 

@@ -1,28 +1,12 @@
 // What Polly writes under one night's walk.
 import ./camera { time_x }
-import ./chalk { Point, freehand, line, point }
-import ./figures { Spark }
-import ./night { Age, Coin, Face, Metal, Night, Time, Uncle, dawn }
+import ./chalk { line, point }
+import ./figures { ChalkCoin, Spark }
+import ./night { Coin, Night, Time, Uncle }
 import ./prose
 import ./tally { Gap, Walk }
+import ./time_axis { TimeAxis }
 import ./writing { Writing }
-
-// Which way each face of each coin sends an uncle.
-pub view Legend(age: Age) {
-  metals = age.metals()
-
-  for i, metal in metals key i {
-    x = 350.0 + 230.0 * (F64(i) - F64(metals.size - 1) / 2.0)
-    <g class="legend {metal.name}">
-      <Writing text={metal.name} x={x + 50.0} y={594.0} align={:center}/>
-      for row, face in Face.all key row {
-        y = 642.0 + 64.0 * F64(row)
-        <ChalkCoin at={point(x, y)} metal={metal} face={face}/>
-        <Writing text={prose.direction(metal, face)} x={x + 42.0} y={y + 9.0} size={30.0}/>
-      }
-    </g>
-  }
-}
 
 // The coins of the latest step, with the tally between them.
 pub view Scoreboard(walk: Walk, time: Time) {
@@ -42,21 +26,6 @@ view Hand(night: Night, uncle: Uncle, time: Time, x: F64) {
         at={point(x + 58.0 * (F64(i) - F64(metals.size - 1) / 2.0), 614.0)}
         metal={metal}
         face={if time > 0 { night.face(Coin { step: time, uncle, metal }) } else { none }}
-      />
-    }
-  </g>
-}
-
-view ChalkCoin(at: Point, metal: Metal, face: Face?) {
-  <g class={metal.name}>
-    <path d="M{at.svg()}m4-24c-36-2-38 47-4 48c32 0 32-46-2-47" stroke-width="2.5"/>
-    if face is some(shown) {
-      <Writing
-        class="face"
-        text={prose.initial(shown)}
-        x={at.x - 1.0}
-        y={at.y + 11.0}
-        align={:center}
       />
     }
   </g>
@@ -93,15 +62,6 @@ pub view Timeline(walk: Walk, time: Time) {
   <path stroke-width="4" d={line([point(time_x(0), timeline_y), point(time_x(time), timeline_y)])}/>
   for step in walk.goodnights if step <= time {
     <Spark class="said goodnight" at={point(time_x(step), timeline_y - 18.0)} size={10.0}/>
-  }
-}
-
-pub view TimeAxis(y: F64) {
-  <path class="soft" d={freehand(point(time_x(0), y), point(time_x(dawn), y), 3)}/>
-  for time in 0..=dawn by 25 {
-    label = if time == 0 { "the door" } else if time == dawn { "dawn" } else { "step {time}" }
-    <path class="soft" d="M{time_x(time)} {y}v7"/>
-    <Writing text={label} x={time_x(time)} y={y + 39.0} align={:center}/>
   }
 }
 

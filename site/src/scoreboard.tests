@@ -1,5 +1,6 @@
 import test_tabs { css, open_tab }
 import ./by_hand { apart_all_night, meetings }
+import ./night { Age }
 import ./page_helpers { scroll_to, words }
 import ./slate_helpers { charted_distances, points, step_x, writing, writing_start }
 import ./story { Story }
@@ -47,22 +48,6 @@ test "the distance chart, read against its own scale, has the coins between them
   apart = apart_all_night(night)
   expect charted_distances(tab) == apart
   expect words(tab, "stars-dawn").ends_with("They end the night {apart[100]} coins apart.")
-}
-
-test "each age's legend has one more coin, and says which way it goes" {
-  set_time_limit(120s)
-  tab = open_tab("/")
-  for age in Age.all {
-    scroll_to(tab, "{age.name}-setting")
-    expect tab.count(css(".legend")) == Int(age) + 1
-  }
-
-  for (metal, up, down) in [
-    ("copper", "north", "south"), ("silver", "east", "west"), ("gold", "up", "down"),
-  ] {
-    expect writing(tab, ".legend.{metal} :has([data-writing=H]) + *") == up
-    expect writing(tab, ".legend.{metal} :has([data-writing=T]) + *") == down
-  }
 }
 
 test "each number on the distance chart's scale is beside the line for that distance" {

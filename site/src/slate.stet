@@ -1,14 +1,15 @@
 import ./ages_chart { AgesChart }
 import ./chalk { slate_box }
-import ./chapter_picture { ChapterPicture, Heading }
+import ./chapter_picture { ChapterPicture }
 import ./coin_picture { CoinPicture }
 import ./cover { Cover }
 import ./ending { Ending }
 import ./frontispiece { Frontispiece }
+import ./heading { Heading }
+import ./legend { Legend }
 import ./prose
 import ./puzzle
 import ./reading
-import ./scoreboard { Legend }
 import ./script { Beat }
 
 pub view Slate() {

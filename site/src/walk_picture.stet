@@ -4,6 +4,7 @@ import ./chalk { Point, dots, line, point }
 import ./figures { Cloud, Figure, Hall, Spark }
 import ./night { Night, Place, Time, Uncle, dawn }
 import ./tally { Walk }
+import ./umbrella
 import ./writing { Writing }
 
 // Both paths up to `time`, with a spark for each goodnight. While one path is being chalked again,
@@ -72,9 +73,6 @@ pub view Walkers(walk: Walk, camera: Camera, time: Time, rubbing: F64 = 0.92) {
   gap = spots[1] - spots[0]
   aside = if gap.y.abs() < 55.0 { max(0.0, 20.0 - gap.x.abs() / 2.0) } else { 0.0 }
 
-  // Among the stars, Ivo has promised to give it back when they next meet.
-  umbrella = if night.age == :stars and walk.said_by(time) > 0 { Uncle.otto } else { Uncle.ivo }
-
   <radialGradient id="rubbed-out">
     <stop offset="0.55" stop-color="#20292b" stop-opacity={rubbing}/>
     <stop offset="1" stop-color="#20292b" stop-opacity="0"/>
@@ -94,7 +92,7 @@ pub view Walkers(walk: Walk, camera: Camera, time: Time, rubbing: F64 = 0.92) {
       at={spots[i] + point(if faces_left { aside } else { -aside }, -3.0)}
       faces_left={faces_left}
       lifts_hat={are_together}
-      has_umbrella={uncle == umbrella}
+      has_umbrella={uncle == umbrella.holder(walk, time)}
     />
   }
   if are_together {

@@ -1,5 +1,5 @@
 import test_tabs { css, open_tab, wait }
-import ./page_helpers { scroll_to, words }
+import ./page_helpers { open_story, scroll_to, verdict, words }
 
 with test_tabs
 
@@ -59,6 +59,19 @@ test "on a small screen, the coins and the verdict can be seen beside the whole 
   for box in tab.bounding_boxes(css(".when, .coin, .verdict")) {
     expect not box.overlaps(slate) and box.y + box.height <= F64(height)
   }
+}
+
+test "the example in README.md mends Polly's night" {
+  set_time_limit(120s)
+  tab = open_story("/?seed=1864")
+  tab.click("One coin")
+  scroll_to(tab, "coin")
+  tab.type("Go back to step", "5")
+  tab.click(css("[aria-label='Otto’s coins'] button:first-of-type"))
+  wait(5s)
+  expect verdict(tab)
+    == "Otto’s copper at step 5 now says south. And at step 53, bump! You’ve bought them another goodnight."
+  expect tab.address() == "/?seed=1864&coin=5-otto-copper"
 }
 
 test "nothing that a reader does at random breaks the page" {
